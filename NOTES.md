@@ -1,0 +1,15 @@
+# Notes
+
+## Open questions
+- **What about a rope that's rigged but slack,** such as a belay, or the main line behind a piggyback's grip? If it stayed taut it would have to push, so the rig is refused, and the message says which rope to leave out. Dropping it silently could hide a mistake in the rig.
+- **What does an efficiency mean?** It's taken as in the T-method: at 90%, the side that the rope runs in from has 0.9 of the tension of the side that it's drawn out to.
+- **Should the handout be in Spanish?** The spec is in English, so the keywords and the handout are too. Titles and names may be in any language, and a decimal comma is accepted.
+
+## Rules that must always hold
+1. The forces on every moving part balance exactly.
+2. No rope stretches or shrinks, and each pulley loses just what its efficiency says, on the side that the rope runs in from.
+3. With perfect pulleys, effort times rope pulled equals load times lift. Real pulleys never do better.
+4. A rig that would collapse, or that needs a rope to push, is refused.
+5. The travel shown ends when the first pulleys meet, and all that meet then are named.
+6. An anchor's load counts every rope that pulls on it.
+7. No rig is ever called safe.
