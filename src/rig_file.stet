@@ -1,0 +1,197 @@
+// Reads a rig from its description. README.md gives the format.
+import unicode
+import ./rig { Efficiency, Number, Part, Pulley, Rig, Role, Strand, Unit, Weight }
+
+// A mistake that isn't on any one line, such as a missing load, has no line number.
+pub data Mistake { line: Int?, message: Text }
+
+// A place on a rope's way: a part that it's fastened to, or a pulley on that part.
+data Stop { name: Text, part: Size, pulley: Pulley? }
+
+// What the lines so far have said.
+type Draft {
+  line: Int = 0,
+  title: Text? = none,
+  parts: List<Part> = [],
+  weight: Weight? = none,
+  stops: Map<Text, Stop> = Map(),
+  // The line that named each pulley that has no rope yet.
+  empty_pulleys: Map<Text, Int> = Map(),
+  ropes: Set<Text> = Set(),
+  strands: List<Strand> = [],
+  haul_strand: Size? = none,
+}
+
+pub fn parse(text: Str) -> Rig {
+  var draft = Draft {}
+  for line in text.trim_prefix("\u{feff}").lines() {
+    draft.line += 1
+    draft.read_line(unicode.nfc(line.cut('#').0))
+  }
+
+  draft.finish()
+}
+
+fn Draft.mistake(self, take message: Text) -> Mistake { Mistake { line: @line, message } }
+
+fn Draft.read_line(edit self, line: Str) {
+  if line.chars.any(c => c != '\t' and c.is_unsafe_to_print()) {
+    fail @mistake("there's a control character in this line")
+  }
+
+  words = unicode.words(line)
+  keyword = words.first() else return
+  match keyword {
+    "title" => @read_title(words[1..].join(" "))
+    "load" => @read_load(words[1..])
+    "pulley" => @read_pulley(words[1..])
+    "rope" => @read_rope(words[1..].join(" "))
+    else => {
+      role = Role.from_name(keyword) else fail @mistake(
+        "a line begins with title, anchor, load, grip, block, hauler, pulley or rope, not {keyword}"
+      )
+      [_, name, "at", height, "m"] = words else fail @mistake("write: {keyword} NAME at 2 m")
+      @add_part(name, role, height)
+    }
+  }
+}
+
+fn Draft.read_title(edit self, title: Str) {
+  if title.is_empty() { fail @mistake("write: title WORDS") }
+  if @title is not none { fail @mistake("the rig already has a title") }
+  @title = title
+}
+
+fn Draft.read_load(edit self, words: [Str]) {
+  [name, digits, label, "at", height, "m"] =
+    words else fail @mistake("write: load NAME 100 kg at 0 m")
+  unit = Unit.all.first_where(unit => unit.label == label)
+    else fail @mistake("a load is in kg or kN, not {label}")
+  amount = @number(digits)
+  if amount <= 0 { fail @mistake("a load has to be more than 0") }
+  @add_part(name, :load, height)
+  @weight = Weight { amount, unit }
+}
+
+fn Draft.add_part(edit self, name: Str, role: Role, height: Str) {
+  if role is :load | :hauler and @parts.any(part => part.role == role) {
+    fail @mistake("the rig already has a {role.name}")
+  }
+
+  @add_stop(Stop { name, part: @parts.size, pulley: none })
+  @parts.push(Part { name, role, height: @number(height) })
+}
+
+fn Draft.read_pulley(edit self, words: [Str]) {
+  usage = "write: pulley NAME 90% on PART"
+  [name, percent, "on", carrier] = words else fail @mistake(usage)
+  digits = percent.strip_suffix("%") else fail @mistake(usage)
+  efficiency = Efficiency.of(@number(digits).units)
+    else fail @mistake("an efficiency is more than 0% and at most 100%")
+  mount = @stop(carrier)
+  if mount.pulley is not none or @is_hauler(mount) {
+    fail @mistake("a pulley goes on an anchor, a grip, a block or the load, not on {carrier}")
+  }
+
+  @add_stop(Stop { name, part: mount.part, pulley: Pulley { name, efficiency } })
+  @empty_pulleys[name] = @line
+}
+
+fn Draft.read_rope(edit self, text: Str) {
+  usage = "write: rope NAME: FIRST, NEXT, LAST"
+  (label, some(way)) = text.cut(':') else fail @mistake(usage)
+  rope = label.trim()
+  names = way.split(',').map(name => name.trim())
+  if names.size < 2 or not is_name(rope) or not names.all(name => is_name(name)) {
+    fail @mistake(usage)
+  }
+
+  if @ropes.has(rope) { fail @mistake("there's already a rope named {rope}") }
+  @ropes.add(rope)
+
+  stops = names.map(name => @stop(name))
+  for at, stop in stops {
+    is_end = at == 0 or at == stops.size - 1
+    if at > 0 { @add_strand(rope, stops[at - 1], stop) }
+    if @is_hauler(stop) and not is_end { fail @mistake("{stop.name} has to hold a rope's end") }
+    if stop.pulley is none { continue }
+    if is_end {
+      part = @parts[stop.part].name
+      fail @mistake("a rope can't end in pulley {stop.name}. To tie it there, write {part}")
+    }
+
+    @thread(stops[at - 1], stop, stops[at + 1])
+  }
+}
+
+fn Draft.add_strand(edit self, rope: Str, from: Stop, to: Stop) {
+  if @height(from) == @height(to) {
+    fail @mistake("{from.name} and {to.name} are at one height, so no rope can run between them")
+  }
+
+  if @is_hauler(from) or @is_hauler(to) {
+    if @haul_strand is not none { fail @mistake("the hauler can hold only one rope's end") }
+    @haul_strand = @strands.size
+  }
+
+  @strands.push(Strand { rope, from: from.part, to: to.part, entry: from.pulley })
+}
+
+fn Draft.thread(edit self, before: Stop, pulley: Stop, after: Stop) {
+  if @empty_pulleys.swap_remove(pulley.name) is none {
+    fail @mistake("pulley {pulley.name} already has a rope through it")
+  }
+
+  (low, high) = (min(@height(before), @height(after)), max(@height(before), @height(after)))
+  if low < @height(pulley) < high {
+    fail @mistake(
+      "a rope turns back at a pulley, so {before.name} and {after.name} have to be both above or both below {pulley.name}"
+    )
+  }
+}
+
+fn is_name(word: Str) -> Bool {
+  not word.is_empty() and not word.bytes.any(c => c is ' ' | ',' | ':')
+}
+
+fn Draft.add_stop(edit self, take stop: Stop) {
+  if not is_name(stop.name) { fail @mistake("a name can't have a comma or a colon in it") }
+  if @stops.has(stop.name) { fail @mistake("the name {stop.name} is already taken") }
+  @stops[stop.name] = stop
+}
+
+fn Draft.stop(self, name: Str) -> Stop {
+  @stops.get(name) else fail @mistake("no earlier line names a part or a pulley {name}")
+}
+
+fn Draft.height(self, stop: Stop) -> Number { @parts[stop.part].height }
+
+fn Draft.is_hauler(self, stop: Stop) -> Bool { @parts[stop.part].role is :hauler }
+
+// In Chile 1.000 is a thousand, and elsewhere 1,000 is. Neither may be taken for 1, so a third
+// decimal place is refused even if it's 0.
+fn Draft.number(self, word: Str) -> Number {
+  digits = word.replace(",", ".")
+  (whole, fraction) = digits.trim_prefix("-").cut('.')
+  places = fraction else "0"
+  if not is_digits(whole) or not is_digits(places) or places.size > 2 {
+    fail @mistake("{word} isn't a number like 1200, 2.5 or 2,75, with at most two decimal places")
+  }
+
+  Number.read(digits) else fail @mistake("{word} is too large")
+}
+
+fn is_digits(text: Str) -> Bool { not text.is_empty() and text.bytes.all(c => c.is_digit()) }
+
+fn Draft.finish(self) -> Rig {
+  (some(load), some(weight)) = (@parts.find_where(part => part.role is :load), @weight)
+    else fail Mistake { line: none, message: "the rig has no load" }
+  hauler = @parts.find_where(part => part.role is :hauler)
+    else fail Mistake { line: none, message: "the rig has no hauler" }
+  haul_strand = @haul_strand else fail Mistake { line: none, message: "no rope ends at the hauler" }
+  if @empty_pulleys.entry_list().min_by(entry => entry.value) is some(first) {
+    fail Mistake { line: first.value, message: "no rope goes through pulley {first.key}" }
+  }
+
+  Rig { title: @title, parts: @parts, strands: @strands, load, weight, hauler, haul_strand }
+}

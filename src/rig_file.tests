@@ -1,0 +1,101 @@
+const parts = """
+  anchor tree at 10 m
+  load litter 100 kg at 0 m
+  hauler crew at 12 m
+  pulley A 90% on litter
+  """
+
+fn mistake_in(text: Str) -> Text {
+  _ = parse(text) catch e { return "{e.line else 0}: {e.message}" }
+  "none"
+}
+
+// The mistake in some lines that follow the four of `parts`.
+fn mistake_after_parts(lines: Str) -> Text { mistake_in("{parts}\n{lines}") }
+
+test "a rope becomes strands, each with the pulley that it comes out of" {
+  rig = parse("{parts}\nrope main: tree, A, crew")
+  expect rig.strands == [
+    Strand { rope: "main", from: 0, to: 1, entry: none },
+    Strand { rope: "main", from: 1, to: 2, entry: Pulley { name: "A", efficiency: 9000 } },
+  ]
+  expect (rig.load, rig.hauler, rig.haul_strand) == (1, 2, 1)
+  expect rig.weight == Weight { amount: 100, unit: :kilograms }
+  expect rig.haul_direction() == 1
+}
+
+test "a file typed in Chile is read" {
+  rig = parse(
+    "\u{feff}title Polipasto  1:1 # en clase\r\n\r\nload cami\u{f3}n 1,5 kN at -2,25 m\r\n"
+      + "\thauler Compañía at 3.5 m\r\nrope línea : Compañía,camio\u{301}n\r\n"
+  )
+  expect rig.title == "Polipasto 1:1"
+  expect rig.weight == Weight { amount: 1.5, unit: :kilonewtons }
+  expect rig.parts.map(part => part.height.units) == [-225, 350]
+  expect rig.haul_direction() == 1
+}
+
+test "a thousands separator is never taken for a decimal point" {
+  word = each("1.000", "1,000", "1.000,5", "1e3", ".5", "1.", "-", "+1", "--1")
+  expect mistake_in("load car {word} kg at 0 m")
+    == "1: {word} isn't a number like 1200, 2.5 or 2,75, with at most two decimal places"
+}
+
+test "a line that's written wrongly says how to write it" {
+  (line, message) = each(
+    ("anchor post 3 m", "write: anchor NAME at 2 m"),
+    ("grip g at 3 ft", "write: grip NAME at 2 m"),
+    ("title", "write: title WORDS"),
+    ("load x at 3 m", "write: load NAME 100 kg at 0 m"),
+    ("pulley B 0.9 on tree", "write: pulley NAME 90% on PART"),
+    ("rope tree, A, crew", "write: rope NAME: FIRST, NEXT, LAST"),
+    ("rope main: tree A crew", "write: rope NAME: FIRST, NEXT, LAST"),
+    ("rope main: tree,, crew", "write: rope NAME: FIRST, NEXT, LAST"),
+    (
+      "polea B",
+      "a line begins with title, anchor, load, grip, block, hauler, pulley or rope, not polea",
+    ),
+    ("title \u{1b}[2J", "there's a control character in this line"),
+    ("block a,b at 1 m", "a name can't have a comma or a colon in it"),
+    ("block b at 99999999999999999999 m", "99999999999999999999 is too large"),
+    ("load x 5 lb at 3 m", "a load is in kg or kN, not lb"),
+  )
+  expect mistake_after_parts(line) == "5: {message}"
+}
+
+test "a rig that can't be built is a mistake" {
+  (lines, message) = each(
+    ("load x 0 kg at 3 m", "5: a load has to be more than 0"),
+    ("load x 5 kg at 3 m", "5: the rig already has a load"),
+    ("hauler x at 3 m", "5: the rig already has a hauler"),
+    ("title a\ntitle b", "6: the rig already has a title"),
+    ("block A at 3 m", "5: the name A is already taken"),
+    ("pulley B 0% on tree", "5: an efficiency is more than 0% and at most 100%"),
+    ("pulley B 100.01% on tree", "5: an efficiency is more than 0% and at most 100%"),
+    ("pulley B 90% on post", "5: no earlier line names a part or a pulley post"),
+    ("pulley B 90% on A", "5: a pulley goes on an anchor, a grip, a block or the load, not on A"),
+    (
+      "pulley B 90% on crew",
+      "5: a pulley goes on an anchor, a grip, a block or the load, not on crew",
+    ),
+    ("rope r: A, crew", "5: a rope can't end in pulley A. To tie it there, write litter"),
+    ("rope r: tree, crew, litter", "5: crew has to hold a rope's end"),
+    ("rope r: crew, A, crew", "5: the hauler can hold only one rope's end"),
+    (
+      "rope r: tree, A, litter",
+      "5: A and litter are at one height, so no rope can run between them",
+    ),
+    ("rope r: tree, A, tree, A, crew", "5: pulley A already has a rope through it"),
+    ("rope r: tree, litter\nrope r: litter, crew", "6: there's already a rope named r"),
+    (
+      "anchor low at -1 m\nrope r: low, A, crew",
+      "6: a rope turns back at a pulley, so low and crew have to be both above or both below A",
+    ),
+    ("rope r: litter, crew", "4: no rope goes through pulley A"),
+    ("rope r: tree, A, tree", "0: no rope ends at the hauler"),
+  )
+  expect mistake_after_parts(lines) == message
+}
+
+expect mistake_in("") == "0: the rig has no load"
+expect mistake_in("load x 1 kg at 0 m") == "0: the rig has no hauler"
