@@ -70,3 +70,17 @@ pub fn Rig.haul_direction(self) -> Int {
 
 // Returns the pulley that the strand at `index` runs into, or none if that end is fastened.
 pub fn Rig.exit(self, index: Size) -> Pulley? { try @strands.get(index + 1)?.entry }
+
+// A rig is solved twice: as on the whiteboard, and with the efficiencies that were given.
+pub type Pulleys = ideal | real
+
+pub fn Pulley.efficiency_if(self, pulleys: Pulleys) -> Efficiency {
+  match pulleys {
+    :ideal => perfect
+    :real => @efficiency
+  }
+}
+
+pub fn Rig.strands_where(self, test: fn(Size) -> Bool) -> List<Size> {
+  List.filled_by(@strands.size, index => Size(index)).filter(index => test(index))
+}
