@@ -84,3 +84,11 @@ pub fn Pulley.efficiency_if(self, pulleys: Pulleys) -> Efficiency {
 pub fn Rig.strands_where(self, test: fn(Size) -> Bool) -> List<Size> {
   List.filled_by(@strands.size, index => Size(index)).filter(index => test(index))
 }
+
+// Names a strand as its rope's line does, as in "prusik to P1".
+pub fn Rig.strand_name(self, index: Size) -> Text {
+  strand = @strands[index]
+  start = strand.entry?.name else @parts[strand.from].name
+  end = @exit(index)?.name else @parts[strand.to].name
+  "{start} to {end}"
+}

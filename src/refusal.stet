@@ -1,0 +1,34 @@
+// Why a rig that can be built doesn't work, in words for the classroom.
+import ./rig { Rig }
+
+pub type Refusal =
+  | collapses(parts: List<Size>)
+  | pushes(strands: List<Size>)
+  | slack(strands: List<Size>)
+  | rivals(strands: List<Size>)
+  | locked
+  | load_stays
+  | jams
+
+const leave_out = "If that rope is meant to hang slack, leave it out of the description."
+
+pub fn Refusal.explain(self, rig: Rig) -> Text {
+  match self {
+    :collapses(parts) => {
+      names = parts.map(part => rig.parts[part].name).join(", ")
+      "it would collapse. With the hauler holding still, nothing keeps these in place: {names}."
+    }
+    :pushes(strands) => "a rope would have to push: {names_of(rig, strands)}. {leave_out}"
+    :slack(strands) => "nothing keeps a rope taut: {names_of(rig, strands)}. {leave_out}"
+    :rivals(strands) => "the tension here depends on stretch and on how tightly the rope was tied, "
+      + "so it can't be worked out: {names_of(rig, strands)}. Describe only the ropes that are needed."
+    :locked => "it's locked. The hauler can't pull in any rope."
+    :load_stays => "hauling doesn't move the load."
+    :jams => "it works with perfect pulleys, but friction jams it. "
+      + "With these efficiencies, no one set of taut ropes keeps the load moving."
+  }
+}
+
+fn names_of(rig: Rig, strands: [Size]) -> Text {
+  strands.map(index => "{rig.strands[index].rope} from {rig.strand_name(index)}").join(", ")
+}

@@ -1,0 +1,37 @@
+// Solves a rig, or refuses it.
+import ./forces { Forces }
+import ./motion { Motion }
+import ./refusal { Refusal }
+import ./rig { Rig }
+
+pub data Solution { motion: Motion, ideal: Forces, real: Forces }
+
+pub fn solve(rig: Rig) -> Solution {
+  loose = motion.loose_parts(rig)
+  if not loose.is_empty() { fail Refusal.collapses(loose) }
+  rivals = forces.rival_strands(rig)
+  if not rivals.is_empty() { fail Refusal.rivals(rivals) }
+
+  moving = motion.when_hauled(rig) else {
+    refuse_pushing(rig, forces.when_locked(rig))
+    fail Refusal.locked
+  }
+
+  if moving.lift(rig).is_zero() { fail Refusal.load_stays }
+
+  ideal = forces.when_hauled(rig, moving, :ideal)
+    else panic("a rig that moves in one way and has no rival strands balances in one way")
+  refuse_pushing(rig, ideal)
+  slack = rig.strands_where(index => ideal.tensions[index].is_zero())
+  if not slack.is_empty() { fail Refusal.slack(slack) }
+
+  real = forces.when_hauled(rig, moving, :real) else fail Refusal.jams
+  if real.tensions.any(tension => tension.sign() <= 0) { fail Refusal.jams }
+
+  Solution { motion: moving, ideal, real }
+}
+
+fn refuse_pushing(rig: Rig, found: Forces) {
+  pushing = rig.strands_where(index => found.tensions[index].sign() < 0)
+  if not pushing.is_empty() { fail Refusal.pushes(pushing) }
+}

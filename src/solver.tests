@@ -1,0 +1,64 @@
+import ./samples { example, rig_with }
+
+fn verdict(rig: Rig) -> Text {
+  _ = solve(rig) catch reason { return reason.explain(rig) }
+  "solved"
+}
+
+test "the classic rigs are solved" {
+  name = each("z-rig", "block-and-tackle", "compound-9", "complex-5", "piggyback", "spanish-burton")
+  expect verdict(example(name)) == "solved"
+}
+
+test "a fool's tackle collapses" {
+  expect verdict(example("fools-tackle"))
+    == "it would collapse. With the hauler holding still, nothing keeps these in place: crate, runner."
+}
+
+test "a Z-rig whose prusik doesn't grip the rope collapses" {
+  rig = rig_with([
+    "grip prusik at 2 m",
+    "pulley P1 90% on tree",
+    "pulley P2 90% on prusik",
+    "rope main: litter, P1, P2, crew",
+  ])
+  expect solve(rig) fails :collapses([1, 3])
+}
+
+test "a load can't be held up from below" {
+  rig = rig_with(["anchor floor at -2 m", "pulley P 90% on floor", "rope r: litter, P, crew"])
+  expect verdict(rig)
+    .starts_with("a rope would have to push: r from litter to P, r from P to crew.")
+}
+
+test "the main line behind a piggyback's grip would have to push" {
+  rig = rig_with([
+    "grip grab at 2 m",
+    "pulley P 90% on grab",
+    "rope main: litter, grab, tree",
+    "rope haul: tree, P, crew",
+  ])
+  expect verdict(rig)
+    == "a rope would have to push: main from grab to tree. "
+      + "If that rope is meant to hang slack, leave it out of the description."
+}
+
+test "a block that hangs with nothing on it is slack" {
+  rig = rig_with(["block spare at 5 m", "rope cord: tree, spare", "rope r: litter, crew"])
+  expect verdict(rig).starts_with("nothing keeps a rope taut: cord from tree to spare.")
+}
+
+test "a rope between two anchors has no tension that can be worked out" {
+  rig = rig_with(["anchor post at 5 m", "rope tie: tree, post", "rope r: litter, crew"])
+  expect solve(rig) fails :rivals([0])
+}
+
+test "a load that's tied down is locked" {
+  rig = rig_with(["anchor floor at -2 m", "rope tie: floor, litter", "rope r: litter, crew"])
+  expect verdict(rig) == "it's locked. The hauler can't pull in any rope."
+}
+
+test "hauling on something else doesn't move the load" {
+  rig = rig_with(["block b at 3 m", "rope hang: tree, litter", "rope r: b, crew"])
+  expect solve(rig) fails :load_stays
+}
