@@ -1,5 +1,6 @@
 // Solves a rig, or refuses it.
 import ./forces { Forces }
+import ./laws
 import ./motion { Motion }
 import ./refusal { Refusal }
 import ./rig { Rig }
@@ -7,6 +8,19 @@ import ./rig { Rig }
 pub data Solution { motion: Motion, ideal: Forces, real: Forces }
 
 pub fn solve(rig: Rig) -> Solution {
+  claim if succeeds { laws.all_hold(rig, result.motion, result.ideal, :ideal) }
+  claim if succeeds { laws.all_hold(rig, result.motion, result.real, :real) }
+
+  solution = propose(rig)
+  if not laws.check(rig, solution.motion, solution.ideal, :ideal)
+      or not laws.check(rig, solution.motion, solution.real, :real) {
+    panic("the solver's answer breaks the laws")
+  }
+
+  solution
+}
+
+fn propose(rig: Rig) -> Solution {
   loose = motion.loose_parts(rig)
   if not loose.is_empty() { fail Refusal.collapses(loose) }
   rivals = forces.rival_strands(rig)

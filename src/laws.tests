@@ -1,0 +1,29 @@
+import ./samples { example }
+
+fn numbers(values: [Int]) -> List<Integer> { values.map(value => Integer.from_int(value)) }
+
+// Checks an answer for the Z-rig. Whatever isn't given is right.
+fn accepts(
+  speeds: [Int] = [0, 1, 1, 3],
+  feeds: [Int] = [0, 0, 1, 2],
+  tensions: [Int] = [271, 81, 90, 100],
+  weight: Int = 271,
+  pulleys: Pulleys = :real,
+) -> Bool {
+  motion = Motion { speeds: numbers(speeds), feeds: numbers(feeds) }
+  forces = Forces { tensions: numbers(tensions), weight: Integer.from_int(weight) }
+  check(example("z-rig"), motion, forces, pulleys)
+}
+
+test "the check accepts a right answer, and no answer that breaks a law" {
+  expect accepts()
+  expect accepts(tensions: [3, 1, 1, 1], weight: 3, pulleys: :ideal)
+  expect not accepts(weight: 270)
+  expect not accepts(tensions: [270, 81, 90, 100], weight: 270)
+  expect not accepts(tensions: [-271, -81, -90, -100], weight: -271)
+  expect not accepts(tensions: [271, 100, 90, 81])
+  expect not accepts(pulleys: :ideal)
+  expect not accepts(speeds: [0, 1, 1, 2])
+  expect not accepts(speeds: [1, 2, 2, 4])
+  expect not accepts(feeds: [1, 1, 2, 3])
+}
