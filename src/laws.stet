@@ -99,6 +99,7 @@ pub spec fn all_hold(rig: Rig, motion: Motion, forces: Forces, pulleys: Pulleys)
     and ropes_pull(rig, forces)
     and ropes_keep_length(rig, motion)
     and anchors_stay(rig, motion)
+    and at(motion.speeds, rig.load) > 0
     and friction_holds(rig, motion, forces, pulleys)
 }
 
@@ -111,6 +112,7 @@ pub fn check(rig: Rig, motion: Motion, forces: Forces, pulleys: Pulleys) -> Bool
     and check_pulling(rig, forces)
     and check_lengths(rig, motion)
     and check_anchors(rig, motion)
+    and motion.lift(rig).sign() > 0
     and check_friction(rig, motion, forces, pulleys)
 }
 

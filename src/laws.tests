@@ -26,4 +26,5 @@ test "the check accepts a right answer, and no answer that breaks a law" {
   expect not accepts(speeds: [0, 1, 1, 2])
   expect not accepts(speeds: [1, 2, 2, 4])
   expect not accepts(feeds: [1, 1, 2, 3])
+  expect not accepts(speeds: [0, 0, 0, 0], feeds: [0, 0, 0, 0], tensions: [3, 1, 1, 1], weight: 3)
 }

@@ -4,6 +4,7 @@ import ./laws
 import ./motion { Motion }
 import ./refusal { Refusal }
 import ./rig { Rig }
+import ./work
 
 pub data Solution { motion: Motion, ideal: Forces, real: Forces }
 
@@ -11,10 +12,26 @@ pub fn solve(rig: Rig) -> Solution {
   claim if succeeds { laws.all_hold(rig, result.motion, result.ideal, :ideal) }
   claim if succeeds { laws.all_hold(rig, result.motion, result.real, :real) }
 
+  // With perfect pulleys, effort times rope pulled equals load times lift.
+  claim if succeeds {
+    work.put_in(rig, result.motion, result.ideal) == work.got_out(rig, result.motion, result.ideal)
+  }
+
+  // The real advantage is never above the ideal one.
+  claim if succeeds {
+    result.real.weight.value() * result.ideal.effort(rig).value()
+      <= result.ideal.weight.value() * result.real.effort(rig).value()
+  }
+
   solution = propose(rig)
   if not laws.check(rig, solution.motion, solution.ideal, :ideal)
       or not laws.check(rig, solution.motion, solution.real, :real) {
     panic("the solver's answer breaks the laws")
+  }
+
+  proof {
+    work.is_never_free(rig, solution.motion, solution.ideal, :ideal)
+    work.real_is_no_better(rig, solution.motion, solution.ideal, solution.real)
   }
 
   solution
