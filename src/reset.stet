@@ -1,0 +1,166 @@
+// Finds where a haul ends: at the first moment that some strand has no length left.
+import big { Integer }
+import ./laws
+import ./motion { Motion }
+import ./rig { Rig }
+
+// A strand's length in centimeters, and how fast it shrinks on the motion's scale. It's gone after
+// a time of length / speed.
+pub data Closing { length: Integer, speed: Integer }
+
+// The strands that close first, and when they do.
+pub data Reset { strands: List<Size>, time: Closing }
+
+// How fast a part's place rises. The hauler stays put while rope passes from hand to hand.
+spec fn drift(rig: Rig, motion: Motion, part: Int) -> Int {
+  if part == rig.hauler { 0 } else { laws.at(motion.speeds, part) }
+}
+
+// A part's height after that time, multiplied by `time.speed` to keep it whole.
+spec fn height_at(rig: Rig, motion: Motion, part: Int, time: Closing) -> Int {
+  require 0 <= part < rig.parts.size
+
+  rig.parts[part].height.units * time.speed.value() + drift(rig, motion, part) * time.length.value()
+}
+
+// How far a strand's upper end is then above its lower end, on the same scale.
+spec fn room_at(rig: Rig, motion: Motion, index: Int, time: Closing) -> Int {
+  require 0 <= index < rig.strands.size
+
+  strand = rig.strands[index]
+  rise = height_at(rig, motion, strand.to, time) - height_at(rig, motion, strand.from, time)
+  if laws.rises(rig, index) { rise } else { -rise }
+}
+
+pub fn first(rig: Rig, motion: Motion) -> Reset {
+  require motion.speeds.size == rig.parts.size
+  claim result.time.speed.value() > 0 and result.time.length.value() >= 0
+
+  // Nothing has run past what it's roped to.
+  claim every index in 0..rig.strands.size { room_at(rig, motion, index, result.time) >= 0 }
+
+  // Something has met, and all that has is named.
+  claim not result.strands.is_empty()
+  claim every index in 0..rig.strands.size {
+    result.strands.has(index) == (room_at(rig, motion, index, result.time) == 0)
+  }
+
+  var closings = List<Closing>()
+  for index in 0..rig.strands.size {
+    invariant closings.size == index
+    invariant every done in 0..index { is_closing(rig, motion, done, closings[done]) }
+
+    closings.push(closing(rig, motion, index))
+  }
+
+  soonest = find_soonest(closings) else panic("what rises fastest gains on whatever holds it up")
+  time = closings[soonest]
+  proof {
+    prove every index in 0..rig.strands.size {
+      room_at(rig, motion, index, time) == margin(closings[index], time)
+    } by {
+      room_is_margin(rig, motion, index, closings[index], time)
+    }
+  }
+
+  strands = gone_at(closings, time)
+  prove strands.has(soonest)
+  Reset { strands, time }
+}
+
+spec fn is_closing(rig: Rig, motion: Motion, index: Int, found: Closing) -> Bool {
+  require 0 <= index < rig.strands.size
+
+  strand = rig.strands[index]
+  rise = rig.parts[strand.to].height.units - rig.parts[strand.from].height.units
+  gain = drift(rig, motion, strand.from) - drift(rig, motion, strand.to)
+  found.length.value() == (if rise > 0 { rise } else { -rise })
+    and found.speed.value() == (if rise > 0 { gain } else { -gain })
+}
+
+proof fn room_is_margin(rig: Rig, motion: Motion, index: Int, found: Closing, time: Closing) {
+  require 0 <= index < rig.strands.size, is_closing(rig, motion, index, found)
+  claim room_at(rig, motion, index, time) == margin(found, time)
+}
+
+fn closing(rig: Rig, motion: Motion, index: Size) -> Closing {
+  require index < rig.strands.size, motion.speeds.size == rig.parts.size
+  claim is_closing(rig, motion, index, result)
+
+  strand = rig.strands[index]
+  rise =
+    Integer.from_int(rig.parts[strand.to].height.units).sub_int(rig.parts[strand.from].height.units)
+  gain = place_speed(rig, motion, strand.from).sub(place_speed(rig, motion, strand.to))
+  direction = rig.direction(strand)
+  Closing { length: rise.mul_int(direction), speed: gain.mul_int(direction) }
+}
+
+fn place_speed(rig: Rig, motion: Motion, part: Size) -> Integer {
+  if part == rig.hauler { Integer.from_int(0) } else { motion.speeds[part] }
+}
+
+// What's left of a strand at a time, multiplied by `time.speed`.
+spec fn margin(strand: Closing, time: Closing) -> Int {
+  strand.length.value() * time.speed.value() - time.length.value() * strand.speed.value()
+}
+
+// Returns -1, 0 or 1 as the strand is gone before that time, at it, or later if ever.
+fn compare(strand: Closing, time: Closing) -> Int {
+  claim (result < 0) == (margin(strand, time) < 0) and (result == 0) == (margin(strand, time) == 0)
+
+  strand.length.mul(time.speed).compare(time.length.mul(strand.speed))
+}
+
+fn find_soonest(closings: [Closing]) -> Size? {
+  proved require every each_one in closings { each_one.length.value() >= 0 }
+  claim if result is some(best) {
+    best < closings.size
+      and closings[best].speed.value() > 0
+      and every other in closings { margin(other, closings[best]) >= 0 }
+  }
+
+  var soonest = try closings.find_where(strand => strand.speed.sign() > 0)
+  for index, strand in closings {
+    invariant 0 <= soonest < closings.size and closings[soonest].speed.value() > 0
+    invariant every done in 0..index { margin(closings[done], closings[soonest]) >= 0 }
+
+    if compare(strand, closings[soonest]) < 0 {
+      prove every done in 0..index { margin(closings[done], strand) >= 0 } by {
+        sooner_still(closings[done], closings[soonest], strand)
+      }
+
+      soonest = index
+    }
+  }
+
+  soonest
+}
+
+fn gone_at(closings: [Closing], time: Closing) -> List<Size> {
+  claim every index in 0..closings.size {
+    result.has(index) == (margin(closings[index], time) == 0)
+  }
+
+  var gone = List<Size>()
+  for index, strand in closings {
+    invariant every found in gone { found < index }
+    invariant every done in 0..index { gone.has(done) == (margin(closings[done], time) == 0) }
+
+    if compare(strand, time) == 0 { gone.push(index) }
+  }
+
+  gone
+}
+
+proof fn sooner_still(strand: Closing, time: Closing, sooner: Closing) {
+  require strand.length.value() >= 0, time.length.value() >= 0, sooner.length.value() >= 0
+  require time.speed.value() > 0, margin(strand, time) >= 0, margin(sooner, time) < 0
+  claim sooner.speed.value() > 0 and margin(strand, sooner) >= 0
+
+  speed = strand.speed.value()
+  if speed > 0 {
+    prove sooner.speed.value() > 0
+    prove margin(strand, sooner) * time.speed.value()
+      == margin(strand, time) * sooner.speed.value() - margin(sooner, time) * speed
+  }
+}

@@ -1,0 +1,45 @@
+import ./samples { example, ints, rig_with }
+import ./solver
+
+// The strands that close first, and the centimeters of lift by then.
+fn ending(rig: Rig) -> (List<Text>, Int) {
+  motion = solver.solve(rig).motion
+  reset = first(rig, motion)
+  [length, speed, lift] =
+    ints([reset.time.length, reset.time.speed, motion.lift(rig)]) else panic("three went in")
+  expect length * lift % speed == 0
+  (reset.strands.map(index => rig.strand_name(index)), length * lift / speed)
+}
+
+test "a Z-rig ends when its two pulleys meet" {
+  expect ending(example("z-rig")) == (["prusik to P1", "P1 to P2"], 800)
+}
+
+test "the fast pulley of a compound rig arrives first, though the slow one may be nearer" {
+  expect ending(example("compound-9")) == (["back to P3", "P3 to P4"], 300)
+}
+
+test "pulleys that run toward each other meet halfway" {
+  expect ending(example("complex-5")) == (["upper to P2", "P2 to P3"], 350)
+  expect ending(example("spanish-burton")) == (["crate to P2"], 250)
+}
+
+test "a part may reach the hauler first" {
+  expect ending(rig_with(["rope r: litter, crew"])) == (["litter to crew"], 1200)
+}
+
+test "separate meetings at the same moment are all named" {
+  rig = rig_with([
+    "anchor post at 5 m",
+    "block link at 2 m",
+    "pulley A 90% on litter",
+    "pulley B 90% on link",
+    "rope first: post, A, link",
+    "rope second: crew, B, tree",
+  ])
+  expect ending(rig) == (["B to tree"], 400)
+
+  var tied = copy rig
+  tied.parts[3].height = 4
+  expect ending(tied) == (["post to A", "B to tree"], 400)
+}
