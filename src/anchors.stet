@@ -1,0 +1,34 @@
+// Adds up what the ropes do to an anchor.
+import big { Integer }
+import ./forces { Forces }
+import ./laws
+import ./rig { Rig }
+
+// The two directions are kept apart, since letting them cancel would hide what the slings carry.
+pub data AnchorLoad { up: Integer, down: Integer }
+
+// The sum of the first `count` strands' pulls on a part, counting only those in one direction.
+spec fn pulls(rig: Rig, forces: Forces, count: Int, part: Int, is_up: Bool) -> Int {
+  if count <= 0 { return 0 }
+  pull = laws.pull(rig, forces, count - 1, part)
+  pulls(rig, forces, count - 1, part, is_up) + max(if is_up { pull } else { -pull }, 0)
+}
+
+pub fn load_on(rig: Rig, forces: Forces, anchor: Size) -> AnchorLoad {
+  require forces.tensions.size == rig.strands.size
+  claim result.up.value() == pulls(rig, forces, rig.strands.size, anchor, true)
+  claim result.down.value() == pulls(rig, forces, rig.strands.size, anchor, false)
+
+  var up = Integer.from_int(0), down = Integer.from_int(0)
+  for index, strand in rig.strands {
+    invariant up.value() == pulls(rig, forces, index, anchor, true)
+    invariant down.value() == pulls(rig, forces, index, anchor, false)
+
+    ends = (if strand.from == anchor { 1 } else { 0 }) - (if strand.to == anchor { 1 } else { 0 })
+    if ends == 0 { continue }
+    pull = forces.tensions[index].mul_int(ends * rig.direction(strand))
+    if pull.sign() > 0 { up = up.add(pull) } else { down = down.sub(pull) }
+  }
+
+  AnchorLoad { up, down }
+}
