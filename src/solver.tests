@@ -62,3 +62,14 @@ test "hauling on something else doesn't move the load" {
   rig = rig_with(["block b at 3 m", "rope hang: tree, litter", "rope r: b, crew"])
   expect solve(rig) fails :load_stays
 }
+
+test "friction jams a rig whose load has to drag its own rope through bad pulleys" {
+  rig = rig_with([
+    "anchor floor at -2 m",
+    "pulley A 75% on litter",
+    "pulley B 50% on tree",
+    "pulley C 50% on floor",
+    "rope r: crew, A, B, C, litter",
+  ])
+  expect verdict(rig).starts_with("it works with perfect pulleys, but friction jams it.")
+}
