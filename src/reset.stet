@@ -95,7 +95,7 @@ fn closing(rig: Rig, motion: Motion, index: Size) -> Closing {
   Closing { length: rise.mul_int(direction), speed: gain.mul_int(direction) }
 }
 
-fn place_speed(rig: Rig, motion: Motion, part: Size) -> Integer {
+pub fn place_speed(rig: Rig, motion: Motion, part: Size) -> Integer {
   if part == rig.hauler { Integer.from_int(0) } else { motion.speeds[part] }
 }
 

@@ -1,0 +1,146 @@
+// Writes the classroom handout for a rig.
+import big { Integer }
+import unicode
+import unicode/wrapping
+import ./forces { Forces }
+import ./ratio { Notation, Ratio }
+import ./reset { Reset }
+import ./rig { Rig }
+import ./solver { Solution }
+
+const width = 76.0
+
+pub const notice = """
+  FOR TEACHING ONLY. This handout does not certify any rig as safe.
+  It describes a steady haul on parallel ropes that have no weight or stretch.
+  It knows nothing of shock loads, edges, angles or the strength of any gear.
+  Loads differ when a rig is held or lowered. A progress capture, for one, can
+  put the whole load on its anchor.
+
+  """
+
+type Page { rig: read Rig, solution: Solution, ending: Reset, notation: Notation }
+
+// Fails with a Refusal if the rig doesn't work.
+pub fn write(rig: Rig, notation: Notation) -> Text {
+  claim if succeeds { result.ends_with(notice) }
+
+  solution = solver.solve(rig)
+  page = Page { rig, ending: reset.first(rig, solution.motion), solution, notation }
+  page.body() + notice
+}
+
+fn Page.body(self) -> Text {
+  section(@rig.title else "What the pulleys really give", "", '=')
+    + section("Advantage", @advantage())
+    + section("First reset", @first_reset())
+}
+
+fn Page.advantage(self) -> Text {
+  (ideal, real) = (@solution.ideal, @solution.real)
+  pulled = @per_lift(@solution.motion.rope_pulled(@rig))
+  lift_per_pull = Ratio(pulled.bottom, pulled.top)
+  percent = @advantage_of(real).times(lift_per_pull).times(Ratio.of_number(100))
+  load = "{@show(Ratio.of_number(@rig.weight.amount))} {@rig.weight.unit.label}"
+  columns(
+    [
+      ["", "Advantage", "Effort for {load}"],
+      ["Ideal", "{@show(@advantage_of(ideal))}:1", @force(ideal, ideal.effort(@rig))],
+      ["Real", "{@show(@advantage_of(real))}:1", @force(real, real.effort(@rig))],
+    ],
+    left: 1,
+  )
+    + "\n"
+    + paragraph(
+      "Each 1 m of lift takes {@meters(pulled)} of rope, and {@show(percent)}% of the hauler's "
+        + "work reaches the load."
+    )
+}
+
+fn Page.advantage_of(self, forces: Forces) -> Ratio { Ratio(forces.weight, forces.effort(@rig)) }
+
+// Two parts that run into each other, with the pulleys on each that face the other.
+data Meeting {
+  lower: Size,
+  upper: Size,
+  lower_pulleys: List<Text> = [],
+  upper_pulleys: List<Text> = [],
+}
+
+fn Page.first_reset(self) -> Text {
+  var text = ""
+  for meeting in @meetings() {
+    lower = @side(meeting.lower, meeting.lower_pulleys)
+    upper = @side(meeting.upper, meeting.upper_pulleys)
+    verb = if meeting.lower_pulleys.size > 1 { "meet" } else { "meets" }
+    text.add(paragraph("{lower} {verb} {upper} at {@meters(@final_height(meeting.lower))}."))
+  }
+
+  lift = @meters(@travel(@solution.motion.lift(@rig)))
+  pulled = @meters(@travel(@solution.motion.rope_pulled(@rig)))
+  text + paragraph(
+    "That's after {lift} of lift and {pulled} of rope pulled. "
+      + "Pulleys and knots take up room, so expect a little less."
+  )
+}
+
+// Several strands may join the same two parts, and those make one meeting.
+fn Page.meetings(self) -> List<Meeting> {
+  var meetings = Map<(Size, Size), Meeting>()
+  for index in @ending.strands {
+    strand = @rig.strands[index]
+    (lower, below, upper, above) = if @rig.direction(strand) > 0 {
+      (strand.from, strand.entry, strand.to, @rig.exit(index))
+    } else {
+      (strand.to, @rig.exit(index), strand.from, strand.entry)
+    }
+
+    edit meeting = meetings.get_or_insert((lower, upper), Meeting { lower, upper })
+    if below is some(pulley) { meeting.lower_pulleys.push_unique(pulley.name) }
+    if above is some(pulley) { meeting.upper_pulleys.push_unique(pulley.name) }
+  }
+
+  meetings.values()
+}
+
+fn Page.side(self, part: Size, pulleys: [Text]) -> Text {
+  name = @rig.parts[part].name
+  if pulleys.is_empty() { name } else { "{pulleys.join(" and ")} (on {name})" }
+}
+
+// How far something at this speed goes before the reset, in meters.
+fn Page.travel(self, speed: Integer) -> Ratio {
+  Ratio(speed.mul(@ending.time.length), @ending.time.speed.mul_int(100))
+}
+
+fn Page.final_height(self, part: Size) -> Ratio {
+  Ratio.of_number(@rig.parts[part].height)
+    .plus(@travel(reset.place_speed(@rig, @solution.motion, part)))
+}
+
+fn Page.per_lift(self, speed: Integer) -> Ratio { Ratio(speed, @solution.motion.lift(@rig)) }
+
+// Shows a force in the unit that the load was given in.
+fn Page.force(self, forces: Forces, amount: Integer) -> Text {
+  scaled = Ratio(amount, forces.weight).times(Ratio.of_number(@rig.weight.amount))
+  "{@show(scaled)} {@rig.weight.unit.force_label}"
+}
+
+fn Page.meters(self, length: Ratio) -> Text { "{@show(length)} m" }
+
+fn Page.show(self, number: Ratio) -> Text { number.show(@notation) }
+
+fn section(heading: Str, content: Str, rule: Char = '-') -> Text {
+  "{heading}\n{"{rule}".repeat(unicode.display_width(heading))}\n{content}\n"
+}
+
+// The first `left` columns hold words, and the others numbers.
+fn columns(rows: [List<Text>], left: Size) -> Text {
+  alignments =
+    List.filled_by(rows[0].size, at => if at < left { unicode.Align.left } else { :right })
+  unicode.format_table(rows, alignments)
+}
+
+fn paragraph(text: Str) -> Text {
+  wrapping.at_spaces(text, width, word => F64(unicode.display_width(word))).join("\n") + "\n"
+}
