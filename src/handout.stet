@@ -2,10 +2,11 @@
 import big { Integer }
 import unicode
 import unicode/wrapping
+import ./anchors
 import ./forces { Forces }
 import ./ratio { Notation, Ratio }
 import ./reset { Reset }
-import ./rig { Rig }
+import ./rig { Number, Rig }
 import ./solver { Solution }
 
 const width = 76.0
@@ -34,6 +35,10 @@ fn Page.body(self) -> Text {
   section(@rig.title else "What the pulleys really give", "", '=')
     + section("Advantage", @advantage())
     + section("First reset", @first_reset())
+    + section("Tensions", @tensions())
+    + section("Anchor loads", @anchor_loads())
+    + section("Pulleys", @pulleys())
+    + section("Movement", @movement())
 }
 
 fn Page.advantage(self) -> Text {
@@ -80,7 +85,7 @@ fn Page.first_reset(self) -> Text {
   pulled = @meters(@travel(@solution.motion.rope_pulled(@rig)))
   text + paragraph(
     "That's after {lift} of lift and {pulled} of rope pulled. "
-      + "Pulleys and knots take up room, so expect a little less."
+      + "Pulleys and knots take up room, so expect less."
   )
 }
 
@@ -108,6 +113,96 @@ fn Page.side(self, part: Size, pulleys: [Text]) -> Text {
   if pulleys.is_empty() { name } else { "{pulleys.join(" and ")} (on {name})" }
 }
 
+fn Page.tensions(self) -> Text {
+  (ideal, real) = (@solution.ideal, @solution.real)
+  var rows: List<List<Text>> = [["Rope", "Strand", "Ideal", "Real", "Ideal force", "Real force"]]
+  for index, strand in @rig.strands {
+    rows.push([
+      strand.rope,
+      @rig.strand_name(index),
+      @efforts(ideal, ideal.tensions[index]),
+      @efforts(real, real.tensions[index]),
+      @force(ideal, ideal.tensions[index]),
+      @force(real, real.tensions[index]),
+    ])
+  }
+
+  columns(rows, left: 2) + "\nT is the hauler's effort.\n"
+}
+
+fn Page.anchor_loads(self) -> Text {
+  var rows: List<List<Text>> = [["Anchor", "Pulled", "Ideal force", "Real force"]]
+  for index, part in @rig.parts {
+    if part.role is not :anchor { continue }
+    ideal = anchors.load_on(@rig, @solution.ideal, index)
+    real = anchors.load_on(@rig, @solution.real, index)
+    if not real.down.is_zero() {
+      rows.push(@anchor_row(part.name, "down", ideal.down, real.down))
+    }
+
+    if not real.up.is_zero() { rows.push(@anchor_row(part.name, "up", ideal.up, real.up)) }
+    if real.up.is_zero() and real.down.is_zero() { rows.push([part.name, "unused"]) }
+  }
+
+  if rows.size == 1 { "This rig has no anchors.\n" } else { columns(rows, left: 2) }
+}
+
+fn Page.anchor_row(self, name: Str, direction: Str, ideal: Integer, real: Integer) -> List<Text> {
+  [name, direction, @force(@solution.ideal, ideal), @force(@solution.real, real)]
+}
+
+fn Page.pulleys(self) -> Text {
+  real = @solution.real
+  var rows: List<List<Text>> = [["Pulley", "On", "Efficiency", "Real force", "Rope through it"]]
+  var idle = List<Text>()
+  for index, strand in @rig.strands {
+    pulley = strand.entry else continue
+    feed = @solution.motion.feeds[index]
+    if feed.is_zero() { idle.push(pulley.name) }
+    rows.push([
+      pulley.name,
+      @rig.parts[strand.from].name,
+      "{@show(Ratio.of_number(Number.units(pulley.efficiency)))}%",
+      @force(real, real.tensions[index - 1].add(real.tensions[index])),
+      @meters(@per_lift(feed.abs())),
+    ])
+  }
+
+  if rows.size == 1 { return "This rig has no pulleys.\n" }
+  var text = columns(rows, left: 2) + "\nThe rope through a pulley is for each 1 m of lift.\n"
+  if not idle.is_empty() {
+    text.add(
+      paragraph(
+        "No rope runs through {idle.join(", ")}. A pulley that doesn't turn is taken to have one "
+          + "tension on both sides, though friction can hold a difference."
+      )
+    )
+  }
+
+  text
+}
+
+fn Page.movement(self) -> Text {
+  var rows: List<List<Text>> = [["Part", "Moves", "Per 1 m of lift", "Starts at", "At the reset"]]
+  for index, part in @rig.parts {
+    if not part.role.moves { continue }
+    speed = @solution.motion.speeds[index]
+    rows.push([
+      if part.role is :hauler { "{part.name}'s rope" } else { part.name },
+      match speed.sign() {
+        1 => "up"
+        -1 => "down"
+        else => "no"
+      },
+      @meters(@per_lift(speed.abs())),
+      @meters(Ratio.of_number(part.height)),
+      if part.role is :hauler { "" } else { @meters(@final_height(index)) },
+    ])
+  }
+
+  columns(rows, left: 2)
+}
+
 // How far something at this speed goes before the reset, in meters.
 fn Page.travel(self, speed: Integer) -> Ratio {
   Ratio(speed.mul(@ending.time.length), @ending.time.speed.mul_int(100))
@@ -119,6 +214,11 @@ fn Page.final_height(self, part: Size) -> Ratio {
 }
 
 fn Page.per_lift(self, speed: Integer) -> Ratio { Ratio(speed, @solution.motion.lift(@rig)) }
+
+// Shows a force as the T-method does, as a multiple of the hauler's effort.
+fn Page.efforts(self, forces: Forces, amount: Integer) -> Text {
+  "{@show(Ratio(amount, forces.effort(@rig)))} T"
+}
 
 // Shows a force in the unit that the load was given in.
 fn Page.force(self, forces: Forces, amount: Integer) -> Text {

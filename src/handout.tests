@@ -1,3 +1,4 @@
+import ./rig_file
 import ./samples { example, rig_with }
 
 fn shows(rig: Rig, lines: [Str]) -> Bool {
@@ -45,4 +46,86 @@ test "safety is only mentioned to disclaim it" {
   page = write(example(each("z-rig", "compound-9", "piggyback")), each(Notation.all))
   expect page.contains("does not certify any rig as safe")
   expect page.lower_ascii().count("safe") == 1
+}
+
+// These follow from the tensions that forces.tests counts by the T-method.
+test "the tables of a complex 5:1" {
+  expect write(example("complex-5"), :decimals).contains("""
+    Tensions
+    --------
+    Rope  Strand           Ideal    Real  Ideal force  Real force
+    main  litter to lower    5 T  4.15 T      100 kgf     100 kgf
+    main  lower to P1        3 T  2.44 T       60 kgf   58.79 kgf
+    main  P1 to upper        3 T  2.71 T       60 kgf   65.32 kgf
+    main  upper to P2        1 T  0.81 T       20 kgf   19.52 kgf
+    main  P2 to P3           1 T   0.9 T       20 kgf   21.69 kgf
+    main  P3 to crew         1 T     1 T       20 kgf   24.10 kgf
+
+    T is the hauler's effort.
+
+    Anchor loads
+    ------------
+    Anchor  Pulled  Ideal force  Real force
+    tree    down        120 kgf  124.10 kgf
+
+    Pulleys
+    -------
+    Pulley  On     Efficiency  Real force  Rope through it
+    P1      tree          90%  124.10 kgf              1 m
+    P2      lower         90%   41.21 kgf              2 m
+    P3      upper         90%   45.79 kgf              4 m
+
+    The rope through a pulley is for each 1 m of lift.
+
+    Movement
+    --------
+    Part         Moves  Per 1 m of lift  Starts at  At the reset
+    litter       up                 1 m        0 m         3.5 m
+    lower        up                 1 m        2 m         5.5 m
+    upper        down               1 m        9 m         5.5 m
+    crew's rope  down               5 m        1 m
+    """)
+}
+
+test "a load in kN gives forces in kN" {
+  expect shows(example("block-and-tackle"), ["tripod  down         1.5 kN     1.64 kN"])
+}
+
+test "an anchor has a row for each way that it's pulled" {
+  rig = rig_with([
+    "anchor top at 20 m",
+    "anchor spare at 5 m",
+    "pulley A 50% on top",
+    "pulley B 50% on tree",
+    "pulley C 100% on litter",
+    "pulley D 50% on top",
+    "rope hang: tree, C, A, B, D, crew",
+  ])
+  expect shows(rig, [
+    "tree    down         50 kgf      50 kgf",
+    "tree    up          100 kgf     300 kgf",
+    "top     down        200 kgf     750 kgf",
+    "spare   unused",
+  ])
+}
+
+test "a pulley that doesn't turn is pointed out" {
+  rig = rig_with([
+    "block ring at 1 m",
+    "pulley bridle 50% on ring",
+    "rope sling: litter, bridle, litter",
+    "rope r: ring, crew",
+  ])
+  expect write(rig, :decimals).contains("No rope runs through bridle.")
+}
+
+test "a bare rope has no empty tables" {
+  rig = rig_file.parse("load bag 1 kg at 0 m\nhauler me at 1 m\nrope r: bag, me")
+  expect shows(rig, [
+    "This rig has no anchors.",
+    "",
+    "Pulleys",
+    "-------",
+    "This rig has no pulleys.",
+  ])
 }
