@@ -3,6 +3,7 @@ import big { Integer }
 import unicode
 import unicode/wrapping
 import ./anchors
+import ./drawing
 import ./forces { Forces }
 import ./ratio { Notation, Ratio }
 import ./reset { Reset }
@@ -32,7 +33,7 @@ pub fn write(rig: Rig, notation: Notation) -> Text {
 }
 
 fn Page.body(self) -> Text {
-  section(@rig.title else "What the pulleys really give", "", '=')
+  section(@rig.title else "What the pulleys really give", "\n{drawing.sketch(@rig)}", '=')
     + section("Advantage", @advantage())
     + section("First reset", @first_reset())
     + section("Tensions", @tensions())

@@ -4,6 +4,7 @@
 import big { Integer }
 import random
 import ./anchors
+import ./handout
 import ./reset
 import ./rig_file
 import ./solver
@@ -207,6 +208,7 @@ fn compare(drawn: Sketch) -> Text {
     expect if ending.strands.has(at) { near(room, 0.0) } else { room > 1e-9 }
   }
 
+  expect handout.write(rig, :decimals).lower_ascii().count("safe") == 1
   "solved"
 }
 
