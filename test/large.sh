@@ -1,0 +1,30 @@
+#!/bin/sh
+# Solves rigs far larger than any whiteboard, whose numbers outgrow every machine type.
+set -e
+
+# A block and tackle with 500 perfect pulleys, and the rope's end tied to the load.
+awk 'BEGIN {
+  print "anchor top at 10 m\nload crate 501 kg at 0 m\nhauler crew at 12 m"
+  for (i = 1; i <= 500; i++) {
+    print "pulley p" i " 100% on " (i % 2 ? "top" : "crate")
+    way = way ", p" i
+  }
+  print "rope fall: crate" way ", crew"
+}' > tackle.rig
+"$PROGRAM" tackle.rig > out
+grep -Eq '^Real +501:1 +1 kgf$' out
+grep -q '10 m of lift and 5010 m of rope' out
+
+# 50 Z-rigs, each pulling on the last. Each has an advantage of 3, or 7/4 with pulleys of 50%.
+awk 'BEGIN {
+  print "anchor top at 100 m\nload crate 100 kg at 0 m\nhauler crew at 101 m"
+  for (i = 1; i <= 50; i++) {
+    print "grip g" i " at " i " m\npulley a" i " 50% on top\npulley b" i " 50% on g" i
+    way = way ", g" i ", a" i ", b" i
+  }
+  print "rope main: crate" way ", crew"
+}' > compound.rig
+"$PROGRAM" --exact compound.rig > out
+grep -Eq '^Ideal +717897987691852588770249:1 ' out
+grep -Eq '^Real +1798465042647412146620280340569649349251249/1267650600228229401496703205376:1 ' out
+grep -q '^b50 (on g50) meets a50 (on top) at 100 m' out
