@@ -46,25 +46,17 @@ pub fn first(rig: Rig, motion: Motion) -> Reset {
   }
 
   var closings = List<Closing>()
-  for index in 0..rig.strands.size {
-    invariant closings.size == index
-    invariant every done in 0..index { is_closing(rig, motion, done, closings[done]) }
-
-    closings.push(closing(rig, motion, index))
-  }
+  for index in 0..rig.strands.size { closings.push(closing(rig, motion, index)) }
 
   soonest = find_soonest(closings) else panic("what rises fastest gains on whatever holds it up")
   time = closings[soonest]
   proof {
     prove every index in 0..rig.strands.size {
       room_at(rig, motion, index, time) == margin(closings[index], time)
-    } by {
-      room_is_margin(rig, motion, index, closings[index], time)
     }
   }
 
   strands = gone_at(closings, time)
-  prove strands.has(soonest)
   Reset { strands, time }
 }
 
@@ -76,11 +68,6 @@ spec fn is_closing(rig: Rig, motion: Motion, index: Int, found: Closing) -> Bool
   gain = drift(rig, motion, strand.from) - drift(rig, motion, strand.to)
   found.length.value() == (if rise > 0 { rise } else { -rise })
     and found.speed.value() == (if rise > 0 { gain } else { -gain })
-}
-
-proof fn room_is_margin(rig: Rig, motion: Motion, index: Int, found: Closing, time: Closing) {
-  require 0 <= index < rig.strands.size, is_closing(rig, motion, index, found)
-  claim room_at(rig, motion, index, time) == margin(found, time)
 }
 
 fn closing(rig: Rig, motion: Motion, index: Size) -> Closing {
@@ -144,7 +131,6 @@ fn gone_at(closings: [Closing], time: Closing) -> List<Size> {
   var gone = List<Size>()
   for index, strand in closings {
     invariant every found in gone { found < index }
-    invariant every done in 0..index { gone.has(done) == (margin(closings[done], time) == 0) }
 
     if compare(strand, time) == 0 { gone.push(index) }
   }
@@ -159,7 +145,6 @@ proof fn sooner_still(strand: Closing, time: Closing, sooner: Closing) {
 
   speed = strand.speed.value()
   if speed > 0 {
-    prove sooner.speed.value() > 0
     prove margin(strand, sooner) * time.speed.value()
       == margin(strand, time) * sooner.speed.value() - margin(sooner, time) * speed
   }

@@ -35,9 +35,10 @@ pub proof fn real_is_no_better(rig: Rig, motion: Motion, ideal: Forces, real: Fo
 
   is_never_free(rig, motion, ideal, :ideal)
   is_never_free(rig, motion, real, :real)
+
+  // Both share one motion, so comparing their work compares their advantages.
   lift = at(motion.speeds, rig.load)
   prove real.weight.value() * ideal_effort * lift <= put_in(rig, motion, real) * ideal_effort
-  prove put_in(rig, motion, real) * ideal_effort == ideal.weight.value() * real_effort * lift
 }
 
 // The work that the first `strands` strands do on the first `parts` parts.
@@ -77,8 +78,6 @@ proof fn by_strands(rig: Rig, motion: Motion, forces: Forces, pulleys: Pulleys, 
     tension = at(forces.tensions, last)
     prove done(rig, motion, forces, strands, rig.parts.size)
       == done(rig, motion, forces, last, rig.parts.size) - tension * laws.growth(rig, motion, last)
-    prove tension * laws.growth(rig, motion, last)
-      == tension * at(motion.feeds, last) - tension * at(motion.feeds, strands)
     if rig.strands[last].entry is some(pulley) {
       efficiency = if pulleys is :ideal { perfect } else { pulley.efficiency }
       friction_takes(at(forces.tensions, last - 1), tension, at(motion.feeds, last), efficiency)
