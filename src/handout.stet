@@ -86,7 +86,8 @@ fn Page.first_reset(self) -> Text {
   pulled = @meters(@travel(@solution.motion.rope_pulled(@rig)))
   text + paragraph(
     "That's after {lift} of lift and {pulled} of rope pulled. "
-      + "Pulleys and knots take up room, so expect less."
+      + "Pulleys and knots take up room, so expect less. "
+      + "Parts with no strand between them are taken to pass each other."
   )
 }
 
