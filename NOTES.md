@@ -13,3 +13,14 @@
 5. The travel shown ends when the first pulleys meet, and all that meet then are named.
 6. An anchor's load counts every rope that pulls on it.
 7. No rig is ever called safe.
+
+## Other rules
+- A rig is also refused if it's locked, if hauling doesn't move the load, if some rope carries no tension, if friction jams it, or if ropes share a load in a way that only their stretch would decide, as two slings side by side do.
+- Only hauling is solved, at a steady speed. Holding and lowering aren't.
+- Ropes, pulleys and grips have no weight or size, and a grip never slips.
+- Two parts meet only if a strand joins them. So a rope that's left out as slack can't end a haul. A part that reaches the hauler does end it.
+- A pulley that doesn't turn has one tension on both sides, and the handout points it out.
+- An anchor's pulls up and down are shown apart, and don't cancel.
+- A rope has to turn back at each pulley, each pulley takes just one rope, and a strand's two ends can't be at one height. The hauler holds just one rope's end, and no pulley.
+- Numbers are rounded to two places, or to two significant digits if that's finer. Only an exact number drops its trailing zeros, so 3.00 is not quite 3.
+- Names keep their case, so `P1` and `p1` differ.
