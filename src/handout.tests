@@ -129,3 +129,34 @@ test "a bare rope has no empty tables" {
     "This rig has no pulleys.",
   ])
 }
+
+test "two pairs that meet at the same moment are both named" {
+  rig = rig_with([
+    "anchor post at 4 m",
+    "block link at 2 m",
+    "pulley A 90% on litter",
+    "pulley B 90% on link",
+    "rope first: post, A, link",
+    "rope second: crew, B, tree",
+  ])
+  expect shows(rig, [
+    "A (on litter) meets post at 4 m.",
+    "B (on link) meets tree at 10 m.",
+    "That's after 4 m of lift and 16 m of rope pulled. Pulleys and knots take up",
+  ])
+}
+
+test "the rope through a pulley is the same from whichever end the rope is described" {
+  rig = rig_with(["pulley P 90% on litter", "rope r: {each("tree, P, crew", "crew, P, tree")}"])
+  expect shows(rig, ["P       litter         90%     100 kgf              1 m"])
+}
+
+test "a part that stays still isn't shown as moving" {
+  rig = rig_with([
+    "block hanger at 8 m",
+    "pulley A 90% on litter",
+    "rope sling: tree, hanger",
+    "rope r: hanger, A, crew",
+  ])
+  expect shows(rig, ["hanger       no                 0 m        8 m           8 m"])
+}

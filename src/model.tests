@@ -1,10 +1,12 @@
 // Compares the program with a plain model, on small rigs that are threaded at random. The model
 // uses floats and Cramer's rule, has one unknown for each length of rope between two fastenings,
-// and finds the reset by moving the parts. It shares no code with the program.
+// and finds the reset by moving the parts. It shares no code with the program. Both the solver's
+// numbers and the handout's words have to agree with it.
 import big { Integer }
 import random
 import ./anchors
 import ./handout
+import ./ratio { Notation }
 import ./reset
 import ./rig_file
 import ./solver
@@ -15,10 +17,23 @@ const load = 3
 
 // A stop at 0 percent is a fastening.
 data Stop { part: Size, percent: Int }
-data Sketch { heights: List<Int>, ropes: List<List<Stop>> }
+data Sketch { heights: List<F64>, ropes: List<List<Stop>>, weight: F64, unit: Text }
 
 // A straight piece of rope, whose tension is `share` times that of the first piece in its span.
-data Piece { span: Size, from: Size, to: Size, up: F64, percent: Int, share: F64 = 1.0 }
+data Piece {
+  rope: Size,
+  span: Size,
+  from: Size,
+  to: Size,
+  // The pulley or the part at each end.
+  start: Text,
+  end: Text,
+  up: F64,
+  percent: Int,
+  share: F64 = 1.0,
+  // How fast rope runs in at its start.
+  feed: F64 = 0.0,
+}
 
 fn sketch(edit rng: random.Rng) -> Sketch {
   var heights: List<Int> = [10, rng.below(2) * 14 - 2, rng.below(14) - 1, 0]
@@ -46,24 +61,36 @@ fn sketch(edit rng: random.Rng) -> Sketch {
     if stops.size > 1 { ropes.push(stops) }
   }
 
-  Sketch { heights, ropes }
+  (step, ground) = ([1.0, 0.75][rng.below(2)], [0.0, -2.5][rng.below(2)])
+  Sketch {
+    heights: heights.map(height => ground + step * F64(height)),
+    ropes,
+    weight: [1.0, 0.25, 137.5][rng.below(3)],
+    unit: ["kN", "kg"][rng.below(2)],
+  }
+}
+
+fn Sketch.name(self, rope: Size, at: Size) -> Text {
+  stop = @ropes[rope][at]
+  if stop.percent > 0 { "p{rope}_{at}" } else { "n{stop.part}" }
 }
 
 fn Sketch.describe(self) -> Text {
   var text = ""
   for part, height in @heights {
     kind = ["anchor", "anchor", "hauler", "load"].get(part) else "block"
-    text.add("{kind} n{part} {if part == load { "1 kN" } else { "" }} at {height} m\n")
+    weight = if part == load { "{@weight} {@unit}" } else { "" }
+    text.add("{kind} n{part} {weight} at {height} m\n")
   }
 
   for rope, stops in @ropes {
     var names = List<Text>()
     for at, stop in stops {
       if stop.percent > 0 {
-        text.add("pulley p{rope}_{at} {stop.percent}% on n{stop.part}\n")
+        text.add("pulley {@name(rope, at)} {stop.percent}% on n{stop.part}\n")
       }
 
-      names.push(if stop.percent > 0 { "p{rope}_{at}" } else { "n{stop.part}" })
+      names.push(@name(rope, at))
     }
 
     text.add("rope r{rope}: {names.join(", ")}\n")
@@ -74,15 +101,18 @@ fn Sketch.describe(self) -> Text {
 
 fn Sketch.pieces(self) -> List<Piece> {
   var pieces = List<Piece>(), spans = 0
-  for stops in @ropes {
+  for rope, stops in @ropes {
     for at in 1..stops.size {
       (from, to, percent) = (stops[at - 1].part, stops[at].part, stops[at - 1].percent)
       if percent == 0 { spans += 1 }
       pieces.push(Piece {
+        rope,
         span: spans - 1,
         from,
         to,
-        up: F64((@heights[to] - @heights[from]).sign()),
+        start: @name(rope, at - 1),
+        end: @name(rope, at),
+        up: sign(@heights[to] - @heights[from]),
         percent,
       })
     }
@@ -129,7 +159,7 @@ fn tensions(pieces: [Piece], parts: Int) -> List<F64>? {
   if found.all(tension => tension > 1e-9) { found } else { none }
 }
 
-data Answer { speeds: List<F64>, ideal: List<F64>, real: List<F64> }
+data Answer { pieces: List<Piece>, speeds: List<F64>, ideal: List<F64>, real: List<F64> }
 
 // The speeds are for one unit of rope pulled.
 fn Sketch.answer(self) -> Answer? {
@@ -152,10 +182,41 @@ fn Sketch.answer(self) -> Answer? {
     if given_up > 1e-9 { share /= F64(piece.percent) / 100.0 }
     if given_up < -1e-9 { share *= F64(piece.percent) / 100.0 }
     piece.share = share
+    piece.feed = given_up
     given_up += piece.up * (speeds[piece.from] - speeds[piece.to])
   }
 
-  Answer { speeds, ideal, real: try tensions(pieces, @heights.size) }
+  Answer { pieces, speeds, ideal, real: try tensions(pieces, @heights.size) }
+}
+
+// The pulls on an anchor in one direction, which is 1 for up.
+fn Answer.pull_on(self, anchor: Size, direction: F64, found: [F64]) -> F64 {
+  var total = 0.0
+  for at, piece in @pieces {
+    if piece.from == anchor and piece.up == direction { total += found[at] }
+    if piece.to == anchor and piece.up == -direction { total += found[at] }
+  }
+
+  total
+}
+
+// The rope that's been pulled when the first parts meet, and where every part is then.
+fn Sketch.ending(self, answer: Answer) -> (F64, List<F64>) {
+  drifts =
+    List.filled_by(@heights.size, part => if part < load { 0.0 } else { answer.speeds[part] })
+  var pulled = F64.infinity()
+  for piece in answer.pieces {
+    gain = drifts[piece.from] - drifts[piece.to]
+    if gain * piece.up > 1e-9 {
+      pulled = min(pulled, (@heights[piece.to] - @heights[piece.from]) / gain)
+    }
+  }
+
+  (pulled, List.filled_by(@heights.size, part => @heights[part] + drifts[part] * pulled))
+}
+
+fn sign(x: F64) -> F64 {
+  if x > 1e-9 { 1.0 } else if x < -1e-9 { -1.0 } else { 0.0 }
 }
 
 fn near(a: F64, b: F64) -> Bool { (a - b).abs() <= 1e-9 * (1.0 + b.abs()) }
@@ -165,6 +226,170 @@ fn ratio(a: Integer, b: Integer) -> F64 { a.divide_to_float(b) else panic("no ra
 fn expect_ratios(found: [Integer], unit: Integer, expected: [F64]) {
   expect found.size == expected.size
   for at, number in found { expect near(ratio(number, unit), expected[at]) }
+}
+
+// The model's handout, without the sketch and the notice. Its spaces and line breaks mean nothing.
+fn Sketch.handout(self, answer: Answer) -> Text {
+  [
+    "Advantage {@advantage(answer)}",
+    "First reset {@first_reset(answer)}",
+    "Tensions {@tension_table(answer)}",
+    "Anchor loads {@anchor_table(answer)}",
+    "Pulleys {@pulley_table(answer)}",
+    "Movement {@movement_table(answer)}",
+  ].join("\n")
+}
+
+fn Sketch.force(self, share: F64) -> Text {
+  "{share * @weight} {if @unit == "kg" { "kgf" } else { "kN" }}"
+}
+
+// The ideal and the real effort, under a load of 1.
+fn Answer.efforts(self) -> (F64, F64) {
+  held = @pieces.find_where(piece => piece.from == hauler or piece.to == hauler)
+    else panic("every sketch has a rope to the hauler")
+  (@ideal[held], @real[held])
+}
+
+fn Sketch.advantage(self, answer: Answer) -> Text {
+  (ideal, real) = answer.efforts()
+  """
+    Advantage Effort for {@weight} {@unit}
+    Ideal {1.0 / ideal}:1 {@force(ideal)}
+    Real {1.0 / real}:1 {@force(real)}
+    Each 1 m of lift takes {1.0 / answer.speeds[load]} m of rope,
+    and {100.0 * ideal / real}% of the hauler's work reaches the load.
+    """
+}
+
+fn Sketch.first_reset(self, answer: Answer) -> Text {
+  (pulled, heights) = @ending(answer)
+  closed = answer.pieces.filter(piece => near(heights[piece.from], heights[piece.to]))
+  var pairs = List<(Size, Size)>(), text = ""
+  for piece in closed {
+    pairs.push_unique(if piece.up > 0.0 { (piece.from, piece.to) } else { (piece.to, piece.from) })
+  }
+
+  for (lower, upper) in pairs {
+    (below, above) = (facing(closed, lower, upper), facing(closed, upper, lower))
+    verb = if below.contains(" and ") { "meet" } else { "meets" }
+    text.add("{below} {verb} {above} at {heights[upper]} m.\n")
+  }
+
+  text + """
+    That's after {pulled * answer.speeds[load]} m of lift and {pulled} m of rope pulled.
+    Pulleys and knots take up room, so expect less.
+    Parts with no strand between them are taken to pass each other.
+    """
+}
+
+// Names a part, with the pulleys on it from which rope runs to the other.
+fn facing(pieces: [Piece], part: Size, other: Size) -> Text {
+  var pulleys = List<Text>()
+  for piece in pieces {
+    if (piece.from, piece.to) == (part, other) { pulleys.push_unique(piece.start) }
+    if (piece.to, piece.from) == (part, other) { pulleys.push_unique(piece.end) }
+  }
+
+  pulleys.retain(name => name.starts_with("p"))
+  if pulleys.is_empty() { "n{part}" } else { "{pulleys.join(" and ")} (on n{part})" }
+}
+
+fn Sketch.tension_table(self, answer: Answer) -> Text {
+  (ideal_effort, real_effort) = answer.efforts()
+  var text = "Rope Strand Ideal Real Ideal force Real force\n"
+  for at, piece in answer.pieces {
+    (ideal, real) = (answer.ideal[at], answer.real[at])
+    text.add("r{piece.rope} {piece.start} to {piece.end} ")
+    text.add("{ideal / ideal_effort} T {real / real_effort} T {@force(ideal)} {@force(real)}\n")
+  }
+
+  text + "T is the hauler's effort."
+}
+
+fn Sketch.anchor_table(self, answer: Answer) -> Text {
+  var text = "Anchor Pulled Ideal force Real force\n"
+  for anchor in 0..2 {
+    if not answer.pieces.any(piece => piece.from == anchor or piece.to == anchor) {
+      text.add("n{anchor} unused\n")
+    }
+
+    for (word, direction) in [("down", -1.0), ("up", 1.0)] {
+      ideal = answer.pull_on(anchor, direction, answer.ideal)
+      real = answer.pull_on(anchor, direction, answer.real)
+      if ideal > 0.0 {
+        text.add("n{anchor} {word} {@force(ideal)} {@force(real)}\n")
+      }
+    }
+  }
+
+  text
+}
+
+fn Sketch.pulley_table(self, answer: Answer) -> Text {
+  if answer.pieces.all(piece => piece.percent == 0) { return "This rig has no pulleys." }
+  var text = "Pulley On Efficiency Real force Rope through it\n"
+  for at, piece in answer.pieces {
+    if piece.percent == 0 { continue }
+    force = @force(answer.real[at - 1] + answer.real[at])
+    through = piece.feed.abs() / answer.speeds[load]
+    text.add("{piece.start} n{piece.from} {piece.percent}% {force} {through} m\n")
+  }
+
+  text.add("The rope through a pulley is for each 1 m of lift.\n")
+  idle = answer.pieces.filter(piece => piece.percent > 0 and near(piece.feed, 0.0))
+  if idle.is_empty() { return text }
+  text + """
+    No rope runs through {idle.map(piece => piece.start).join(", ")}. A pulley that doesn't turn
+    is taken to have one tension on both sides, though friction can hold a difference.
+    """
+}
+
+fn Sketch.movement_table(self, answer: Answer) -> Text {
+  (_, heights) = @ending(answer)
+  var text = "Part Moves Per 1 m of lift Starts at At the reset\n"
+  for part in hauler..heights.size {
+    speed = answer.speeds[part] / answer.speeds[load]
+    way = if near(speed, 0.0) { "no" } else if speed > 0.0 { "up" } else { "down" }
+    row = "{way} {speed.abs()} m {@heights[part]} m"
+    text.add(
+      if part == hauler { "n{part}'s rope {row}\n" } else { "n{part} {row} {heights[part]} m\n" }
+    )
+  }
+
+  text
+}
+
+// A text's words, with each number as a word of its own, and without the lines under headings.
+fn words_of(text: Str) -> List<Text> {
+  spaced = text.replace(":", " : ").replace("%", " %")
+  spaced.words().filter(word => not word.starts_with("--")).map(word => Text(word))
+}
+
+// A number has to be right to within NOTES.md's rounding, and any other word has to be the same.
+fn reads_as(shown: Str, expected: Str, notation: Notation) -> Bool {
+  exact = expected.to_float() else return shown == expected
+  match notation {
+    :decimals => shown.to_float() is some(number)
+      and (number - exact).abs() <= min(0.005, exact.abs() * 0.05) + 1e-9
+    :fractions => {
+      (top, bottom) = shown.cut('/')
+      (top.to_int(), (bottom else "1").to_int()) is (some(a), some(b))
+        and near(F64(a) / F64(b), exact)
+    }
+  }
+}
+
+fn expect_handout(page: Str, expected: Str, notation: Notation) {
+  (_, some(body)) =
+    page.trim_suffix(handout.notice).cut_text("Not to scale.") else panic("no sketch in\n{page}")
+  (shown, wanted) = (words_of(body), words_of(expected))
+  if shown.size != wanted.size { panic("the model says\n{expected}\nin place of\n{page}") }
+  for at, word in shown {
+    if not reads_as(word, wanted[at], notation) {
+      panic("the model says {wanted[at]} in place of {word}, in\n{page}")
+    }
+  }
 }
 
 // Returns the program's verdict on a sketch, once it's been compared with the model's.
@@ -188,36 +413,48 @@ fn compare(drawn: Sketch) -> Text {
   expect_ratios(solution.real.tensions, solution.real.weight, answer.real)
 
   for anchor in 0..2 {
-    var up = 0.0, down = 0.0
-    for at, piece in pieces {
-      if piece.from != anchor and piece.to != anchor { continue }
-      is_up = (piece.from == anchor) == (piece.up > 0.0)
-      if is_up { up += answer.real[at] } else { down += answer.real[at] }
-    }
-
+    up = answer.pull_on(anchor, 1.0, answer.real)
+    down = answer.pull_on(anchor, -1.0, answer.real)
     found = anchors.load_on(rig, solution.real, anchor)
     expect_ratios([found.up, found.down], solution.real.weight, [up, down])
   }
 
   ending = reset.first(rig, solution.motion)
   meters = ratio(ending.time.length.mul(pulled), ending.time.speed) / 100.0
-  var heights = List.filled_by(drawn.heights.size, part => F64(drawn.heights[part]))
+  var heights = copy drawn.heights
   for part in load..heights.size { heights[part] += answer.speeds[part] * meters }
   for at, piece in pieces {
     room = piece.up * (heights[piece.to] - heights[piece.from])
     expect if ending.strands.has(at) { near(room, 0.0) } else { room > 1e-9 }
   }
 
-  expect handout.write(rig, :decimals).lower_ascii().count("safe") == 1
+  for notation in Notation.all {
+    page = handout.write(rig, notation)
+    expect page.lower_ascii().count("safe") == 1
+    expect_handout(page, drawn.handout(answer), notation)
+  }
+
   "solved"
 }
 
 test "random rigs are solved or refused as the model says" {
-  var rng = random.new(1), verdicts = Map<Text, Int>()
-  for _ in 0..20_000 { verdicts.increment(compare(sketch(edit rng))) }
+  set_time_limit(120s)
+  var rng = random.new(1), verdicts = Map<Text, Int>(), pages = List<Text>()
+  for _ in 0..20_000 {
+    drawn = sketch(edit rng)
+    verdicts.increment(compare(drawn))
+    if drawn.answer() is some(answer) { pages.push(drawn.handout(answer)) }
+  }
 
   // The sketches reach every verdict.
   expect verdicts.keys().sorted().join(" ")
     == "collapses jams load_stays locked mistake pushes rivals slack solved"
   expect verdicts["solved"] >= 1000
+
+  // They reach the handout's rarer lines too, and meetings at the same moment.
+  for words in ["n0 up", "n0 down", "unused", " meet ", "No rope runs", "n4 no", "n4 down"] {
+    expect pages.any(page => page.contains(words))
+  }
+
+  expect pages.any(page => page.count(" meets ") > 1)
 }
