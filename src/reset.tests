@@ -29,17 +29,14 @@ test "a part may reach the hauler first" {
 }
 
 test "separate meetings at the same moment are all named" {
+  (post, strands) = each<(Int, List<Text>)>((5, ["B to tree"]), (4, ["post to A", "B to tree"]))
   rig = rig_with([
-    "anchor post at 5 m",
+    "anchor post at {post} m",
     "block link at 2 m",
     "pulley A 90% on litter",
     "pulley B 90% on link",
     "rope first: post, A, link",
     "rope second: crew, B, tree",
   ])
-  expect ending(rig) == (["B to tree"], 400)
-
-  var tied = copy rig
-  tied.parts[3].height = 4
-  expect ending(tied) == (["post to A", "B to tree"], 400)
+  expect ending(rig) == (strands, 400)
 }

@@ -36,24 +36,80 @@ pub table Unit | label: Str | force_label: Str {
   kilonewtons  | "kN"       | "kN"
 }
 
-pub data Weight { amount: Number, unit: Unit }
+pub data Weight { amount: Number, unit: Unit } where amount > 0
 
-pub data Rig {
-  title: Text?,
-  parts: List<Part>,
+// Every Rig could be built, which the laws rely on. Whether it would work is the solver's question.
+pub type Rig {
+  pub readonly title: Text?,
+  pub readonly parts: List<Part>,
   // Rope by rope, in the order that each is threaded.
-  strands: List<Strand>,
-  load: Size,
-  weight: Weight,
-  hauler: Size,
+  pub readonly strands: List<Strand>,
+  pub readonly load: Size,
+  pub readonly weight: Weight,
+  pub readonly hauler: Size,
   // The strand that the hauler holds.
-  haul_strand: Size,
+  pub readonly haul_strand: Size,
 }
   where load < parts.size
     and hauler < parts.size
     and haul_strand < strands.size
     and strands[0].entry is none
     and strands.all(strand => strand.from < parts.size and strand.to < parts.size)
+  claim is_the_only(@parts, :load, @load), is_the_only(@parts, :hauler, @hauler)
+  claim is_threaded(@parts, @strands)
+  claim hauler_holds(@parts, @strands, @haul_strand)
+
+pub spec fn is_the_only(parts: [Part], role: Role, place: Int) -> Bool {
+  every index, part in parts { (part.role == role) == (index == place) }
+}
+
+// Each strand runs up or down. One that comes out of a pulley goes on from the strand before it,
+// as the same rope, and back the way that it came.
+pub spec fn is_threaded(parts: [Part], strands: [Strand]) -> Bool {
+  every index, strand in strands {
+    strand.from < parts.size
+      and strand.to < parts.size
+      and parts[strand.from].height != parts[strand.to].height
+      and (strand.entry is none or (index > 0 and turns_back(parts, strands[index - 1], strand)))
+  }
+}
+
+pub spec fn turns_back(parts: [Part], before: Strand, after: Strand) -> Bool {
+  before.to == after.from
+    and before.rope == after.rope
+    and is_above(parts, before.from, before.to) == is_above(parts, after.to, after.from)
+}
+
+pub spec fn is_above(parts: [Part], one: Size, other: Size) -> Bool {
+  one < parts.size and other < parts.size and parts[one].height > parts[other].height
+}
+
+// That strand ends at the hauler, and no other does. So the hauler carries no pulley.
+pub spec fn hauler_holds(parts: [Part], strands: [Strand], held: Size?) -> Bool {
+  every index, strand in strands {
+    (is_hauler(parts, strand.from) or is_hauler(parts, strand.to)) == (held == index)
+  }
+}
+
+spec fn is_hauler(parts: [Part], place: Size) -> Bool {
+  place < parts.size and parts[place].role is :hauler
+}
+
+pub fn Rig.new(
+  take title: Text?,
+  take parts: List<Part>,
+  take strands: List<Strand>,
+  load: Size,
+  weight: Weight,
+  hauler: Size,
+  haul_strand: Size,
+) -> Rig {
+  proved require load < parts.size, hauler < parts.size, haul_strand < strands.size
+  proved require is_the_only(parts, :load, load), is_the_only(parts, :hauler, hauler)
+  proved require is_threaded(parts, strands), hauler_holds(parts, strands, haul_strand)
+
+  Rig { title, parts, strands, load, weight, hauler, haul_strand }
+}
 
 // Returns 1 if the strand goes up from its start, and -1 if it goes down.
 pub fn Rig.direction(self, strand: Strand) -> Int {

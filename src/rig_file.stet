@@ -21,6 +21,16 @@ type Draft {
   strands: List<Strand> = [],
   haul_strand: Size? = none,
 }
+  claim at_most_one(@parts, :load), at_most_one(@parts, :hauler)
+  claim rig.is_threaded(@parts, @strands)
+  claim rig.hauler_holds(@parts, @strands, @haul_strand)
+  claim if @haul_strand is some(held) { held < @strands.size }
+
+spec fn at_most_one(parts: [Part], role: Role) -> Bool {
+  every one in 0..parts.size {
+    every other in 0..one { parts[one].role != role or parts[other].role != role }
+  }
+}
 
 pub fn parse(text: Str) -> Rig {
   var draft = Draft {}
@@ -111,6 +121,8 @@ fn Draft.read_rope(edit self, text: Str) {
 
   stops = names.map(name => @stop(name))
   for at, stop in stops {
+    invariant if 0 < at < stops.size { @can_run(rope, stops[at - 1], stops[at]) }
+
     is_end = at == 0 or at == stops.size - 1
     if at > 0 { @add_strand(rope, stops[at - 1], stop) }
     if @is_hauler(stop) and not is_end { fail @mistake("{stop.name} has to hold a rope's end") }
@@ -124,7 +136,22 @@ fn Draft.read_rope(edit self, text: Str) {
   }
 }
 
+// A strand can only come out of the pulley that the last one ran into, and has to turn back.
+spec fn Draft.can_run(self, rope: Str, from: Stop, to: Stop) -> Bool {
+  if from.pulley is none { return true }
+  last = @strands.last() else return false
+  (last.rope == rope and last.to == from.part)
+    and not is_between(@parts, last.from, from.part, to.part)
+}
+
+spec fn is_between(parts: [Part], one: Size, middle: Size, other: Size) -> Bool {
+  (rig.is_above(parts, one, middle) and rig.is_above(parts, middle, other))
+    or (rig.is_above(parts, other, middle) and rig.is_above(parts, middle, one))
+}
+
 fn Draft.add_strand(edit self, rope: Str, from: Stop, to: Stop) {
+  proved require @can_run(rope, from, to)
+
   if @height(from) == @height(to) {
     fail @mistake("{from.name} and {to.name} are at one height, so no rope can run between them")
   }
@@ -193,5 +220,5 @@ fn Draft.finish(self) -> Rig {
     fail Mistake { line: first.value, message: "no rope goes through pulley {first.key}" }
   }
 
-  Rig { title: @title, parts: @parts, strands: @strands, load, weight, hauler, haul_strand }
+  Rig(@title, @parts, @strands, load, weight, hauler, haul_strand)
 }
