@@ -56,7 +56,7 @@ pub type Rig {
     and strands[0].entry is none
     and strands.all(strand => strand.from < parts.size and strand.to < parts.size)
   claim is_the_only(@parts, :load, @load), is_the_only(@parts, :hauler, @hauler)
-  claim is_threaded(@parts, @strands)
+  claim is_threaded(@parts, @strands), pulleys_differ(@strands)
   claim hauler_holds(@parts, @strands, @haul_strand)
 
 pub spec fn is_the_only(parts: [Part], role: Role, place: Int) -> Bool {
@@ -84,6 +84,19 @@ pub spec fn is_above(parts: [Part], one: Size, other: Size) -> Bool {
   one < parts.size and other < parts.size and parts[one].height > parts[other].height
 }
 
+// No pulley has rope through it twice.
+pub spec fn pulleys_differ(strands: [Strand]) -> Bool {
+  every one in 0..strands.size {
+    every other in 0..one {
+      if strands[one].entry is some(pulley) { not comes_out_of(strands[other], pulley.name) }
+    }
+  }
+}
+
+pub spec fn comes_out_of(strand: Strand, name: Str) -> Bool {
+  strand.entry is some(pulley) and pulley.name == name
+}
+
 // That strand ends at the hauler, and no other does. So the hauler carries no pulley.
 pub spec fn hauler_holds(parts: [Part], strands: [Strand], held: Size?) -> Bool {
   every index, strand in strands {
@@ -106,7 +119,8 @@ pub fn Rig.new(
 ) -> Rig {
   proved require load < parts.size, hauler < parts.size, haul_strand < strands.size
   proved require is_the_only(parts, :load, load), is_the_only(parts, :hauler, hauler)
-  proved require is_threaded(parts, strands), hauler_holds(parts, strands, haul_strand)
+  proved require is_threaded(parts, strands), pulleys_differ(strands)
+  proved require hauler_holds(parts, strands, haul_strand)
 
   Rig { title, parts, strands, load, weight, hauler, haul_strand }
 }
@@ -120,6 +134,13 @@ pub fn Rig.direction(self, strand: Strand) -> Int {
 
 // Returns 1 if the hauler pulls upward, and -1 if downward.
 pub fn Rig.haul_direction(self) -> Int {
+  // The laws use this too, so it has its own claim: the hauler pulls away from the strand's far
+  // end.
+  spec held = @strands[@haul_strand]
+  spec far_end = if held.from == @hauler { held.to } else { held.from }
+  claim result == 1 or result == -1
+  claim result * (@parts[@hauler].height.units - @parts[far_end].height.units) > 0
+
   strand = @strands[@haul_strand]
   if strand.to == @hauler { @direction(strand) } else { -@direction(strand) }
 }

@@ -22,9 +22,19 @@ type Draft {
   haul_strand: Size? = none,
 }
   claim at_most_one(@parts, :load), at_most_one(@parts, :hauler)
-  claim rig.is_threaded(@parts, @strands)
+  claim rig.is_threaded(@parts, @strands), rig.pulleys_differ(@strands)
   claim rig.hauler_holds(@parts, @strands, @haul_strand)
   claim if @haul_strand is some(held) { held < @strands.size }
+  claim every name, stop in @stops { stop.name == name and is_named(stop) }
+  claim every strand in @strands {
+    if strand.entry is some(pulley) {
+      @stops.has(pulley.name) and not @empty_pulleys.has(pulley.name)
+    }
+  }
+
+spec fn is_named(stop: Stop) -> Bool {
+  if stop.pulley is some(pulley) { pulley.name == stop.name }
+}
 
 spec fn at_most_one(parts: [Part], role: Role) -> Bool {
   every one in 0..parts.size {
@@ -121,6 +131,7 @@ fn Draft.read_rope(edit self, text: Str) {
 
   stops = names.map(name => @stop(name))
   for at, stop in stops {
+    invariant every known in stops { is_named(known) and @stops.has(known.name) }
     invariant if 0 < at < stops.size { @can_run(rope, stops[at - 1], stops[at]) }
 
     is_end = at == 0 or at == stops.size - 1
@@ -136,11 +147,23 @@ fn Draft.read_rope(edit self, text: Str) {
   }
 }
 
+spec fn Draft.has_reached(self, rope: Str, from: Stop, to: Stop) -> Bool {
+  @strands.last() is some(last)
+    and last.rope == rope
+    and last.from == from.part
+    and last.to == to.part
+}
+
 // A strand can only come out of the pulley that the last one ran into, and has to turn back.
 spec fn Draft.can_run(self, rope: Str, from: Stop, to: Stop) -> Bool {
   if from.pulley is none { return true }
   last = @strands.last() else return false
-  (last.rope == rope and last.to == from.part)
+  last.rope == rope
+    and last.to == from.part
+    and is_named(from)
+    and @stops.has(from.name)
+    and not @empty_pulleys.has(from.name)
+    and (every strand in @strands { not rig.comes_out_of(strand, from.name) })
     and not is_between(@parts, last.from, from.part, to.part)
 }
 
@@ -151,6 +174,8 @@ spec fn is_between(parts: [Part], one: Size, middle: Size, other: Size) -> Bool 
 
 fn Draft.add_strand(edit self, rope: Str, from: Stop, to: Stop) {
   proved require @can_run(rope, from, to)
+  claim identical(@parts, old @parts), identical(@stops, old @stops)
+  claim if succeeds { @has_reached(rope, from, to) }
 
   if @height(from) == @height(to) {
     fail @mistake("{from.name} and {to.name} are at one height, so no rope can run between them")
@@ -165,6 +190,15 @@ fn Draft.add_strand(edit self, rope: Str, from: Stop, to: Stop) {
 }
 
 fn Draft.thread(edit self, before: Stop, pulley: Stop, after: Stop) {
+  claim identical(@parts, old @parts),
+    identical(@stops, old @stops),
+    identical(@strands, old @strands)
+  claim if succeeds { not is_between(@parts, before.part, pulley.part, after.part) }
+  claim if succeeds { not @empty_pulleys.has(pulley.name) }
+  claim if succeeds {
+    every strand in @strands { not rig.comes_out_of(strand, pulley.name) }
+  }
+
   if @empty_pulleys.swap_remove(pulley.name) is none {
     fail @mistake("pulley {pulley.name} already has a rope through it")
   }
@@ -182,12 +216,16 @@ fn is_name(word: Str) -> Bool {
 }
 
 fn Draft.add_stop(edit self, take stop: Stop) {
+  proved require is_named(stop)
+
   if not is_name(stop.name) { fail @mistake("a name can't have a comma or a colon in it") }
   if @stops.has(stop.name) { fail @mistake("the name {stop.name} is already taken") }
   @stops[stop.name] = stop
 }
 
 fn Draft.stop(self, name: Str) -> Stop {
+  claim if succeeds { is_named(result) and @stops.has(result.name) }
+
   @stops.get(name) else fail @mistake("no earlier line names a part or a pulley {name}")
 }
 
