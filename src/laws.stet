@@ -1,5 +1,6 @@
 // The laws of ropes and pulleys, stated for proofs and apart from the equations that the solver
-// builds. Every answer is checked against them before anyone sees it.
+// builds. Every answer is checked against them before anyone sees it. No check of one answer could
+// show that a rig wouldn't collapse, so that is proved of the solver itself.
 import big { Integer }
 import ./forces { Forces }
 import ./motion { Motion }
@@ -68,6 +69,23 @@ pub spec fn ropes_keep_length(rig: Rig, motion: Motion) -> Bool {
 
 pub spec fn anchors_stay(rig: Rig, motion: Motion) -> Bool {
   every part in 0..rig.parts.size { rig.parts[part].role.moves or at(motion.speeds, part) == 0 }
+}
+
+// The rig could move like this, with every rope taut, while the hauler holds still.
+pub spec fn slips(rig: Rig, motion: Motion) -> Bool {
+  motion.speeds.size == rig.parts.size
+    and ropes_keep_length(rig, motion)
+    and anchors_stay(rig, motion)
+    and at(motion.speeds, rig.hauler) == 0
+}
+
+pub spec fn is_loose(rig: Rig, part: Int) -> Bool {
+  any motion: Motion { slips(rig, motion) and at(motion.speeds, part) != 0 }
+}
+
+// This is so even if its forces balance, since the least nudge would set a loose part moving.
+pub spec fn would_collapse(rig: Rig) -> Bool {
+  any part in 0..rig.parts.size { is_loose(rig, part) }
 }
 
 // The side of a pulley that rope runs in from has the other side's tension, times the efficiency.

@@ -1,6 +1,4 @@
-import ./samples { example }
-
-fn numbers(values: [Int]) -> List<Integer> { values.map(value => Integer.from_int(value)) }
+import ./samples { example, integers }
 
 // Checks an answer for the Z-rig. Whatever isn't given is right.
 fn accepts(
@@ -10,8 +8,8 @@ fn accepts(
   weight: Int = 271,
   pulleys: Pulleys = :real,
 ) -> Bool {
-  motion = Motion { speeds: numbers(speeds), feeds: numbers(feeds) }
-  forces = Forces { tensions: numbers(tensions), weight: Integer.from_int(weight) }
+  motion = Motion { speeds: integers(speeds), feeds: integers(feeds) }
+  forces = Forces { tensions: integers(tensions), weight: Integer.from_int(weight) }
   check(example("z-rig"), motion, forces, pulleys)
 }
 

@@ -22,3 +22,5 @@ pub fn rig_with(lines: [Str]) -> Rig {
 pub fn ints(numbers: [Integer]) -> List<Int> {
   numbers.map(number => number.to_int() else panic("the samples' numbers are small"))
 }
+
+pub fn integers(values: [Int]) -> List<Integer> { values.map(value => Integer.from_int(value)) }

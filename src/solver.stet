@@ -12,6 +12,12 @@ pub fn solve(rig: Rig) -> Solution {
   claim if succeeds { laws.all_hold(rig, result.motion, result.ideal, :ideal) }
   claim if succeeds { laws.all_hold(rig, result.motion, result.real, :real) }
 
+  // A rig is refused as collapsing just when it would, and the refusal names just its loose parts.
+  claim (fails Refusal.collapses(_)) == laws.would_collapse(rig)
+  claim if fails Refusal.collapses(named) {
+    every part in 0..rig.parts.size { named.has(part) == laws.is_loose(rig, part) }
+  }
+
   // With perfect pulleys, effort times rope pulled equals load times lift.
   claim if succeeds {
     work.put_in(rig, result.motion, result.ideal) == work.got_out(rig, result.motion, result.ideal)

@@ -1,4 +1,5 @@
-import ./samples { example, rig_with }
+import big { Integer }
+import ./samples { example, integers, rig_with }
 
 fn verdict(rig: Rig) -> Text {
   _ = solve(rig) catch reason { return reason.explain(rig) }
@@ -72,4 +73,19 @@ test "friction jams a rig whose load has to drag its own rope through bad pulley
     "rope r: crew, A, B, C, litter",
   ])
   expect verdict(rig).starts_with("it works with perfect pulleys, but friction jams it.")
+}
+
+test "a rig that balances is still refused if a part is free to slide" {
+  rig = rig_with([
+    "block ring at 8 m",
+    "block slider at 4 m",
+    "pulley A 90% on ring",
+    "pulley B 90% on litter",
+    "rope loop: slider, A, B, slider",
+    "rope r: ring, crew",
+  ])
+  as_one = Motion { speeds: integers([0, 1, 1, 1, 1]), feeds: integers([0, 0, 0, 0]) }
+  balanced = Forces { tensions: integers([1, 1, 1, 2]), weight: Integer.from_int(2) }
+  expect laws.check(rig, as_one, balanced, :real)
+  expect solve(rig) fails :collapses([4])
 }
