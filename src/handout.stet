@@ -5,9 +5,10 @@ import unicode/wrapping
 import ./anchors
 import ./drawing
 import ./forces { Forces }
+import ./laws
 import ./ratio { Notation, Ratio }
 import ./reset { Reset }
-import ./rig { Number, Rig }
+import ./rig { Number, Pulley, Rig }
 import ./solver { Solution }
 
 const width = 76.0
@@ -22,17 +23,34 @@ pub const notice = """
   """
 
 type Page { rig: read Rig, solution: Solution, ending: Reset, notation: Notation }
+  claim laws.all_hold(@rig, @solution.motion, @solution.ideal, :ideal)
+  claim laws.all_hold(@rig, @solution.motion, @solution.real, :real)
+  claim reset.is_first(@rig, @solution.motion, @ending)
 
 // Fails with a Refusal if the rig doesn't work.
 pub fn write(rig: Rig, notation: Notation) -> Text {
   claim if succeeds { result.ends_with(notice) }
+  claim if succeeds { not laws.would_collapse(rig) }
+
+  // Every meeting at the reset has its sentence.
+  claim if succeeds {
+    Page(rig, notation) returns page
+      and every meeting in page.meetings() { result.contains(page.announce(meeting)) }
+  }
+
+  Page(rig, notation).body() + notice
+}
+
+fn Page.new(rig: Rig, notation: Notation) -> Page {
+  claim if succeeds { result.rig == rig }
 
   solution = solver.solve(rig)
-  page = Page { rig, ending: reset.first(rig, solution.motion), solution, notation }
-  page.body() + notice
+  Page { rig, ending: reset.first(rig, solution.motion), solution, notation }
 }
 
 fn Page.body(self) -> Text {
+  claim every meeting in @meetings() { result.contains(@announce(meeting)) }
+
   section(@rig.title else "What the pulleys really give", "\n{drawing.sketch(@rig)}", '=')
     + section("Advantage", @advantage())
     + section("First reset", @first_reset())
@@ -74,12 +92,14 @@ data Meeting {
 }
 
 fn Page.first_reset(self) -> Text {
+  claim every meeting in @meetings() { result.contains(@announce(meeting)) }
+
   var text = ""
-  for meeting in @meetings() {
-    lower = @side(meeting.lower, meeting.lower_pulleys)
-    upper = @side(meeting.upper, meeting.upper_pulleys)
-    verb = if meeting.lower_pulleys.size > 1 { "meet" } else { "meets" }
-    text.add(paragraph("{lower} {verb} {upper} at {@meters(@final_height(meeting.lower))}."))
+  meetings = @meetings()
+  for at, meeting in meetings {
+    invariant every done in meetings[..at] { text.contains(@announce(done)) }
+
+    text.add(@announce(meeting))
   }
 
   lift = @meters(@travel(@solution.motion.lift(@rig)))
@@ -91,10 +111,55 @@ fn Page.first_reset(self) -> Text {
   )
 }
 
+fn Page.announce(self, meeting: Meeting) -> Text {
+  lower = @side(meeting.lower, meeting.lower_pulleys)
+  upper = @side(meeting.upper, meeting.upper_pulleys)
+  verb = if meeting.lower_pulleys.size > 1 { "meet" } else { "meets" }
+  paragraph("{lower} {verb} {upper} at {@meters(@final_height(meeting.lower))}.")
+}
+
+// The meeting is between that strand's two ends, and names any pulley at either.
+spec fn Meeting.includes(self, rig: Rig, index: Size) -> Bool {
+  if index >= rig.strands.size { return false }
+  strand = rig.strands[index]
+  exit = if index + 1 < rig.strands.size { rig.strands[index + 1].entry } else { none }
+  if laws.rises(rig, index) {
+    (@lower, @upper) == (strand.from, strand.to)
+      and names(@lower_pulleys, strand.entry)
+      and names(@upper_pulleys, exit)
+  } else {
+    (@lower, @upper) == (strand.to, strand.from)
+      and names(@lower_pulleys, exit)
+      and names(@upper_pulleys, strand.entry)
+  }
+}
+
+spec fn names(listed: [Text], end: Pulley?) -> Bool {
+  if end is some(pulley) { listed.has(pulley.name) }
+}
+
 // Several strands may join the same two parts, and those make one meeting.
 fn Page.meetings(self) -> List<Meeting> {
+  // Every strand that has closed is in a meeting, and every meeting has one.
+  claim every index in @ending.strands {
+    any meeting in result { meeting.includes(@rig, index) }
+  }
+
+  claim every meeting in result {
+    any index in @ending.strands { meeting.includes(@rig, index) }
+  }
+
   var meetings = Map<(Size, Size), Meeting>()
-  for index in @ending.strands {
+  for at, index in @ending.strands {
+    invariant every pair, meeting in meetings { pair == (meeting.lower, meeting.upper) }
+    invariant every done in @ending.strands[..at] {
+      any _, meeting in meetings { meeting.includes(@rig, done) }
+    }
+
+    invariant every _, meeting in meetings {
+      any done in @ending.strands[..at] { meeting.includes(@rig, done) }
+    }
+
     strand = @rig.strands[index]
     (lower, below, upper, above) = if @rig.direction(strand) > 0 {
       (strand.from, strand.entry, strand.to, @rig.exit(index))
@@ -207,10 +272,18 @@ fn Page.movement(self) -> Text {
 
 // How far something at this speed goes before the reset, in meters.
 fn Page.travel(self, speed: Integer) -> Ratio {
+  claim result.equals(speed.value() * @ending.time.length.value(), 100 * @ending.time.speed.value())
+
   Ratio(speed.mul(@ending.time.length), @ending.time.speed.mul_int(100))
 }
 
 fn Page.final_height(self, part: Size) -> Ratio {
+  require part < @rig.parts.size
+  claim result.equals(
+    reset.height_at(@rig, @solution.motion, part, @ending.time),
+    100 * @ending.time.speed.value(),
+  )
+
   Ratio.of_number(@rig.parts[part].height)
     .plus(@travel(reset.place_speed(@rig, @solution.motion, part)))
 }

@@ -7,6 +7,10 @@ pub type Notation = decimals | fractions
 
 pub data Ratio { top: Integer, bottom: Integer } where not bottom.is_zero()
 
+pub spec fn Ratio.equals(self, top: Int, bottom: Int) -> Bool {
+  bottom != 0 and @top.value() * bottom == top * @bottom.value()
+}
+
 pub fn Ratio.new(take top: Integer, take bottom: Integer) -> Ratio { Ratio { top, bottom } }
 
 pub fn Ratio.of_number(number: Number) -> Ratio {

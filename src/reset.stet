@@ -17,14 +17,14 @@ spec fn drift(rig: Rig, motion: Motion, part: Int) -> Int {
 }
 
 // A part's height after that time, multiplied by `time.speed` to keep it whole.
-spec fn height_at(rig: Rig, motion: Motion, part: Int, time: Closing) -> Int {
+pub spec fn height_at(rig: Rig, motion: Motion, part: Int, time: Closing) -> Int {
   require 0 <= part < rig.parts.size
 
   rig.parts[part].height.units * time.speed.value() + drift(rig, motion, part) * time.length.value()
 }
 
 // How far a strand's upper end is then above its lower end, on the same scale.
-spec fn room_at(rig: Rig, motion: Motion, index: Int, time: Closing) -> Int {
+pub spec fn room_at(rig: Rig, motion: Motion, index: Int, time: Closing) -> Int {
   require 0 <= index < rig.strands.size
 
   strand = rig.strands[index]
@@ -32,18 +32,23 @@ spec fn room_at(rig: Rig, motion: Motion, index: Int, time: Closing) -> Int {
   if laws.rises(rig, index) { rise } else { -rise }
 }
 
+// Every strand starts with some room and loses it steadily, so none can have closed any sooner.
+pub spec fn is_first(rig: Rig, motion: Motion, ending: Reset) -> Bool {
+  ending.time.speed.value() > 0
+    and ending.time.length.value() > 0
+    // Nothing has run past what it's roped to.
+    and (every index in 0..rig.strands.size { room_at(rig, motion, index, ending.time) >= 0 })
+    // Something has met, and all that has is named.
+    and not ending.strands.is_empty()
+    and (every index in ending.strands { index < rig.strands.size })
+    and every index in 0..rig.strands.size {
+      ending.strands.has(index) == (room_at(rig, motion, index, ending.time) == 0)
+    }
+}
+
 pub fn first(rig: Rig, motion: Motion) -> Reset {
   require motion.speeds.size == rig.parts.size
-  claim result.time.speed.value() > 0 and result.time.length.value() >= 0
-
-  // Nothing has run past what it's roped to.
-  claim every index in 0..rig.strands.size { room_at(rig, motion, index, result.time) >= 0 }
-
-  // Something has met, and all that has is named.
-  claim not result.strands.is_empty()
-  claim every index in 0..rig.strands.size {
-    result.strands.has(index) == (room_at(rig, motion, index, result.time) == 0)
-  }
+  claim is_first(rig, motion, result)
 
   var closings = List<Closing>()
   for index in 0..rig.strands.size { closings.push(closing(rig, motion, index)) }
@@ -124,6 +129,7 @@ fn find_soonest(closings: [Closing]) -> Size? {
 }
 
 fn gone_at(closings: [Closing], time: Closing) -> List<Size> {
+  claim every index in result { index < closings.size }
   claim every index in 0..closings.size {
     result.has(index) == (margin(closings[index], time) == 0)
   }
