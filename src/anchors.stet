@@ -1,4 +1,4 @@
-// Adds up what the ropes do to an anchor.
+// Adds up what the ropes do to an anchor or a pulley.
 import big { Integer }
 import ./forces { Forces }
 import ./laws
@@ -31,4 +31,17 @@ pub fn load_on(rig: Rig, forces: Forces, anchor: Size) -> AnchorLoad {
   }
 
   AnchorLoad { up, down }
+}
+
+// Returns the force on the pulley that the strand at `index` comes out of. The rope turns back
+// there, so both its sides pull the same way.
+pub fn load_on_pulley(rig: Rig, forces: Forces, index: Size) -> Integer {
+  require forces.tensions.size == rig.strands.size, index < rig.strands.size
+  require rig.strands[index].entry is not none
+
+  spec carrier = rig.strands[index].from
+  spec upward = laws.pull(rig, forces, index - 1, carrier) + laws.pull(rig, forces, index, carrier)
+  claim result.value() == if laws.rises(rig, index) { upward } else { -upward }
+
+  forces.tensions[index - 1].add(forces.tensions[index])
 }

@@ -230,7 +230,7 @@ fn Page.pulleys(self) -> Text {
       pulley.name,
       @rig.parts[strand.from].name,
       "{@show(Ratio.of_number(Number.units(pulley.efficiency)))}%",
-      @force(real, real.tensions[index - 1].add(real.tensions[index])),
+      @force(real, anchors.load_on_pulley(@rig, real, index)),
       @meters(@per_lift(feed.abs())),
     ])
   }

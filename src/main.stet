@@ -22,7 +22,18 @@ table Outcome | exit_code: u8 {
 
 data Failure { outcome: Outcome, message: Text }
 
+// Nothing reaches standard output, apart from the help, but the handout of a rig that was accepted.
+claim never uses Stdout except [run, cli.read, cli.report]
+
 fn run(options: Options) {
+  claim never uses Stdout except [io.with_stdout]
+  claim before io.with_stdout(_) { handout.write returned _ }
+  claim if succeeds {
+    any rig_file.parse(_) returned parsed {
+      any handout.write(written, _) returned whole { written == parsed and io.printed() == whole }
+    }
+  }
+
   bytes = io.reader_or_stdin(options.file.path()).read_all() catch e {
     fail Failure { outcome: :bad_input, message: "{e}" }
   }

@@ -41,5 +41,11 @@ test ! -s out
 expect_exit 2 "$PROGRAM" missing
 expect_text err 'no such file or folder'
 
+expect_exit 3 sh -c '"$PROGRAM" z.rig > /dev/full'
+expect_text err 'the handout is incomplete'
+
+expect_exit 2 "$PROGRAM" --exactly z.rig
+test ! -s out
+
 expect_exit 0 "$PROGRAM" --help
 expect_text out usage
