@@ -7,6 +7,7 @@ import random
 import ./anchors
 import ./handout
 import ./ratio { Notation }
+import ./refusal { Refusal }
 import ./reset
 import ./rig_file
 import ./solver
@@ -189,6 +190,77 @@ fn Sketch.answer(self) -> Answer? {
   Answer { pieces, speeds, ideal, real: try tensions(pieces, @heights.size) }
 }
 
+// How many of the rows are independent, by Gram-Schmidt.
+fn rank(rows: [List<F64>]) -> Int {
+  var basis = List<List<F64>>()
+  for row in rows {
+    var rest = copy row
+    for axis in basis {
+      along = dot(rest, axis) / dot(axis, axis)
+      for at, edit entry in rest { entry -= along * axis[at] }
+    }
+
+    if dot(rest, rest) > 1e-9 { basis.push(rest) }
+  }
+
+  basis.size
+}
+
+fn dot(a: [F64], b: [F64]) -> F64 { List.filled_by(a.size, at => a[at] * b[at]).sum() }
+
+// A row that's 1 at one place, and 0 at the others.
+fn only(place: Int, size: Size) -> List<F64> {
+  List.filled_by(size, at => if at == place { 1.0 } else { 0.0 })
+}
+
+fn places_where(start: Size, end: Size, test: fn(Size) -> Bool) -> List<Size> {
+  List.filled_by(end - start, at => Size(start + at)).filter(place => test(place))
+}
+
+fn held_piece(pieces: [Piece]) -> Size {
+  pieces.find_where(piece => piece.from == hauler or piece.to == hauler)
+    else panic("every sketch has a rope to the hauler")
+}
+
+// Says why a sketch has no answer. All of it is worked out from the balance of forces, where the
+// program starts from the ropes' lengths.
+fn Sketch.refusal(self) -> Refusal {
+  pieces = @pieces()
+  rows = pulls(pieces, load, @heights.size)
+  spans = rows[0].size
+
+  // A part is loose if no tensions could resist a force on it alone.
+  loose = places_where(load, @heights.size, part => {
+    rank(rows[..part - load] + rows[part - load + 1..]) == rank(rows)
+  })
+
+  if not loose.is_empty() { return :collapses(loose) }
+
+  held = pieces[held_piece(pieces)].span
+  with_effort = rows + [only(held, spans)]
+  rivals = places_where(0, pieces.size, at => {
+    rank(with_effort + [only(pieces[at].span, spans)]) > rank(with_effort)
+  })
+
+  if not rivals.is_empty() { return :rivals(rivals) }
+
+  // With a span to spare, the ropes resist the hauler even with no load.
+  is_locked = spans > rows.size
+  solved = if is_locked {
+    cramer(with_effort, only(rows.size, spans))
+  } else {
+    cramer(rows, only(0, spans))
+  }
+
+  found = solved else panic("the rows are independent")
+  if near(found[held], 0.0) { return :load_stays }
+  pushing = places_where(0, pieces.size, at => sign(found[pieces[at].span]) < 0.0)
+  if not pushing.is_empty() { return :pushes(pushing) }
+  if is_locked { return :locked }
+  slack = places_where(0, pieces.size, at => near(found[pieces[at].span], 0.0))
+  if slack.is_empty() { :jams } else { :slack(slack) }
+}
+
 // The pulls on an anchor in one direction, which is 1 for up.
 fn Answer.pull_on(self, anchor: Size, direction: F64, found: [F64]) -> F64 {
   var total = 0.0
@@ -246,8 +318,7 @@ fn Sketch.force(self, share: F64) -> Text {
 
 // The ideal and the real effort, under a load of 1.
 fn Answer.efforts(self) -> (F64, F64) {
-  held = @pieces.find_where(piece => piece.from == hauler or piece.to == hauler)
-    else panic("every sketch has a rope to the hauler")
+  held = held_piece(@pieces)
   (@ideal[held], @real[held])
 }
 
@@ -403,6 +474,7 @@ fn compare(drawn: Sketch) -> Text {
   rig = rig_file.parse(drawn.describe())
   solution = solver.solve(rig) catch reason {
     expect drawn.answer() is none
+    expect reason == drawn.refusal()
     return "{reason}".cut('(').0
   }
 

@@ -52,6 +52,9 @@ test "a block that hangs with nothing on it is slack" {
 test "a rope between two anchors has no tension that can be worked out" {
   rig = rig_with(["anchor post at 5 m", "rope tie: tree, post", "rope r: litter, crew"])
   expect solve(rig) fails :rivals([0])
+  expect verdict(rig)
+    == "the tension here depends on stretch and on how tightly the rope was tied, so it can't be "
+      + "worked out: tie from tree to post. Describe only the ropes that are needed."
 }
 
 test "a load that's tied down is locked" {
@@ -62,6 +65,7 @@ test "a load that's tied down is locked" {
 test "hauling on something else doesn't move the load" {
   rig = rig_with(["block b at 3 m", "rope hang: tree, litter", "rope r: b, crew"])
   expect solve(rig) fails :load_stays
+  expect verdict(rig) == "hauling doesn't move the load."
 }
 
 test "friction jams a rig whose load has to drag its own rope through bad pulleys" {
