@@ -42,6 +42,26 @@ test "the hauler stays put, whichever way the rope is pulled" {
   expect shows(rig, ["crew meets runner at 12 m."])
 }
 
+test "a handout begins with its title and its sketch, and ends with the whole notice" {
+  rig = example("z-rig")
+  page = write(rig, each(Notation.all))
+  expect page.starts_with("Z-rig\n=====\n\n{drawing.sketch(rig)}\nAdvantage\n---------\n")
+  expect page.ends_with("""
+
+    FOR TEACHING ONLY. This handout does not certify any rig as safe.
+    It describes a steady haul on parallel ropes that have no weight or stretch.
+    It knows nothing of shock loads, edges, angles or the strength of any gear.
+    Loads differ when a rig is held or lowered. A progress capture, for one, can
+    put the whole load on its anchor.
+
+    """)
+}
+
+test "a rig with no title gets the program's" {
+  page = write(rig_with(["rope r: litter, crew"]), :decimals)
+  expect page.starts_with("What the pulleys really give\n")
+}
+
 test "safety is only mentioned to disclaim it" {
   page = write(example(each("z-rig", "compound-9", "piggyback")), each(Notation.all))
   expect page.contains("does not certify any rig as safe")

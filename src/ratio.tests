@@ -9,6 +9,8 @@ test "a ratio is shown as a decimal or in its lowest terms" {
     (10_000, 271, "36.90", "10000/271"),
     (2999, 1000, "3.00", "2999/1000"),
     (1, 8, "0.13", "1/8"),
+    (21, 200, "0.11", "21/200"),
+    (19, 200, "0.095", "19/200"),
     (1, 3000, "0.00033", "1/3000"),
     (1, 100, "0.01", "1/100"),
   )

@@ -50,6 +50,7 @@ test "a line that's written wrongly says how to write it" {
     ("pulley B 0.9 on tree", "write: pulley NAME 90% on PART"),
     ("rope tree, A, crew", "write: rope NAME: FIRST, NEXT, LAST"),
     ("rope main: tree A crew", "write: rope NAME: FIRST, NEXT, LAST"),
+    ("rope main: tree", "write: rope NAME: FIRST, NEXT, LAST"),
     ("rope main: tree,, crew", "write: rope NAME: FIRST, NEXT, LAST"),
     (
       "polea B",
@@ -92,6 +93,7 @@ test "a rig that can't be built is a mistake" {
       "6: a rope turns back at a pulley, so low and crew have to be both above or both below A",
     ),
     ("rope r: litter, crew", "4: no rope goes through pulley A"),
+    ("pulley B 90% on tree\nrope r: litter, crew", "4: no rope goes through pulley A"),
     ("rope r: tree, A, tree", "0: no rope ends at the hauler"),
   )
   expect mistake_after_parts(lines) == message

@@ -1,4 +1,5 @@
 import big { Integer }
+import ./rig_file
 import ./samples { example, integers, rig_with }
 
 fn verdict(rig: Rig) -> Text {
@@ -92,4 +93,26 @@ test "a rig that balances is still refused if a part is free to slide" {
   balanced = Forces { tensions: integers([1, 1, 1, 2]), weight: Integer.from_int(2) }
   expect laws.check(rig, as_one, balanced, :real)
   expect solve(rig) fails :collapses([4])
+}
+
+// Friction doubles the pull of the fall's end on the runner, which leaves the whip with exactly 0.
+test "a rope that friction leaves with no tension at all jams the rig" {
+  rig = rig_file.parse("""
+    anchor beam at 10 m
+    anchor floor at -2 m
+    load crate 100 kg at 0 m
+    block runner at 8 m
+    hauler crew at 7 m
+    pulley A 100% on floor
+    pulley B 100% on runner
+    pulley C 100% on crate
+    pulley D 50% on beam
+    pulley E 90% on beam
+    pulley F 90% on crate
+    rope fall: crew, A, B, C, D, runner
+    rope whip: runner, E, F, beam
+    """)
+  moving = motion.when_hauled(rig) else panic("the rig moves")
+  expect forces.when_hauled(rig, moving, :real) is some(real) and real.tensions[5].is_zero()
+  expect solve(rig) fails :jams
 }
