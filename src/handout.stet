@@ -95,12 +95,7 @@ fn Page.first_reset(self) -> Text {
   claim every meeting in @meetings() { result.contains(@announce(meeting)) }
 
   var text = ""
-  meetings = @meetings()
-  for at, meeting in meetings {
-    invariant every done in meetings[..at] { text.contains(@announce(done)) }
-
-    text.add(@announce(meeting))
-  }
+  for meeting in @meetings() { text.add(@announce(meeting)) }
 
   lift = @meters(@travel(@solution.motion.lift(@rig)))
   pulled = @meters(@travel(@solution.motion.rope_pulled(@rig)))
@@ -123,15 +118,15 @@ spec fn Meeting.includes(self, rig: Rig, index: Size) -> Bool {
   if index >= rig.strands.size { return false }
   strand = rig.strands[index]
   exit = if index + 1 < rig.strands.size { rig.strands[index + 1].entry } else { none }
-  if laws.rises(rig, index) {
-    (@lower, @upper) == (strand.from, strand.to)
-      and names(@lower_pulleys, strand.entry)
-      and names(@upper_pulleys, exit)
-  } else {
-    (@lower, @upper) == (strand.to, strand.from)
-      and names(@lower_pulleys, exit)
-      and names(@upper_pulleys, strand.entry)
-  }
+  (below, above) = if laws.rises(rig, index) { (strand.entry, exit) } else { (exit, strand.entry) }
+  (@lower, @upper) == lower_and_upper(rig, index)
+    and names(@lower_pulleys, below)
+    and names(@upper_pulleys, above)
+}
+
+spec fn lower_and_upper(rig: Rig, index: Size) -> (Size, Size) {
+  strand = rig.strands.get(index) else return (0, 0)
+  if laws.rises(rig, index) { (strand.from, strand.to) } else { (strand.to, strand.from) }
 }
 
 spec fn names(listed: [Text], end: Pulley?) -> Bool {
@@ -153,7 +148,7 @@ fn Page.meetings(self) -> List<Meeting> {
   for at, index in @ending.strands {
     invariant every pair, meeting in meetings { pair == (meeting.lower, meeting.upper) }
     invariant every done in @ending.strands[..at] {
-      any _, meeting in meetings { meeting.includes(@rig, done) }
+      meetings.get(lower_and_upper(@rig, done)) is some(meeting) and meeting.includes(@rig, done)
     }
 
     invariant every _, meeting in meetings {

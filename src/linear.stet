@@ -40,13 +40,7 @@ pub fn Equation.new(terms: [(Int, Size)]) -> Equation {
   }
 
   var equation = Equation {}
-  for at, (factor, unknown) in terms {
-    invariant every values: Values {
-      equation.total(values) == terms[..at].sum(term => term.0 * values.at(term.1))
-    }
-
-    equation.add(Integer.from_int(factor), unknown)
-  }
+  for (factor, unknown) in terms { equation.add(Integer.from_int(factor), unknown) }
 
   equation
 }
@@ -78,6 +72,7 @@ pub fn solutions(equations: [Equation], unknown_count: Size) -> List<List<Intege
 
   var pivots = Map<Size, Equation>()
   for at, equation in equations {
+    // The pivots keep their shape, and have just the solutions of the equations so far.
     invariant is_echelon(pivots)
     invariant every values: Values {
       solves_pivots(pivots, values) == solves(equations[..at], values)
@@ -88,11 +83,10 @@ pub fn solutions(equations: [Equation], unknown_count: Size) -> List<List<Intege
 
   var found = List<List<Integer>>()
   for free in 0..unknown_count {
-    invariant every each_one in found {
+    // What's been found solves the equations, and each free unknown so far has its own solution.
+    invariant covers(pivots, found, free) and every each_one in found {
       each_one.size == unknown_count and solves_pivots(pivots, values_of(each_one))
     }
-
-    invariant covers(pivots, found, free)
 
     if not pivots.has(free) { found.push(solution_with(free, pivots, unknown_count)) }
   }
@@ -127,7 +121,6 @@ fn file_under_first(edit pivots: Map<Size, Equation>, original: Equation) {
 
   var equation = copy original
   while equation.factors.keys().min() is some(first) {
-    invariant identical(pivots, old pivots)
     invariant every values: Values {
       if solves_pivots(pivots, values) {
         (equation.total(values) == 0) == (original.total(values) == 0)

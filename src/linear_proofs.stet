@@ -99,8 +99,6 @@ proof fn pivots_follow(pivots: Map<Size, Equation>, values: Values, start: Int) 
     pivots_follow(pivots, values, start + 1)
     prove every first, pivot in pivots {
       if first == start { values.at(start) == 0 }
-    } by {
-      only_first_counts(pivot, first, values)
     }
   }
 }
@@ -109,12 +107,6 @@ proof fn only_first_counts(equation: Equation, first: Size, values: Values) {
   require starts_at(equation, first)
   require every later in first + 1..values.numbers.size { values.at(later) == 0 }
   claim equation.total(values) == equation.factor_of(first) * values.at(first)
-
-  map_sum_without(
-    equation.factors.entry_list(),
-    first,
-    term => term.value.value() * values.at(term.key),
-  )
 }
 
 proof fn moved_total(equation: Equation, before: Values, after: Values, scale: Int, unknown: Size) {
@@ -123,8 +115,6 @@ proof fn moved_total(equation: Equation, before: Values, after: Values, scale: I
     == scale * equation.total(before) + equation.factor_of(unknown) * after.at(unknown)
 
   terms = equation.factors.entry_list()
-  map_sum_without(terms, unknown, term => term.value.value() * before.at(term.key))
-  map_sum_without(terms, unknown, term => term.value.value() * after.at(term.key))
   sum_scaled(
     map_without_key(terms, unknown),
     scale,

@@ -123,10 +123,6 @@ fn length_equations(rig: Rig) -> List<Equation> {
 
   var equations = List<Equation>()
   for index, part in rig.parts {
-    invariant every values: Values {
-      linear.solves(equations, values) == anchors_fit(rig, values, index)
-    }
-
     if not part.role.moves { equations.push(stays_zero(speed_unknown(rig, index))) }
   }
 
