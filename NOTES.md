@@ -9,7 +9,7 @@
 1. The forces on every moving part balance exactly.
 2. No rope stretches or shrinks, and each pulley loses just what its efficiency says, on the side that the rope runs in from.
 3. With perfect pulleys, effort times rope pulled equals load times lift. Real pulleys never do better.
-4. A rig that would collapse, or that needs a rope to push, is refused.
+4. A rig that would collapse, or that needs a rope to push, is refused. It would collapse if any part could move while the hauler holds still, even if the forces balance.
 5. The travel shown ends when the first pulleys meet, and all that meet then are named.
 6. An anchor's load counts every rope that pulls on it.
 7. No rig is ever called safe.
@@ -23,4 +23,5 @@
 - An anchor's pulls up and down are shown apart, and don't cancel.
 - A rope has to turn back at each pulley, each pulley takes just one rope, and a strand's two ends can't be at one height. The hauler holds just one rope's end, and no pulley.
 - Numbers are rounded to two places, or to two significant digits if that's finer. Only an exact number drops its trailing zeros, so 3.00 is not quite 3.
+- A title and names are printed in the author's own words, even if those say "safe". The notice still follows.
 - Names keep their case, so `P1` and `p1` differ.
