@@ -1,5 +1,6 @@
 // Works out a rig's tensions, from the balance of forces on each part that moves.
 import big { Integer }
+import ./laws
 import ./linear { Equation }
 import ./motion { Motion }
 import ./rig { Pulleys, Rig, perfect }
@@ -7,7 +8,12 @@ import ./rig { Pulleys, Rig, perfect }
 // These are all on one scale, and only their ratios mean anything.
 pub data Forces { tensions: List<Integer>, weight: Integer }
 
-pub fn Forces.effort(self, rig: Rig) -> Integer { @tensions[rig.haul_strand] }
+pub fn Forces.effort(self, rig: Rig) -> Integer {
+  // The solver's claims use this too, so it's tied to the tension that the laws give the hauler.
+  claim result.value() == laws.at(@tensions, rig.haul_strand)
+
+  @tensions[rig.haul_strand]
+}
 
 // Returns the tensions that keep the load moving steadily, or none unless just one set does. A
 // strand that would have to push gets a tension below 0.
