@@ -44,6 +44,17 @@ test "a description that can't be used exits with 2" with scenarios {
   })
 }
 
+test "a belay on the line after a comment isn't lost at a line separator" with scenarios {
+  with_tool(() => {
+    input = example_text("z-rig") + "# The belay\u{2028}rope belay: tree, litter\n"
+    expect run_command("-", input: input) == CommandResult {
+      exit_code: 2,
+      stderr: "pulleys: line 12: there's an unusual line break in this line. "
+        + "End each line with LF or CR LF\n",
+    }
+  })
+}
+
 test "a reader that goes away ends the tool with 141" with scenarios {
   with_tool(() => {
     process = start_command("z.rig")
