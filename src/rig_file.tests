@@ -1,3 +1,5 @@
+import ./samples { example, example_text }
+
 const parts = """
   anchor tree at 10 m
   load litter 100 kg at 0 m
@@ -33,6 +35,36 @@ test "a file typed in Chile is read" {
   expect rig.weight == Weight { amount: 1.5, unit: :kilonewtons }
   expect rig.parts.map(part => part.height.units) == [-225, 350]
   expect rig.haul_direction() == 1
+}
+
+// All that Unicode counts as the end of a line, from its annex 14.
+const line_breaks: List<Text> = [
+  "\n",
+  "\r\n",
+  "\r",
+  "\u{b}",
+  "\u{c}",
+  "\u{85}",
+  "\u{2028}",
+  "\u{2029}",
+]
+
+test "however a comment's line ends, the next is read, or else the mistake is on that line" {
+  lines = example_text("piggyback").lines()
+  (count, line_break) = (each(1..lines.size), each(line_breaks))
+  text = lines[..count].join("\n") + " # note" + line_break + lines[count..].join("\n")
+  rig = parse(text) catch mistake {
+    expect mistake.line == count and not line_break.ends_with("\n")
+    return
+  }
+
+  expect rig == example("piggyback")
+}
+
+test "a comment may hold anything but a line break" (note: Text) {
+  var comment = "#\u{200e}\t{note}"
+  for line_break in line_breaks { comment = comment.replace(line_break, "") }
+  expect parse(example_text("z-rig").replace("\n", "{comment}\n")) == example("z-rig")
 }
 
 test "a thousands separator is never taken for a decimal point" {
