@@ -24,4 +24,5 @@
 - A rope has to turn back at each pulley, each pulley takes just one rope, and a strand's two ends can't be at one height. The hauler holds just one rope's end, and no pulley.
 - Numbers are rounded to two places, or to two significant digits if that's finer. Only an exact number drops its trailing zeros, so 3.00 is not quite 3.
 - A title and names are printed in the author's own words, even if those say "safe". The notice still follows.
+- A line ends with LF or CR LF. Any other kind of line break is a mistake, even in a comment.
 - Names keep their case, so `P1` and `p1` differ.

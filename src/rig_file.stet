@@ -46,10 +46,22 @@ pub fn parse(text: Str) -> Rig {
   var draft = Draft {}
   for line in text.trim_prefix("\u{feff}").lines() {
     draft.line += 1
+    if line.chars.any(c => breaks_line(c)) {
+      fail draft.mistake(
+        "there's an unusual line break in this line. End each line with LF or CR LF"
+      )
+    }
+
     draft.read_line(unicode.nfc(line.cut('#').0))
   }
 
   draft.finish()
+}
+
+// Some editors begin a new line at these, and others don't. So after a `#`, there's no telling
+// whether what follows was meant as more of the comment or as part of the rig.
+fn breaks_line(c: Char) -> Bool {
+  c is '\r' | '\u{b}' | '\u{c}' | '\u{85}' | '\u{2028}' | '\u{2029}'
 }
 
 fn Draft.mistake(self, take message: Text) -> Mistake { Mistake { line: @line, message } }
