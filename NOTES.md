@@ -1,6 +1,10 @@
 # Notes
 
 ## Open questions
+- **Should a rope that's left out as slack be able to end a haul?** Today it can't, so the travel shown can be too long. If the main line of examples/piggyback.rig had its progress capture at 5 m, the grab would reach it after 2 m of lift, but the handout says 4.5 m. The alternative is a way to describe a slack rope, which would count only toward the reset.
+- **Should a title that says "safe" be refused?** Titles and names are printed in the author's own words, so a handout can be headed "Certified SAFE for live loads". The notice still follows. A list of banned words would miss some, and would refuse "Is this safe?" or "cuerda de seguro". The alternative is to repeat the notice under the title.
+- **Should `#` begin a comment in a title?** It does, so `title Ejercicio #3` is headed "Ejercicio", with no warning. The alternative is that a title runs to the end of its line, and can have no comment.
+- **Should a plate on two fixed legs be solved?** It's refused, since only stretch decides each leg's share. One sling that slides through a carabiner is solved. The alternative is to solve the rest of the rig, and give just the two legs' total.
 - **What about a rope that's rigged but slack,** such as a belay, or the main line behind a piggyback's grip? If it stayed taut it would have to push, so the rig is refused, and the message says which rope to leave out. Dropping it silently could hide a mistake in the rig.
 - **What does an efficiency mean?** It's taken as in the T-method: at 90%, the side that the rope runs in from has 0.9 of the tension of the side that it's drawn out to.
 - **Should the handout be in Spanish?** The spec is in English, so the keywords and the handout are too. Titles and names may be in any language, and a decimal comma is accepted.
@@ -23,6 +27,5 @@
 - An anchor's pulls up and down are shown apart, and don't cancel.
 - A rope has to turn back at each pulley, each pulley takes just one rope, and a strand's two ends can't be at one height. The hauler holds just one rope's end, and no pulley.
 - Numbers are rounded to two places, or to two significant digits if that's finer. Only an exact number drops its trailing zeros, so 3.00 is not quite 3.
-- A title and names are printed in the author's own words, even if those say "safe". The notice still follows.
 - A line ends with LF or CR LF. Any other kind of line break is a mistake, even in a comment.
 - Names keep their case, so `P1` and `p1` differ.
