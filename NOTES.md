@@ -2,12 +2,8 @@
 
 ## Open questions
 - **Should a rope that's left out as slack be able to end a haul?** Today it can't, so the travel shown can be too long. If the main line of examples/piggyback.rig had its progress capture at 5 m, the grab would reach it after 2 m of lift, but the handout says 4.5 m. The alternative is a way to describe a slack rope, which would count only toward the reset.
-- **Should a title that says "safe" be refused?** Titles and names are printed in the author's own words, so a handout can be headed "Certified SAFE for live loads". The notice still follows. A list of banned words would miss some, and would refuse "Is this safe?" or "cuerda de seguro". The alternative is to repeat the notice under the title.
 - **Should `#` begin a comment in a title?** It does, so `title Ejercicio #3` is headed "Ejercicio", with no warning. The alternative is that a title runs to the end of its line, and can have no comment.
-- **Should a plate on two fixed legs be solved?** It's refused, since only stretch decides each leg's share. One sling that slides through a carabiner is solved. The alternative is to solve the rest of the rig, and give just the two legs' total.
 - **What about a rope that's rigged but slack,** such as a belay, or the main line behind a piggyback's grip? If it stayed taut it would have to push, so the rig is refused, and the message says which rope to leave out. Dropping it silently could hide a mistake in the rig.
-- **What does an efficiency mean?** It's taken as in the T-method: at 90%, the side that the rope runs in from has 0.9 of the tension of the side that it's drawn out to.
-- **Should the handout be in Spanish?** The spec is in English, so the keywords and the handout are too. Titles and names may be in any language, and a decimal comma is accepted.
 
 ## Rules that must always hold
 1. The forces on every moving part balance exactly.
@@ -16,10 +12,13 @@
 4. A rig that would collapse, or that needs a rope to push, is refused. It would collapse if any part could move while the hauler holds still, even if the forces balance.
 5. The travel shown ends when the first pulleys meet, and all that meet then are named.
 6. An anchor's load counts every rope that pulls on it.
-7. No rig is ever called safe.
+7. The program never calls a rig safe. Titles and names are the author's own words, and are printed even if they say "safe". The notice always follows.
 
 ## Other rules
 - A rig is also refused if it's locked, if hauling doesn't move the load, if some rope carries no tension, if friction jams it, or if ropes share a load in a way that only their stretch would decide, as two slings side by side do.
+- A plate on two fixed legs is refused for that last reason. One sling that slides through a carabiner is solved.
+- An efficiency is taken as in the T-method: at 90%, the side that the rope runs in from has 0.9 of the tension of the side that it's drawn out to.
+- The keywords and the handout are in English. Titles and names may be in any language.
 - Only hauling is solved, at a steady speed. Holding and lowering aren't.
 - Ropes, pulleys and grips have no weight or size, and a grip never slips.
 - Two parts meet only if a strand joins them. So a rope that's left out as slack can't end a haul. A part that reaches the hauler does end it.

@@ -68,6 +68,12 @@ test "safety is only mentioned to disclaim it" {
   expect page.lower_ascii().count("safe") == 1
 }
 
+test "a title or a name that says safe is printed, and the notice still follows" {
+  page = write(rig_with(["title Certified SAFE", "rope safe: litter, crew"]), :decimals)
+  expect page.starts_with("Certified SAFE\n") and page.contains("\nsafe  litter to crew")
+  expect page.ends_with(notice)
+}
+
 // These follow from the tensions that forces.tests counts by the T-method.
 test "the tables of a complex 5:1" {
   expect write(example("complex-5"), :decimals).contains("""

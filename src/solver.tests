@@ -58,6 +58,18 @@ test "a rope between two anchors has no tension that can be worked out" {
       + "worked out: tie from tree to post. Describe only the ropes that are needed."
 }
 
+test "a plate on two fixed legs is refused, since only stretch decides each leg's share" {
+  rig = rig_with([
+    "anchor post at 11 m",
+    "block plate at 8 m",
+    "pulley P 90% on litter",
+    "rope left: tree, plate",
+    "rope right: post, plate",
+    "rope r: plate, P, crew",
+  ])
+  expect solve(rig) fails :rivals([0, 1])
+}
+
 test "a load that's tied down is locked" {
   rig = rig_with(["anchor floor at -2 m", "rope tie: floor, litter", "rope r: litter, crew"])
   expect verdict(rig) == "it's locked. The hauler can't pull in any rope."
