@@ -55,6 +55,13 @@ test "a belay on the line after a comment isn't lost at a line separator" with s
   })
 }
 
+test "a title keeps its number" with scenarios {
+  with_tool(() => {
+    input = example_text("z-rig").replace("title Z-rig", "title Ejercicio #3")
+    expect run_command("-", input: input).stdout.lines()[..2] == ["Ejercicio #3", "============"]
+  })
+}
+
 test "a reader that goes away ends the tool with 141" with scenarios {
   with_tool(() => {
     process = start_command("z.rig")
