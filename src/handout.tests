@@ -57,6 +57,30 @@ test "a handout begins with its title and its sketch, and ends with the whole no
     """)
 }
 
+// A title's line is either a mistake, or else all its words are the heading.
+fn expect_whole_title(keyword: Str, title: Str) {
+  words = unicode.words(unicode.nfc(title)).join(" ")
+  is_allowed =
+    not words.is_empty() and title.chars.all(c => c == '\t' or not c.is_unsafe_to_print())
+  rig = rig_with(["rope r: litter, crew", "{keyword}{title}"]) catch mistake {
+    expect mistake.line == 5 and not is_allowed
+    return
+  }
+
+  expect write(rig, :decimals).lines()[0] == words and is_allowed
+}
+
+test "no character cuts a title short, wherever it stands" {
+  c = Char(u8(each(0..256)))
+  if c == '\n' { return }
+  keyword = each("title ", " \ttitle\t", "\u{a0}title\u{a0}")
+  expect_whole_title(keyword, each("{c}", "{c}3", "No{c}3", "No {c} 3", "No {c}", "No #3 {c}  4"))
+}
+
+test "a title is printed whole, or else it's a mistake" (pieces: List<Text>) {
+  expect_whole_title("title ", pieces.join(each(" ", "#")).replace("\n", ""))
+}
+
 test "a rig with no title gets the program's" {
   page = write(rig_with(["rope r: litter, crew"]), :decimals)
   expect page.starts_with("What the pulleys really give\n")
