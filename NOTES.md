@@ -2,7 +2,6 @@
 
 ## Open questions
 - **Should a rope that's left out as slack be able to end a haul?** Today it can't, so the travel shown can be too long. If the main line of examples/piggyback.rig had its progress capture at 5 m, the grab would reach it after 2 m of lift, but the handout says 4.5 m. The alternative is a way to describe a slack rope, which would count only toward the reset.
-- **Should `#` begin a comment in a title?** It does, so `title Ejercicio #3` is headed "Ejercicio", with no warning. The alternative is that a title runs to the end of its line, and can have no comment.
 - **What about a rope that's rigged but slack,** such as a belay, or the main line behind a piggyback's grip? If it stayed taut it would have to push, so the rig is refused, and the message says which rope to leave out. Dropping it silently could hide a mistake in the rig.
 
 ## Rules that must always hold
@@ -27,4 +26,5 @@
 - A rope has to turn back at each pulley, each pulley takes just one rope, and a strand's two ends can't be at one height. The hauler holds just one rope's end, and no pulley.
 - Numbers are rounded to two places, or to two significant digits if that's finer. Only an exact number drops its trailing zeros, so 3.00 is not quite 3.
 - A line ends with LF or CR LF. Any other kind of line break is a mistake, even in a comment.
+- The rules for a title apply to all of its line, even after a `#`: it has no control characters, and each run of spaces is printed as one. `title#3` is a mistake, since its first word isn't `title`.
 - Names keep their case, so `P1` and `p1` differ.

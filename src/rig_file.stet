@@ -52,10 +52,15 @@ pub fn parse(text: Str) -> Rig {
       )
     }
 
-    draft.read_line(unicode.nfc(line.cut('#').0))
+    draft.read_line(unicode.nfc(without_comment(line)))
   }
 
   draft.finish()
+}
+
+// A title runs to the end of its line, so that it can be "Ejercicio #3".
+fn without_comment(line: Str) -> Str {
+  if unicode.words(line).first() == "title" { line } else { line.cut('#').0 }
 }
 
 // Some editors begin a new line at these, and others don't. So after a `#`, there's no telling

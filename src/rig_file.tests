@@ -31,7 +31,7 @@ test "a file typed in Chile is read" {
     "\u{feff}title Polipasto  1:1 # en clase\r\n\r\nload cami\u{f3}n 1,5 kN at -2,25 m\r\n"
       + "\thauler Compañía at 3.5 m\r\nrope línea : Compañía,camio\u{301}n\r\n"
   )
-  expect rig.title == "Polipasto 1:1"
+  expect rig.title == "Polipasto 1:1 # en clase"
   expect rig.weight == Weight { amount: 1.5, unit: :kilonewtons }
   expect rig.parts.map(part => part.height.units) == [-225, 350]
   expect rig.haul_direction() == 1
@@ -58,13 +58,21 @@ test "however a comment's line ends, the next is read, or else the mistake is on
     return
   }
 
-  expect rig == example("piggyback")
+  // On the title's line, the note is more of the title.
+  title = if count == 1 { "{lines[0]} # note" } else { lines[0] }
+  expect rig == parse("{title}\n{lines[1..].join("\n")}")
 }
 
 test "a comment may hold anything but a line break" (note: Text) {
   var comment = "#\u{200e}\t{note}"
   for line_break in line_breaks { comment = comment.replace(line_break, "") }
-  expect parse(example_text("z-rig").replace("\n", "{comment}\n")) == example("z-rig")
+  (title, some(rest)) = example_text("z-rig").cut('\n') else panic("the title has its own line")
+  expect parse("{title}\n{rest.replace("\n", "{comment}\n")}") == example("z-rig")
+}
+
+test "a line has a comment unless its first word is title" {
+  line = each("# title a", "#title a", "block title at 1 m # title a")
+  expect parse("{parts}\n{line}\nrope r: tree, A, crew").title is none
 }
 
 test "a thousands separator is never taken for a decimal point" {
@@ -78,6 +86,7 @@ test "a line that's written wrongly says how to write it" {
     ("anchor post 3 m", "write: anchor NAME at 2 m"),
     ("grip g at 3 ft", "write: grip NAME at 2 m"),
     ("title", "write: title WORDS"),
+    ("title#3", "write: title WORDS"),
     ("load x at 3 m", "write: load NAME 100 kg at 0 m"),
     ("pulley B 0.9 on tree", "write: pulley NAME 90% on PART"),
     ("rope tree, A, crew", "write: rope NAME: FIRST, NEXT, LAST"),
