@@ -42,22 +42,26 @@ pub data Weight { amount: Number, unit: Unit } where amount > 0
 pub type Rig {
   pub readonly title: Text?,
   pub readonly parts: List<Part>,
-  // Rope by rope, in the order that each is threaded.
+  // The loaded strands, rope by rope, in the order that each is threaded.
   pub readonly strands: List<Strand>,
   pub readonly load: Size,
   pub readonly weight: Weight,
   pub readonly hauler: Size,
   // The strand that the hauler holds.
   pub readonly haul_strand: Size,
+  // This is private so that package.stet can keep it from the solver.
+  slack: List<Strand>,
 }
   where load < parts.size
     and hauler < parts.size
     and haul_strand < strands.size
     and strands[0].entry is none
     and strands.all(strand => strand.from < parts.size and strand.to < parts.size)
+    and slack.all(strand => strand.from < parts.size and strand.to < parts.size)
   claim is_the_only(@parts, :load, @load), is_the_only(@parts, :hauler, @hauler)
   claim is_threaded(@parts, @strands), pulleys_differ(@strands)
   claim hauler_holds(@parts, @strands, @haul_strand)
+  claim can_hang_slack(@parts, @slack)
 
 pub spec fn is_the_only(parts: [Part], role: Role, place: Int) -> Bool {
   every index, part in parts { (part.role == role) == (index == place) }
@@ -104,6 +108,16 @@ pub spec fn hauler_holds(parts: [Part], strands: [Strand], held: Size?) -> Bool 
   }
 }
 
+// A slack strand runs up or down too, but has no pulley and doesn't reach the hauler.
+pub spec fn can_hang_slack(parts: [Part], slack: [Strand]) -> Bool {
+  every strand in slack {
+    (is_above(parts, strand.from, strand.to) or is_above(parts, strand.to, strand.from))
+      and strand.entry is none
+      and not is_hauler(parts, strand.from)
+      and not is_hauler(parts, strand.to)
+  }
+}
+
 spec fn is_hauler(parts: [Part], place: Size) -> Bool {
   place < parts.size and parts[place].role is :hauler
 }
@@ -116,14 +130,18 @@ pub fn Rig.new(
   weight: Weight,
   hauler: Size,
   haul_strand: Size,
+  take slack: List<Strand>,
 ) -> Rig {
   proved require load < parts.size, hauler < parts.size, haul_strand < strands.size
   proved require is_the_only(parts, :load, load), is_the_only(parts, :hauler, hauler)
   proved require is_threaded(parts, strands), pulleys_differ(strands)
-  proved require hauler_holds(parts, strands, haul_strand)
+  proved require hauler_holds(parts, strands, haul_strand), can_hang_slack(parts, slack)
 
-  Rig { title, parts, strands, load, weight, hauler, haul_strand }
+  Rig { title, parts, strands, load, weight, hauler, haul_strand, slack }
 }
+
+// The strands of the ropes that are rigged but never take load, in the order described.
+pub fn Rig.slack_strands(self) -> [Strand] { @slack }
 
 // Returns 1 if the strand goes up from its start, and -1 if it goes down.
 pub fn Rig.direction(self, strand: Strand) -> Int {

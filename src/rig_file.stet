@@ -20,10 +20,11 @@ type Draft {
   ropes: Set<Text> = Set(),
   strands: List<Strand> = [],
   haul_strand: Size? = none,
+  slack: List<Strand> = [],
 }
   claim at_most_one(@parts, :load), at_most_one(@parts, :hauler)
   claim rig.is_threaded(@parts, @strands), rig.pulleys_differ(@strands)
-  claim rig.hauler_holds(@parts, @strands, @haul_strand)
+  claim rig.hauler_holds(@parts, @strands, @haul_strand), rig.can_hang_slack(@parts, @slack)
   claim if @haul_strand is some(held) { held < @strands.size }
   claim every name, stop in @stops { stop.name == name and is_named(stop) }
   claim every strand in @strands {
@@ -83,9 +84,10 @@ fn Draft.read_line(edit self, line: Str) {
     "load" => @read_load(words[1..])
     "pulley" => @read_pulley(words[1..])
     "rope" => @read_rope(words[1..].join(" "))
+    "slack" => @read_slack(words[1..].join(" "))
     else => {
       role = Role.from_name(keyword) else fail @mistake(
-        "a line begins with title, anchor, load, grip, block, hauler, pulley or rope, not {keyword}"
+        "a line begins with title, anchor, load, grip, block, hauler, pulley, rope or slack, not {keyword}"
       )
       [_, name, "at", height, "m"] = words else fail @mistake("write: {keyword} NAME at 2 m")
       @add_part(name, role, height)
@@ -134,8 +136,9 @@ fn Draft.read_pulley(edit self, words: [Str]) {
   @empty_pulleys[name] = @line
 }
 
-fn Draft.read_rope(edit self, text: Str) {
-  usage = "write: rope NAME: FIRST, NEXT, LAST"
+// Reads a rope's name, which no other may then have, and the stops on its way.
+fn Draft.read_way(edit self, keyword: Str, text: Str) -> (Text, List<Stop>) {
+  usage = "write: {keyword} NAME: FIRST, NEXT, LAST"
   (label, some(way)) = text.cut(':') else fail @mistake(usage)
   rope = label.trim()
   names = way.split(',').map(name => name.trim())
@@ -145,8 +148,11 @@ fn Draft.read_rope(edit self, text: Str) {
 
   if @ropes.has(rope) { fail @mistake("there's already a rope named {rope}") }
   @ropes.add(rope)
+  (rope, names.map(name => @stop(name)))
+}
 
-  stops = names.map(name => @stop(name))
+fn Draft.read_rope(edit self, text: Str) {
+  (rope, stops) = @read_way("rope", text)
   for at, stop in stops {
     invariant every known in stops { is_named(known) and @stops.has(known.name) }
     invariant if 0 < at < stops.size { @can_run(rope, stops[at - 1], stops[at]) }
@@ -161,6 +167,32 @@ fn Draft.read_rope(edit self, text: Str) {
     }
 
     @thread(stops[at - 1], stop, stops[at + 1])
+  }
+}
+
+fn Draft.read_slack(edit self, text: Str) {
+  (rope, stops) = @read_way("slack", text)
+  for stop in stops {
+    if @is_hauler(stop) {
+      fail @mistake("a slack rope can't list the hauler, {stop.name}")
+    }
+
+    if stop.pulley is not none {
+      part = @parts[stop.part].name
+      fail @mistake("a slack rope can't list pulley {stop.name}. If it passes there, write {part}")
+    }
+  }
+
+  for at in 1..stops.size {
+    (from, to) = (stops[at - 1], stops[at])
+    @check_apart(from, to)
+    @slack.push(Strand { rope, from: from.part, to: to.part, entry: none })
+  }
+}
+
+fn Draft.check_apart(self, from: Stop, to: Stop) {
+  if @height(from) == @height(to) {
+    fail @mistake("{from.name} and {to.name} are at one height, so no rope can run between them")
   }
 }
 
@@ -194,10 +226,7 @@ fn Draft.add_strand(edit self, rope: Str, from: Stop, to: Stop) {
   claim identical(@parts, old @parts), identical(@stops, old @stops)
   claim if succeeds { @has_reached(rope, from, to) }
 
-  if @height(from) == @height(to) {
-    fail @mistake("{from.name} and {to.name} are at one height, so no rope can run between them")
-  }
-
+  @check_apart(from, to)
   if @is_hauler(from) or @is_hauler(to) {
     if @haul_strand is not none { fail @mistake("the hauler can hold only one rope's end") }
     @haul_strand = @strands.size
@@ -275,5 +304,5 @@ fn Draft.finish(self) -> Rig {
     fail Mistake { line: first.value, message: "no rope goes through pulley {first.key}" }
   }
 
-  Rig(@title, @parts, @strands, load, weight, hauler, haul_strand)
+  Rig(@title, @parts, @strands, load, weight, hauler, haul_strand, @slack)
 }

@@ -26,6 +26,17 @@ test "a rope becomes strands, each with the pulley that it comes out of" {
   expect rig.haul_direction() == 1
 }
 
+test "a slack rope joins each two neighbors, and may come before or after a loaded one" {
+  (slack, loaded) = ("slack belay : litter,tree , post # tended", "rope main: tree, A, crew")
+  lines = each("{slack}\n{loaded}", "{loaded}\n{slack}")
+  rig = parse("{parts}\nanchor post at 5 m\n{lines}")
+  expect rig.slack_strands() == [
+    Strand { rope: "belay", from: 1, to: 0, entry: none },
+    Strand { rope: "belay", from: 0, to: 3, entry: none },
+  ]
+  expect rig.strands == parse("{parts}\n{loaded}").strands and rig.haul_strand == 1
+}
+
 test "a file typed in Chile is read" {
   rig = parse(
     "\u{feff}title Polipasto  1:1 # en clase\r\n\r\nload cami\u{f3}n 1,5 kN at -2,25 m\r\n"
@@ -95,7 +106,7 @@ test "a line that's written wrongly says how to write it" {
     ("rope main: tree,, crew", "write: rope NAME: FIRST, NEXT, LAST"),
     (
       "polea B",
-      "a line begins with title, anchor, load, grip, block, hauler, pulley or rope, not polea",
+      "a line begins with title, anchor, load, grip, block, hauler, pulley, rope or slack, not polea",
     ),
     ("title \u{1b}[2J", "there's a control character in this line"),
     ("block a,b at 1 m", "a name can't have a comma or a colon in it"),
@@ -138,6 +149,40 @@ test "a rig that can't be built is a mistake" {
     ("rope r: tree, A, tree", "0: no rope ends at the hauler"),
   )
   expect mistake_after_parts(lines) == message
+}
+
+test "a mistake in a slack rope names what's at fault" {
+  (lines, message) = each(
+    (
+      "slack s: litter, A, tree",
+      "5: a slack rope can't list pulley A. If it passes there, write litter",
+    ),
+    ("slack s: tree, A", "5: a slack rope can't list pulley A. If it passes there, write litter"),
+    ("slack s: crew, tree", "5: a slack rope can't list the hauler, crew"),
+    ("slack s: litter, tree, crew", "5: a slack rope can't list the hauler, crew"),
+    ("slack s: tree, post\nanchor post at 5 m", "5: no earlier line names a part or a pulley post"),
+    ("slack s: tree, tree", "5: tree and tree are at one height, so no rope can run between them"),
+    (
+      "anchor post at 10 m\nslack s: litter, tree, post",
+      "6: tree and post are at one height, so no rope can run between them",
+    ),
+    ("rope r: tree, A, crew\nslack r: tree, litter", "6: there's already a rope named r"),
+    ("slack r: tree, litter\nrope r: tree, A, crew", "6: there's already a rope named r"),
+    ("slack r: tree, litter\nslack r: litter, tree", "6: there's already a rope named r"),
+  )
+  expect mistake_after_parts(lines) == message
+}
+
+test "a slack rope needs a name and two parts" {
+  line = each(
+    "slack",
+    "slack s:",
+    "slack s: tree",
+    "slack s: tree,",
+    "slack : tree, litter",
+    "slack tree, litter",
+  )
+  expect mistake_after_parts(line) == "5: write: slack NAME: FIRST, NEXT, LAST"
 }
 
 expect mistake_in("") == "0: the rig has no load"
