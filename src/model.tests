@@ -18,7 +18,17 @@ const load = 3
 
 // A stop at 0 percent is a fastening.
 data Stop { part: Size, percent: Int }
-data Sketch { heights: List<F64>, ropes: List<List<Stop>>, weight: F64, unit: Text }
+
+data Sketch {
+  heights: List<F64>,
+  ropes: List<List<Stop>>,
+  weight: F64,
+  unit: Text,
+  // The heights of more anchors, which come after the other parts and have no loaded rope.
+  posts: List<F64> = [],
+  // The parts along each slack rope.
+  slack: List<List<Size>> = [],
+}
 
 // A straight piece of rope, whose tension is `share` times that of the first piece in its span.
 data Piece {
@@ -71,6 +81,32 @@ fn sketch(edit rng: random.Rng) -> Sketch {
   }
 }
 
+fn Sketch.add_slack(edit self, edit rng: random.Rng) {
+  // The posts stand at the same steps of height as the other parts, so that meetings can tie.
+  step = (@heights[0] - @heights[load]) / 10.0
+  for _ in 0..rng.below(3) { @posts.push(@heights[load] + step * F64(rng.below(13) - 1)) }
+  places = places_where(0, @all_heights().size, part => part != hauler)
+  for _ in 0..1 + rng.below(3) {
+    var parts = List<Size>()
+    for _ in 0..2 + rng.below(3) { parts.push(places[rng.below(places.size)]) }
+    parts.dedup()
+    if parts.size > 1 { @slack.push(parts) }
+  }
+}
+
+fn Sketch.all_heights(self) -> List<F64> { @heights + @posts }
+
+// The lower and the upper end of each piece of rope, with the loaded ones first.
+fn Sketch.neighbors(self) -> List<(Size, Size)> {
+  heights = @all_heights()
+  var pairs = @pieces().map(piece => (piece.from, piece.to))
+  for parts in @slack {
+    for at in 1..parts.size { pairs.push((parts[at - 1], parts[at])) }
+  }
+
+  pairs.map(((a, b)) => if heights[a] < heights[b] { (a, b) } else { (b, a) })
+}
+
 fn Sketch.name(self, rope: Size, at: Size) -> Text {
   stop = @ropes[rope][at]
   if stop.percent > 0 { "p{rope}_{at}" } else { "n{stop.part}" }
@@ -82,6 +118,11 @@ fn Sketch.describe(self) -> Text {
     kind = ["anchor", "anchor", "hauler", "load"].get(part) else "block"
     weight = if part == load { "{@weight} {@unit}" } else { "" }
     text.add("{kind} n{part} {weight} at {height} m\n")
+  }
+
+  for at, height in @posts { text.add("anchor n{@heights.size + at} at {height} m\n") }
+  for rope, parts in @slack {
+    text.add("slack s{rope}: {parts.map(part => "n{part}").join(", ")}\n")
   }
 
   for rope, stops in @ropes {
@@ -274,17 +315,20 @@ fn Answer.pull_on(self, anchor: Size, direction: F64, found: [F64]) -> F64 {
 
 // The rope that's been pulled when the first parts meet, and where every part is then.
 fn Sketch.ending(self, answer: Answer) -> (F64, List<F64>) {
-  drifts =
-    List.filled_by(@heights.size, part => if part < load { 0.0 } else { answer.speeds[part] })
+  heights = @all_heights()
+  drifts = List.filled_by(heights.size, part => {
+    if load <= part < @heights.size { answer.speeds[part] } else { 0.0 }
+  })
+
   var pulled = F64.infinity()
-  for piece in answer.pieces {
-    gain = drifts[piece.from] - drifts[piece.to]
-    if gain * piece.up > 1e-9 {
-      pulled = min(pulled, (@heights[piece.to] - @heights[piece.from]) / gain)
+  for (lower, upper) in @neighbors() {
+    gain = drifts[lower] - drifts[upper]
+    if gain > 1e-9 {
+      pulled = min(pulled, (heights[upper] - heights[lower]) / gain)
     }
   }
 
-  (pulled, List.filled_by(@heights.size, part => @heights[part] + drifts[part] * pulled))
+  (pulled, List.filled_by(heights.size, part => heights[part] + drifts[part] * pulled))
 }
 
 fn sign(x: F64) -> F64 {
@@ -337,8 +381,8 @@ fn Sketch.first_reset(self, answer: Answer) -> Text {
   (pulled, heights) = @ending(answer)
   closed = answer.pieces.filter(piece => near(heights[piece.from], heights[piece.to]))
   var pairs = List<(Size, Size)>(), text = ""
-  for piece in closed {
-    pairs.push_unique(if piece.up > 0.0 { (piece.from, piece.to) } else { (piece.to, piece.from) })
+  for (lower, upper) in @neighbors() {
+    if near(heights[lower], heights[upper]) { pairs.push_unique((lower, upper)) }
   }
 
   for (lower, upper) in pairs {
@@ -380,7 +424,7 @@ fn Sketch.tension_table(self, answer: Answer) -> Text {
 
 fn Sketch.anchor_table(self, answer: Answer) -> Text {
   var text = "Anchor Pulled Ideal force Real force\n"
-  for anchor in 0..2 {
+  for anchor in places_where(0, @all_heights().size, part => not hauler <= part < @heights.size) {
     if not answer.pieces.any(piece => piece.from == anchor or piece.to == anchor) {
       text.add("n{anchor} unused\n")
     }
@@ -419,7 +463,7 @@ fn Sketch.pulley_table(self, answer: Answer) -> Text {
 fn Sketch.movement_table(self, answer: Answer) -> Text {
   (_, heights) = @ending(answer)
   var text = "Part Moves Per 1 m of lift Starts at At the reset\n"
-  for part in hauler..heights.size {
+  for part in hauler..@heights.size {
     speed = answer.speeds[part] / answer.speeds[load]
     way = if near(speed, 0.0) { "no" } else if speed > 0.0 { "up" } else { "down" }
     row = "{way} {speed.abs()} m {@heights[part]} m"
@@ -465,8 +509,8 @@ fn expect_handout(page: Str, expected: Str, notation: Notation) {
 
 // Returns the program's verdict on a sketch, once it's been compared with the model's.
 fn compare(drawn: Sketch) -> Text {
-  pieces = drawn.pieces()
-  if pieces.any(piece => piece.up == 0.0) {
+  var heights = drawn.all_heights()
+  if drawn.neighbors().any(((lower, upper)) => heights[lower] == heights[upper]) {
     expect rig_file.parse(drawn.describe()) fails _
     return "mistake"
   }
@@ -480,7 +524,7 @@ fn compare(drawn: Sketch) -> Text {
 
   answer = drawn.answer() else panic("the model refuses\n{drawn.describe()}")
   pulled = solution.motion.rope_pulled(rig)
-  expect_ratios(solution.motion.speeds, pulled, answer.speeds)
+  expect_ratios(solution.motion.speeds, pulled, answer.speeds + drawn.posts.map(_ => 0.0))
   expect_ratios(solution.ideal.tensions, solution.ideal.weight, answer.ideal)
   expect_ratios(solution.real.tensions, solution.real.weight, answer.real)
 
@@ -493,10 +537,9 @@ fn compare(drawn: Sketch) -> Text {
 
   ending = reset.first(rig, solution.motion)
   meters = ratio(ending.time.length.mul(pulled), ending.time.speed) / 100.0
-  var heights = copy drawn.heights
-  for part in load..heights.size { heights[part] += answer.speeds[part] * meters }
-  for at, piece in pieces {
-    room = piece.up * (heights[piece.to] - heights[piece.from])
+  for part in load..drawn.heights.size { heights[part] += answer.speeds[part] * meters }
+  for at, (lower, upper) in drawn.neighbors() {
+    room = heights[upper] - heights[lower]
     expect if ending.strands.has(at) { near(room, 0.0) } else { room > 1e-9 }
   }
 
@@ -529,4 +572,30 @@ test "random rigs are solved or refused as the model says" {
   }
 
   expect pages.any(page => page.count(" meets ") > 1)
+}
+
+// The model's forces, speeds and refusals never look at a slack rope.
+test "slack ropes end a haul at their first meeting, and change nothing else" {
+  set_time_limit(120s)
+  var rng = random.new(2), verdicts = Map<Text, Int>(), shortened = 0, tied = 0
+  for _ in 0..20_000 {
+    bare = sketch(edit rng)
+    var drawn = copy bare
+    drawn.add_slack(edit rng)
+    verdict = compare(drawn)
+    verdicts.increment(verdict)
+    if verdict != "solved" { continue }
+
+    answer = bare.answer() else panic("the model solved it with its slack ropes")
+    if not near(drawn.ending(answer).0, bare.ending(answer).0) {
+      shortened += 1
+    } else if drawn.first_reset(answer) != bare.first_reset(answer) {
+      tied += 1
+    }
+  }
+
+  // The sketches reach every verdict, and slack ropes that meet before loaded ones or with them.
+  expect verdicts.keys().sorted().join(" ")
+    == "collapses jams load_stays locked mistake pushes rivals slack solved"
+  expect shortened >= 100 and tied >= 20
 }

@@ -2,7 +2,7 @@
 import big { Integer }
 import ./laws
 import ./motion { Motion }
-import ./rig { Rig }
+import ./rig { Rig, Strand, is_above }
 
 // A strand's length in centimeters, and how fast it shrinks on the motion's scale. It's gone after
 // a time of length / speed.
@@ -23,13 +23,16 @@ pub spec fn height_at(rig: Rig, motion: Motion, part: Int, time: Closing) -> Int
   rig.parts[part].height.units * time.speed.value() + drift(rig, motion, part) * time.length.value()
 }
 
+// Parts can meet along any of these, whether it's loaded or slack.
+pub spec fn rigged(rig: Rig) -> [Strand] { rig.strands + rig.slack_strands() }
+
 // How far a strand's upper end is then above its lower end, on the same scale.
 pub spec fn room_at(rig: Rig, motion: Motion, index: Int, time: Closing) -> Int {
-  require 0 <= index < rig.strands.size
+  require 0 <= index < rigged(rig).size
 
-  strand = rig.strands[index]
+  strand = rigged(rig)[index]
   rise = height_at(rig, motion, strand.to, time) - height_at(rig, motion, strand.from, time)
-  if laws.rises(rig, index) { rise } else { -rise }
+  if is_above(rig.parts, strand.to, strand.from) { rise } else { -rise }
 }
 
 // Every strand starts with some room and loses it steadily, so none can have closed any sooner.
@@ -37,11 +40,11 @@ pub spec fn is_first(rig: Rig, motion: Motion, ending: Reset) -> Bool {
   ending.time.speed.value() > 0
     and ending.time.length.value() > 0
     // Nothing has run past what it's roped to.
-    and (every index in 0..rig.strands.size { room_at(rig, motion, index, ending.time) >= 0 })
+    and (every index in 0..rigged(rig).size { room_at(rig, motion, index, ending.time) >= 0 })
     // Something has met, and all that has is named.
     and not ending.strands.is_empty()
-    and (every index in ending.strands { index < rig.strands.size })
-    and every index in 0..rig.strands.size {
+    and (every index in ending.strands { index < rigged(rig).size })
+    and every index in 0..rigged(rig).size {
       ending.strands.has(index) == (room_at(rig, motion, index, ending.time) == 0)
     }
 }
