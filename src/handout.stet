@@ -8,7 +8,7 @@ import ./forces { Forces }
 import ./laws
 import ./ratio { Notation, Ratio }
 import ./reset { Reset }
-import ./rig { Number, Pulley, Rig }
+import ./rig { Number, Pulley, Rig, is_above }
 import ./solver { Solution }
 
 const width = 76.0
@@ -115,18 +115,26 @@ fn Page.announce(self, meeting: Meeting) -> Text {
 
 // The meeting is between that strand's two ends, and names any pulley at either.
 spec fn Meeting.includes(self, rig: Rig, index: Size) -> Bool {
-  if index >= rig.strands.size { return false }
-  strand = rig.strands[index]
+  strand = reset.rigged(rig).get(index) else return false
   exit = if index + 1 < rig.strands.size { rig.strands[index + 1].entry } else { none }
-  (below, above) = if laws.rises(rig, index) { (strand.entry, exit) } else { (exit, strand.entry) }
+  (below, above) = if is_above(rig.parts, strand.to, strand.from) {
+    (strand.entry, exit)
+  } else {
+    (exit, strand.entry)
+  }
+
   (@lower, @upper) == lower_and_upper(rig, index)
     and names(@lower_pulleys, below)
     and names(@upper_pulleys, above)
 }
 
 spec fn lower_and_upper(rig: Rig, index: Size) -> (Size, Size) {
-  strand = rig.strands.get(index) else return (0, 0)
-  if laws.rises(rig, index) { (strand.from, strand.to) } else { (strand.to, strand.from) }
+  strand = reset.rigged(rig).get(index) else return (0, 0)
+  if is_above(rig.parts, strand.to, strand.from) {
+    (strand.from, strand.to)
+  } else {
+    (strand.to, strand.from)
+  }
 }
 
 spec fn names(listed: [Text], end: Pulley?) -> Bool {
@@ -144,6 +152,7 @@ fn Page.meetings(self) -> List<Meeting> {
     any index in @ending.strands { meeting.includes(@rig, index) }
   }
 
+  strands = reset.all_strands(@rig)
   var meetings = Map<(Size, Size), Meeting>()
   for at, index in @ending.strands {
     invariant every pair, meeting in meetings { pair == (meeting.lower, meeting.upper) }
@@ -155,7 +164,7 @@ fn Page.meetings(self) -> List<Meeting> {
       any done in @ending.strands[..at] { meeting.includes(@rig, done) }
     }
 
-    strand = @rig.strands[index]
+    strand = strands[index]
     (lower, below, upper, above) = if @rig.direction(strand) > 0 {
       (strand.from, strand.entry, strand.to, @rig.exit(index))
     } else {

@@ -1,5 +1,5 @@
 import ./rig_file
-import ./samples { example, rig_with }
+import ./samples { example, example_text, rig_with }
 
 fn shows(rig: Rig, lines: [Str]) -> Bool {
   write(rig, :decimals).contains("\n{lines.join("\n")}\n")
@@ -194,6 +194,44 @@ test "two pairs that meet at the same moment are both named" {
     "B (on link) meets tree at 10 m.",
     "That's after 4 m of lift and 16 m of rope pulled. Pulleys and knots take up",
   ])
+}
+
+test "a slack strand adds no meeting, and no pulley, where a loaded one joins the same parts" {
+  rig = rig_file.parse(
+    example_text("z-rig") + "slack tail: {each("prusik, tree", "tree, prusik, tree")}"
+  )
+  expect write(rig, :decimals)
+    .contains("-\nP2 (on prusik) meets P1 (on tree) at 10 m.\nThat's after 8 m")
+}
+
+test "in a tie, loaded strands come first, and then slack ones in the order described" {
+  rig = rig_with([
+    "anchor near at 8 m",
+    "anchor far at 8 m",
+    "grip prusik at 2 m",
+    "slack z: far, litter, near",
+    "slack a: litter, far",
+    "pulley P1 90% on tree",
+    "pulley P2 90% on prusik",
+    "rope main: litter, prusik, P1, P2, crew",
+  ])
+  expect shows(rig, [
+    "-----------",
+    "P2 (on prusik) meets P1 (on tree) at 10 m.",
+    "litter meets far at 8 m.",
+    "litter meets near at 8 m.",
+    "That's after 8 m of lift and 24 m of rope pulled. Pulleys and knots take up",
+  ])
+}
+
+test "a slack rope joins only its neighbors, and is drawn out as they part" {
+  rig = rig_with([
+    "anchor rail at -2 m",
+    "anchor post at 5 m",
+    "rope r: litter, crew",
+    "slack tether: litter, rail, post",
+  ])
+  expect shows(rig, ["-----------", "litter meets crew at 12 m."])
 }
 
 test "the rope through a pulley is the same from whichever end the rope is described" {

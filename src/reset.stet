@@ -8,7 +8,7 @@ import ./rig { Rig, Strand, is_above }
 // a time of length / speed.
 pub data Closing { length: Integer, speed: Integer }
 
-// The strands that close first, and when they do.
+// The strands that close first, by their places in `all_strands`, and when they do.
 pub data Reset { strands: List<Size>, time: Closing }
 
 // How fast a part's place rises. The hauler stays put while rope passes from hand to hand.
@@ -49,17 +49,24 @@ pub spec fn is_first(rig: Rig, motion: Motion, ending: Reset) -> Bool {
     }
 }
 
+// The loaded strands keep their places, and the slack ones follow.
+pub fn all_strands(rig: Rig) -> List<Strand> {
+  claim result == rigged(rig)
+
+  rig.strands + rig.slack_strands()
+}
+
 pub fn first(rig: Rig, motion: Motion) -> Reset {
   require motion.speeds.size == rig.parts.size
   claim is_first(rig, motion, result)
 
   var closings = List<Closing>()
-  for index in 0..rig.strands.size { closings.push(closing(rig, motion, index)) }
+  for strand in all_strands(rig) { closings.push(closing(rig, motion, strand)) }
 
   soonest = find_soonest(closings) else panic("what rises fastest gains on whatever holds it up")
   time = closings[soonest]
   proof {
-    prove every index in 0..rig.strands.size {
+    prove every index in 0..rigged(rig).size {
       room_at(rig, motion, index, time) == margin(closings[index], time)
     }
   }
@@ -68,21 +75,20 @@ pub fn first(rig: Rig, motion: Motion) -> Reset {
   Reset { strands, time }
 }
 
-spec fn is_closing(rig: Rig, motion: Motion, index: Int, found: Closing) -> Bool {
-  require 0 <= index < rig.strands.size
+spec fn is_closing(rig: Rig, motion: Motion, strand: Strand, found: Closing) -> Bool {
+  require strand.from < rig.parts.size, strand.to < rig.parts.size
 
-  strand = rig.strands[index]
   rise = rig.parts[strand.to].height.units - rig.parts[strand.from].height.units
   gain = drift(rig, motion, strand.from) - drift(rig, motion, strand.to)
   found.length.value() == (if rise > 0 { rise } else { -rise })
     and found.speed.value() == (if rise > 0 { gain } else { -gain })
 }
 
-fn closing(rig: Rig, motion: Motion, index: Size) -> Closing {
-  require index < rig.strands.size, motion.speeds.size == rig.parts.size
-  claim is_closing(rig, motion, index, result)
+fn closing(rig: Rig, motion: Motion, strand: Strand) -> Closing {
+  require strand.from < rig.parts.size, strand.to < rig.parts.size
+  require motion.speeds.size == rig.parts.size
+  claim is_closing(rig, motion, strand, result)
 
-  strand = rig.strands[index]
   rise =
     Integer.from_int(rig.parts[strand.to].height.units).sub_int(rig.parts[strand.from].height.units)
   gain = place_speed(rig, motion, strand.from).sub(place_speed(rig, motion, strand.to))
