@@ -51,13 +51,25 @@ fn Page.new(rig: Rig, notation: Notation) -> Page {
 fn Page.body(self) -> Text {
   claim every meeting in @meetings() { result.contains(@announce(meeting)) }
 
-  section(@rig.title else "What the pulleys really give", "\n{drawing.sketch(@rig)}", '=')
+  title = @rig.title else "What the pulleys really give"
+  section(title, "\n{drawing.sketch(@rig)}{@not_drawn()}", '=')
     + section("Advantage", @advantage())
     + section("First reset", @first_reset())
     + section("Tensions", @tensions())
     + section("Anchor loads", @anchor_loads())
     + section("Pulleys", @pulleys())
     + section("Movement", @movement())
+}
+
+fn Page.not_drawn(self) -> Text {
+  var text = ""
+  for rope in @rig.slack_strands().chunks_by(strand => strand.rope) {
+    way = [rope[0].from] + rope.map(strand => strand.to)
+    listed = way.map(part => @rig.parts[part].name).join(", ")
+    text.add(paragraph("Not drawn: slack rope {rope[0].rope} ({listed})."))
+  }
+
+  text
 }
 
 fn Page.advantage(self) -> Text {
@@ -212,7 +224,10 @@ fn Page.anchor_loads(self) -> Text {
     }
 
     if not real.up.is_zero() { rows.push(@anchor_row(part.name, "up", ideal.up, real.up)) }
-    if real.up.is_zero() and real.down.is_zero() { rows.push([part.name, "unused"]) }
+    if real.up.is_zero() and real.down.is_zero() {
+      has_slack = @rig.slack_strands().any(strand => strand.from == index or strand.to == index)
+      rows.push([part.name, if has_slack { "slack" } else { "unused" }])
+    }
   }
 
   if rows.size == 1 { "This rig has no anchors.\n" } else { columns(rows, left: 2) }

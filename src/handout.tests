@@ -159,6 +159,33 @@ test "an anchor has a row for each way that it's pulled" {
   ])
 }
 
+test "an anchor that only a slack rope lists says so" {
+  rig = rig_with([
+    "anchor post at 11 m",
+    "anchor spare at 5 m",
+    "pulley A 100% on litter",
+    "rope r: tree, A, crew",
+    "slack belay: litter, post, tree",
+  ])
+  expect shows(rig, ["tree    down         50 kgf      50 kgf", "post    slack", "spare   unused"])
+}
+
+test "each slack rope has a paragraph straight under the legend" {
+  rig = rig_with([
+    "rope r: litter, crew",
+    "slack zigzag: {"tree, litter, ".repeat(4)}tree",
+    "slack belay: tree, litter",
+  ])
+  expect shows(rig, [
+    "● is a knot or a grip, and an arrow shows how the hauler pulls. Not to scale.",
+    "Not drawn: slack rope zigzag (tree, litter, tree, litter, tree, litter,",
+    "tree, litter, tree).",
+    "Not drawn: slack rope belay (tree, litter).",
+    "",
+    "Advantage",
+  ])
+}
+
 test "a pulley that doesn't turn is pointed out" {
   rig = rig_with([
     "block ring at 1 m",

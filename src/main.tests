@@ -70,6 +70,28 @@ test "a piggyback's haul ends when its grab reaches the progress capture" with s
   })
 }
 
+test "a slack rope holds nothing up, and a mistake in one exits with 2" with scenarios {
+  with_tool(() => {
+    (lines, exit_code, message) = each<(Text, u8, Text)>(
+      (
+        "block bag at 4 m\nslack tether: tree, bag",
+        1,
+        "the rig is refused: it would collapse. "
+          + "With the hauler holding still, nothing keeps these in place: bag.",
+      ),
+      (
+        "slack belay: litter, P1, prusik",
+        2,
+        "line 12: a slack rope can't list pulley P1. If it passes there, write tree",
+      ),
+      ("slack belay: litter, tree, crew", 2, "line 12: a slack rope can't list the hauler, crew"),
+      ("slack main: tree, litter", 2, "line 12: there's already a rope named main"),
+    )
+    expect run_command("-", input: example_text("z-rig") + lines)
+      == CommandResult { exit_code, stderr: "pulleys: {message}\n" }
+  })
+}
+
 test "a reader that goes away ends the tool with 141" with scenarios {
   with_tool(() => {
     process = start_command("z.rig")

@@ -347,6 +347,7 @@ fn expect_ratios(found: [Integer], unit: Integer, expected: [F64]) {
 // The model's handout, without the sketch and the notice. Its spaces and line breaks mean nothing.
 fn Sketch.handout(self, answer: Answer) -> Text {
   [
+    @not_drawn(),
     "Advantage {@advantage(answer)}",
     "First reset {@first_reset(answer)}",
     "Tensions {@tension_table(answer)}",
@@ -354,6 +355,15 @@ fn Sketch.handout(self, answer: Answer) -> Text {
     "Pulleys {@pulley_table(answer)}",
     "Movement {@movement_table(answer)}",
   ].join("\n")
+}
+
+fn Sketch.not_drawn(self) -> Text {
+  var text = ""
+  for rope, parts in @slack {
+    text.add("Not drawn: slack rope s{rope} ({parts.map(part => "n{part}").join(", ")}).\n")
+  }
+
+  text
 }
 
 fn Sketch.force(self, share: F64) -> Text {
@@ -426,7 +436,8 @@ fn Sketch.anchor_table(self, answer: Answer) -> Text {
   var text = "Anchor Pulled Ideal force Real force\n"
   for anchor in places_where(0, @all_heights().size, part => not hauler <= part < @heights.size) {
     if not answer.pieces.any(piece => piece.from == anchor or piece.to == anchor) {
-      text.add("n{anchor} unused\n")
+      word = if @slack.any(parts => parts.has(anchor)) { "slack" } else { "unused" }
+      text.add("n{anchor} {word}\n")
     }
 
     for (word, direction) in [("down", -1.0), ("up", 1.0)] {

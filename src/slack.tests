@@ -1,0 +1,363 @@
+// Whole handouts of rigs with slack ropes, as the owner wrote them out.
+import ./handout
+import ./ratio { Notation }
+import ./rig_file
+
+fn handout_for(description: Str, notation: Notation) -> Text {
+  handout.write(rig_file.parse(description), notation)
+}
+
+test "a piggyback's grab reaches its progress capture" {
+  description = """
+    title Piggyback
+    anchor truck at 15 m
+    anchor post at 12 m
+    anchor capture at 5 m
+    load litter 150 kg at 0 m
+    grip grab at 3 m
+    block link at 6 m
+    hauler crew at 16 m
+    pulley P1 95% on grab
+    pulley carabiner 50% on link
+    rope main: litter, grab
+    rope first: post, P1, link
+    rope second: truck, carabiner, crew
+    slack tail: grab, capture
+    """
+  expected = """
+    Piggyback
+    =========
+
+    16 m  crew     ┄┄┄┄┄┄┄┄┄┄┄┄┄┄┄┄┄┄┄┄┄┄┄┄┄┄┄↑
+                                              │
+    15 m  truck    ┄┄┄┄┄┄┄┄┄┄┄┄┄┄┄●           │
+                                  │           │
+    12 m  post     ┄┄┄┄┄┄●        │           │
+                         │        │           │
+     6 m  link     ┄┄┄┄┄┄│┄┄┄┄●┄┄┄╰─carabiner─╯
+                         │    │
+     5 m  capture        │    │
+                         │    │
+     3 m  grab     ┄┄●┄┄┄╰─P1─╯
+                     │
+     0 m  litter   ┄┄●
+
+    ● is a knot or a grip, and an arrow shows how the hauler pulls. Not to scale.
+    Not drawn: slack rope tail (grab, capture).
+
+    Advantage
+    ---------
+           Advantage  Effort for 150 kg
+    Ideal        4:1           37.5 kgf
+    Real      2.93:1          51.28 kgf
+
+    Each 1 m of lift takes 4 m of rope, and 73.13% of the hauler's work reaches
+    the load.
+
+    First reset
+    -----------
+    grab meets capture at 5 m.
+    That's after 2 m of lift and 8 m of rope pulled. Pulleys and knots take up
+    room, so expect less. Parts with no strand between them are taken to pass
+    each other.
+
+    Tensions
+    --------
+    Rope    Strand              Ideal    Real  Ideal force  Real force
+    main    litter to grab        4 T  2.93 T      150 kgf     150 kgf
+    first   post to P1            2 T  1.43 T       75 kgf   73.08 kgf
+    first   P1 to link            2 T   1.5 T       75 kgf   76.92 kgf
+    second  truck to carabiner    1 T   0.5 T     37.5 kgf   25.64 kgf
+    second  carabiner to crew     1 T     1 T     37.5 kgf   51.28 kgf
+
+    T is the hauler's effort.
+
+    Anchor loads
+    ------------
+    Anchor   Pulled  Ideal force  Real force
+    truck    down       37.5 kgf   25.64 kgf
+    post     down         75 kgf   73.08 kgf
+    capture  slack
+
+    Pulleys
+    -------
+    Pulley     On    Efficiency  Real force  Rope through it
+    P1         grab         95%     150 kgf              1 m
+    carabiner  link         50%   76.92 kgf              2 m
+
+    The rope through a pulley is for each 1 m of lift.
+
+    Movement
+    --------
+    Part         Moves  Per 1 m of lift  Starts at  At the reset
+    litter       up                 1 m        0 m           2 m
+    grab         up                 1 m        3 m           5 m
+    link         up                 2 m        6 m          10 m
+    crew's rope  up                 4 m       16 m
+    """
+  expect handout_for(description, :decimals) == "{expected}\n\n{handout.notice}"
+}
+
+test "a belay that meets later leaves the reset as it was" {
+  description = """
+    title Ejercicio #3
+    anchor tree at 10 m
+    load litter 100 kg at 0 m
+    grip prusik at 2 m
+    hauler crew at 12 m
+    pulley P1 90% on tree
+    pulley P2 90% on prusik
+    rope main: litter, prusik, P1, P2, crew
+    slack belay: tree, litter # tended by hand
+    """
+  expected = """
+    Ejercicio #3
+    ============
+
+    12 m  crew    ┄┄┄┄┄┄┄┄┄┄┄┄↑
+                              │
+    10 m  tree    ┄┄╭─P1─╮    │
+                    │    │    │
+     2 m  prusik  ┄┄●┄┄┄┄╰─P2─╯
+                    │
+     0 m  litter  ┄┄●
+
+    ● is a knot or a grip, and an arrow shows how the hauler pulls. Not to scale.
+    Not drawn: slack rope belay (tree, litter).
+
+    Advantage
+    ---------
+           Advantage  Effort for 100 kg
+    Ideal        3:1          33.33 kgf
+    Real      2.71:1          36.90 kgf
+
+    Each 1 m of lift takes 3 m of rope, and 90.33% of the hauler's work reaches
+    the load.
+
+    First reset
+    -----------
+    P2 (on prusik) meets P1 (on tree) at 10 m.
+    That's after 8 m of lift and 24 m of rope pulled. Pulleys and knots take up
+    room, so expect less. Parts with no strand between them are taken to pass
+    each other.
+
+    Tensions
+    --------
+    Rope  Strand            Ideal    Real  Ideal force  Real force
+    main  litter to prusik    3 T  2.71 T      100 kgf     100 kgf
+    main  prusik to P1        1 T  0.81 T    33.33 kgf   29.89 kgf
+    main  P1 to P2            1 T   0.9 T    33.33 kgf   33.21 kgf
+    main  P2 to crew          1 T     1 T    33.33 kgf   36.90 kgf
+
+    T is the hauler's effort.
+
+    Anchor loads
+    ------------
+    Anchor  Pulled  Ideal force  Real force
+    tree    down      66.67 kgf   63.10 kgf
+
+    Pulleys
+    -------
+    Pulley  On      Efficiency  Real force  Rope through it
+    P1      tree           90%   63.10 kgf              1 m
+    P2      prusik         90%   70.11 kgf              2 m
+
+    The rope through a pulley is for each 1 m of lift.
+
+    Movement
+    --------
+    Part         Moves  Per 1 m of lift  Starts at  At the reset
+    litter       up                 1 m        0 m           8 m
+    prusik       up                 1 m        2 m          10 m
+    crew's rope  up                 3 m       12 m
+    """
+  expect handout_for(description, :decimals) == "{expected}\n\n{handout.notice}"
+}
+
+test "a loaded and a slack rope meet at the same moment" {
+  description = """
+    title Two at once
+    anchor truck at 15 m
+    anchor post at 12 m
+    anchor capture at 7.5 m
+    load litter 150 kg at 0 m
+    grip grab at 3 m
+    block link at 6 m
+    hauler crew at 16 m
+    pulley P1 95% on grab
+    pulley carabiner 50% on link
+    slack tail: capture, grab
+    slack backup: link, truck
+    rope main: litter, grab
+    rope first: post, P1, link
+    rope second: truck, carabiner, crew
+    """
+  expected = """
+    Two at once
+    ===========
+
+     16 m  crew     ┄┄┄┄┄┄┄┄┄┄┄┄┄┄┄┄┄┄┄┄┄┄┄┄┄┄┄↑
+                                               │
+     15 m  truck    ┄┄┄┄┄┄┄┄┄┄┄┄┄┄┄●           │
+                                   │           │
+     12 m  post     ┄┄┄┄┄┄●        │           │
+                          │        │           │
+    7.5 m  capture        │        │           │
+                          │        │           │
+      6 m  link     ┄┄┄┄┄┄│┄┄┄┄●┄┄┄╰─carabiner─╯
+                          │    │
+      3 m  grab     ┄┄●┄┄┄╰─P1─╯
+                      │
+      0 m  litter   ┄┄●
+
+    ● is a knot or a grip, and an arrow shows how the hauler pulls. Not to scale.
+    Not drawn: slack rope tail (capture, grab).
+    Not drawn: slack rope backup (link, truck).
+
+    Advantage
+    ---------
+           Advantage  Effort for 150 kg
+    Ideal        4:1           75/2 kgf
+    Real    117/40:1        2000/39 kgf
+
+    Each 1 m of lift takes 4 m of rope, and 585/8% of the hauler's work reaches
+    the load.
+
+    First reset
+    -----------
+    carabiner (on link) meets truck at 15 m.
+    grab meets capture at 15/2 m.
+    That's after 9/2 m of lift and 18 m of rope pulled. Pulleys and knots take
+    up room, so expect less. Parts with no strand between them are taken to pass
+    each other.
+
+    Tensions
+    --------
+    Rope    Strand              Ideal      Real  Ideal force   Real force
+    main    litter to grab        4 T  117/40 T      150 kgf      150 kgf
+    first   post to P1            2 T   57/40 T       75 kgf   950/13 kgf
+    first   P1 to link            2 T     3/2 T       75 kgf  1000/13 kgf
+    second  truck to carabiner    1 T     1/2 T     75/2 kgf  1000/39 kgf
+    second  carabiner to crew     1 T       1 T     75/2 kgf  2000/39 kgf
+
+    T is the hauler's effort.
+
+    Anchor loads
+    ------------
+    Anchor   Pulled  Ideal force   Real force
+    truck    down       75/2 kgf  1000/39 kgf
+    post     down         75 kgf   950/13 kgf
+    capture  slack
+
+    Pulleys
+    -------
+    Pulley     On    Efficiency   Real force  Rope through it
+    P1         grab         95%      150 kgf              1 m
+    carabiner  link         50%  1000/13 kgf              2 m
+
+    The rope through a pulley is for each 1 m of lift.
+
+    Movement
+    --------
+    Part         Moves  Per 1 m of lift  Starts at  At the reset
+    litter       up                 1 m        0 m         9/2 m
+    grab         up                 1 m        3 m        15/2 m
+    link         up                 2 m        6 m          15 m
+    crew's rope  up                 4 m       16 m
+    """
+  expect handout_for(description, :fractions) == "{expected}\n\n{handout.notice}"
+}
+
+test "a grip comes down to a stake, while a tether is drawn out" {
+  description = """
+    title Complex 5:1 with a tag line
+    anchor tree at 10 m
+    anchor stake at 7,5 m
+    anchor rail at -2 m
+    load litter 100 kg at 0 m
+    grip lower at 2 m
+    grip upper at 9 m
+    hauler crew at 1 m
+    pulley P1 90% on tree
+    pulley P2 90% on lower
+    pulley P3 90% on upper
+    rope main: litter, lower, P1, upper, P2, P3, crew
+    slack tag: tree, upper, stake
+    slack tether: rail, litter
+    """
+  expected = """
+    Complex 5:1 with a tag line
+    ===========================
+
+     10 m  tree    ┄┄╭─P1─╮
+                     │    │
+      9 m  upper   ┄┄│┄┄┄┄●┄┄┄┄╭─P3─╮
+                     │    │    │    │
+    7.5 m  stake     │    │    │    │
+                     │    │    │    │
+      2 m  lower   ┄┄●┄┄┄┄╰─P2─╯    │
+                     │              │
+      1 m  crew    ┄┄│┄┄┄┄┄┄┄┄┄┄┄┄┄┄↓
+                     │
+      0 m  litter  ┄┄●
+
+     -2 m  rail
+
+    ● is a knot or a grip, and an arrow shows how the hauler pulls. Not to scale.
+    Not drawn: slack rope tag (tree, upper, stake).
+    Not drawn: slack rope tether (rail, litter).
+
+    Advantage
+    ---------
+           Advantage  Effort for 100 kg
+    Ideal        5:1             20 kgf
+    Real      4.15:1          24.10 kgf
+
+    Each 1 m of lift takes 5 m of rope, and 82.98% of the hauler's work reaches
+    the load.
+
+    First reset
+    -----------
+    stake meets upper at 7.5 m.
+    That's after 1.5 m of lift and 7.5 m of rope pulled. Pulleys and knots take
+    up room, so expect less. Parts with no strand between them are taken to pass
+    each other.
+
+    Tensions
+    --------
+    Rope  Strand           Ideal    Real  Ideal force  Real force
+    main  litter to lower    5 T  4.15 T      100 kgf     100 kgf
+    main  lower to P1        3 T  2.44 T       60 kgf   58.79 kgf
+    main  P1 to upper        3 T  2.71 T       60 kgf   65.32 kgf
+    main  upper to P2        1 T  0.81 T       20 kgf   19.52 kgf
+    main  P2 to P3           1 T   0.9 T       20 kgf   21.69 kgf
+    main  P3 to crew         1 T     1 T       20 kgf   24.10 kgf
+
+    T is the hauler's effort.
+
+    Anchor loads
+    ------------
+    Anchor  Pulled  Ideal force  Real force
+    tree    down        120 kgf  124.10 kgf
+    stake   slack
+    rail    slack
+
+    Pulleys
+    -------
+    Pulley  On     Efficiency  Real force  Rope through it
+    P1      tree          90%  124.10 kgf              1 m
+    P2      lower         90%   41.21 kgf              2 m
+    P3      upper         90%   45.79 kgf              4 m
+
+    The rope through a pulley is for each 1 m of lift.
+
+    Movement
+    --------
+    Part         Moves  Per 1 m of lift  Starts at  At the reset
+    litter       up                 1 m        0 m         1.5 m
+    lower        up                 1 m        2 m         3.5 m
+    upper        down               1 m        9 m         7.5 m
+    crew's rope  down               5 m        1 m
+    """
+  expect handout_for(description, :decimals) == "{expected}\n\n{handout.notice}"
+}
