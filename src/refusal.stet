@@ -10,7 +10,8 @@ pub type Refusal =
   | load_stays
   | jams
 
-const leave_out = "If that rope is meant to hang slack, leave it out of the description."
+const advice =
+  "If that rope is meant to hang slack, put it on a slack line: slack NAME: FIRST, LAST"
 
 pub fn Refusal.explain(self, rig: Rig) -> Text {
   match self {
@@ -18,8 +19,8 @@ pub fn Refusal.explain(self, rig: Rig) -> Text {
       names = parts.map(part => rig.parts[part].name).join(", ")
       "it would collapse. With the hauler holding still, nothing keeps these in place: {names}."
     }
-    :pushes(strands) => "a rope would have to push: {names_of(rig, strands)}. {leave_out}"
-    :slack(strands) => "nothing keeps a rope taut: {names_of(rig, strands)}. {leave_out}"
+    :pushes(strands) => "a rope would have to push: {names_of(rig, strands)}. {advice}"
+    :slack(strands) => "nothing keeps a rope taut: {names_of(rig, strands)}. {advice}"
     :rivals(strands) => "the tension here depends on stretch and on how tightly the rope was tied, "
       + "so it can't be worked out: {names_of(rig, strands)}. Describe only the ropes that are needed."
     :locked => "it's locked. The hauler can't pull in any rope."

@@ -42,12 +42,25 @@ test "the main line behind a piggyback's grip would have to push" {
   ])
   expect verdict(rig)
     == "a rope would have to push: main from grab to tree. "
-      + "If that rope is meant to hang slack, leave it out of the description."
+      + "If that rope is meant to hang slack, put it on a slack line: slack NAME: FIRST, LAST"
+}
+
+test "that main line is solved once its tail is on a slack line" {
+  rig = rig_with([
+    "grip grab at 2 m",
+    "pulley P 90% on grab",
+    "rope main: litter, grab",
+    "slack tail: grab, tree",
+    "rope haul: tree, P, crew",
+  ])
+  expect verdict(rig) == "solved"
 }
 
 test "a block that hangs with nothing on it is slack" {
   rig = rig_with(["block spare at 5 m", "rope cord: tree, spare", "rope r: litter, crew"])
-  expect verdict(rig).starts_with("nothing keeps a rope taut: cord from tree to spare.")
+  expect verdict(rig)
+    == "nothing keeps a rope taut: cord from tree to spare. "
+      + "If that rope is meant to hang slack, put it on a slack line: slack NAME: FIRST, LAST"
 }
 
 test "a rope between two anchors has no tension that can be worked out" {
