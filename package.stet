@@ -5,3 +5,4 @@ limits src/main.stet
   may read args
   // A slack rope holds nothing, so the solver can't see it.
   only src/reset, src/handout may use src/rig.Rig.slack_strands
+  only src/handout may use src/reset.stet

@@ -19,19 +19,21 @@ test "one rope goes straight through its grips and turns at its pulleys" {
   ]
 }
 
-test "separate ropes stand side by side" {
+test "separate ropes stand side by side, and a slack one isn't drawn" {
   expect lines_of(example("piggyback")) == [
-    "16 m  crew    ┄┄┄┄┄┄┄┄┄┄┄┄┄┄┄┄┄┄┄┄┄┄┄┄┄┄┄↑",
-    "                                         │",
-    "15 m  truck   ┄┄┄┄┄┄┄┄┄┄┄┄┄┄┄●           │",
-    "                             │           │",
-    "12 m  post    ┄┄┄┄┄┄●        │           │",
-    "                    │        │           │",
-    " 6 m  link    ┄┄┄┄┄┄│┄┄┄┄●┄┄┄╰─carabiner─╯",
-    "                    │    │",
-    " 3 m  grab    ┄┄●┄┄┄╰─P1─╯",
-    "                │",
-    " 0 m  litter  ┄┄●",
+    "16 m  crew     ┄┄┄┄┄┄┄┄┄┄┄┄┄┄┄┄┄┄┄┄┄┄┄┄┄┄┄↑",
+    "                                          │",
+    "15 m  truck    ┄┄┄┄┄┄┄┄┄┄┄┄┄┄┄●           │",
+    "                              │           │",
+    "12 m  post     ┄┄┄┄┄┄●        │           │",
+    "                     │        │           │",
+    " 6 m  link     ┄┄┄┄┄┄│┄┄┄┄●┄┄┄╰─carabiner─╯",
+    "                     │    │",
+    " 5 m  capture        │    │",
+    "                     │    │",
+    " 3 m  grab     ┄┄●┄┄┄╰─P1─╯",
+    "                 │",
+    " 0 m  litter   ┄┄●",
   ]
 }
 

@@ -20,7 +20,7 @@ test "the handout names the pulleys that meet, once for each pair of parts" {
   (name, meeting, travel) = each(
     ("z-rig", "P2 (on prusik) meets P1 (on tree) at 10 m.", "8 m of lift and 24 m"),
     ("complex-5", "P2 (on lower) meets P3 (on upper) at 5.5 m.", "3.5 m of lift and 17.5 m"),
-    ("piggyback", "carabiner (on link) meets truck at 15 m.", "4.5 m of lift and 18 m"),
+    ("piggyback", "grab meets capture at 5 m.", "2 m of lift and 8 m"),
     (
       "block-and-tackle",
       "bottom1 and bottom2 (on rescuer) meet top1 and top2 (on tripod) at 2.5 m.",
@@ -28,6 +28,13 @@ test "the handout names the pulleys that meet, once for each pair of parts" {
     ),
   )
   expect write(example(name), :decimals).contains("-\n{meeting}\nThat's after {travel} of rope")
+}
+
+test "with its capture out of reach, a piggyback ends when its pulley meets the truck" {
+  rig = rig_file.parse(example_text("piggyback").replace("capture at 5 m", "capture at 12 m"))
+  expect write(rig, :decimals).contains(
+    "-\ncarabiner (on link) meets truck at 15 m.\nThat's after 4.5 m of lift and 18 m of rope"
+  )
 }
 
 test "the hauler stays put, whichever way the rope is pulled" {

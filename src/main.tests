@@ -64,8 +64,7 @@ test "a title keeps its number" with scenarios {
 
 test "a piggyback's haul ends when its grab reaches the progress capture" with scenarios {
   with_tool(() => {
-    input = example_text("piggyback") + "anchor capture at 5 m\nslack tail: grab, capture\n"
-    page = run_command("-", input: input).stdout
+    page = run_command("-", input: example_text("piggyback")).stdout
     expect page.contains("-\ngrab meets capture at 5 m.\nThat's after 2 m of lift and 8 m of rope")
   })
 }

@@ -7,7 +7,7 @@ test "each part of a classic rig moves as the textbooks say" {
     ("block-and-tackle", [0, 1, -4]),
     ("compound-9", [0, 1, 1, 3, 9]),
     ("complex-5", [0, 1, 1, -1, -5]),
-    ("piggyback", [0, 0, 1, 1, 2, 4]),
+    ("piggyback", [0, 0, 0, 1, 1, 2, 4]),
     ("spanish-burton", [0, 1, -1, -3]),
   )
   rig = example(name)
