@@ -28,3 +28,18 @@ awk 'BEGIN {
 grep -Eq '^Ideal +717897987691852588770249:1 ' out
 grep -Eq '^Real +1798465042647412146620280340569649349251249/1267650600228229401496703205376:1 ' out
 grep -q '^b50 (on g50) meets a50 (on top) at 100 m' out
+
+# 1,000 anchors at 5 m, each with a slack rope from the load, and one more that visits them all.
+awk 'BEGIN {
+  print "load crate 100 kg at 0 m\nhauler crew at 12 m\nrope main: crate, crew"
+  for (i = 1; i <= 1000; i++) {
+    print "anchor a" i " at 5 m\nslack s" i ": crate, a" i
+    way = way ", a" i ", crate"
+  }
+  print "slack long: crate" way
+}' > slack.rig
+"$PROGRAM" slack.rig > out
+test "$(grep -c '^crate meets a[0-9]* at 5 m\.$' out)" = 1000
+test "$(grep -c '^Not drawn: ' out)" = 1001
+test "$(grep -Ec '^a[0-9]+ +slack$' out)" = 1000
+grep -q '5 m of lift and 5 m of rope' out
