@@ -74,7 +74,7 @@ fn expect_whole_title(keyword: Str, title: Str) {
     return
   }
 
-  expect write(rig, :decimals).lines()[0] == words and is_allowed
+  expect write(rig, :decimals).cut('\n').0 == words and is_allowed
 }
 
 test "no character cuts a title short, wherever it stands" {
@@ -83,6 +83,8 @@ test "no character cuts a title short, wherever it stands" {
   keyword = each("title ", " \ttitle\t", "\u{a0}title\u{a0}")
   expect_whole_title(keyword, each("{c}", "{c}3", "No{c}3", "No {c} 3", "No {c}", "No #3 {c}  4"))
 }
+
+test "a title keeps even a byte order mark" { expect_whole_title("title ", "\u{feff}") }
 
 test "a title is printed whole, or else it's a mistake" (pieces: List<Text>) {
   expect_whole_title("title ", pieces.join(each(" ", "#")).replace("\n", ""))
