@@ -1,7 +1,8 @@
 # Notes
 
 ## Open questions
-None.
+- Is the capture one of a `rope`'s fastenings at a reset? It's taken to be, since the rope "is fastened at B" while the load is held. So a reset may draw no rope through it, either way.
+- A held slack strand is "named as on its line". That's taken to be its `slack` line, so after `slack tail: post, grab` it's `post to grab`, though the `capture` line says `grab, post`.
 
 ## Rules that must always hold
 1. The forces on every moving part balance exactly.
@@ -11,16 +12,23 @@ None.
 5. The travel shown ends at the first meeting along any rope, loaded or slack, and all that meet then are named.
 6. An anchor's load counts every rope that pulls on it.
 7. The program never calls a rig safe. Titles and names are the author's own words, and are printed even if they say "safe". The notice always follows.
-8. A slack rope holds nothing. It never changes a tension, an advantage, a force on an anchor, a speed, or whether and why a rig is refused.
+8. During a haul a slack rope holds nothing. It never changes the haul's tensions, advantage, forces on anchors or speeds, or whether and why the haul is refused. While the load is held, only a captured slack strand takes load.
+9. While the load is held, forces balance exactly at every moving part, no rope pushes, and the anchors' pulls down, less their pulls up, equal the load.
+10. The hauls add up to exactly the lift shown, which is the lift wanted unless the handout says it's short. In no haul or reset does a part pass one that a strand joins it to.
+11. A `capture` or a `raise` line adds its section, and changes nothing else in a handout.
 
 ## Other rules
 - A rig is also refused if it's locked, if hauling doesn't move the load, if some `rope` carries no tension, if friction jams it, or if ropes share a load in a way that only their stretch would decide, as two slings side by side do.
 - A plate on two fixed legs is refused for that last reason. One sling that slides through a carabiner is solved.
 - An efficiency is taken as in the T-method: at 90%, the side that the rope runs in from has 0.9 of the tension of the side that it's drawn out to.
 - The keywords and the handout are in English. Titles and names may be in any language.
-- Only hauling is solved, at a steady speed. Holding and lowering aren't.
+- Hauling is solved at a steady speed, and holding without friction. Lowering isn't solved.
+- A capture where a `rope` is tied to its anchor is refused, since no rope runs through a knot. One on slack rope draws rope in just when A moves toward B.
+- A capture that draws no rope in is refused for that, whether or not a rope would also push.
+- A raise that reaches its lift just as parts meet, or on haul 1000, isn't short.
+- A grip or a block that goes back at a reset is named even if hauling never moves it.
 - Ropes, pulleys and grips have no weight or size, and a grip never slips.
-- A `rope` that would push or hang slack is never taken as slack, since that could hide a mistake in the rig. The refusal advises a `slack` line.
+- A `rope` that would push or hang slack is never taken as slack, since that could hide a mistake in the rig. The refusal advises a `slack` line, unless the rope would push only while the load is held.
 - Two parts meet only if a strand joins them, loaded or slack. A part that reaches the hauler ends the haul too.
 - Two parts make one meeting, however many strands join them. It names the lower part first, and the pulleys of its loaded strands. In a tie, meetings with a loaded strand come first, and then the others, each in the order described.
 - A pulley that doesn't turn has one tension on both sides, and the handout points it out.
