@@ -38,6 +38,16 @@ pub table Unit | label: Str | force_label: Str {
 
 pub data Weight { amount: Number, unit: Unit } where amount > 0
 
+// A progress capture, at the end of a strand that's on an anchor.
+pub data Capture {
+  is_slack: Bool,
+  // The strand's place among the slack strands, or else among the loaded ones.
+  strand: Size,
+  anchor: Size,
+  // The name of the strand's other end, which rope may run in from.
+  source: Text,
+}
+
 // Every Rig could be built, which the laws rely on. Whether it would work is the solver's question.
 pub type Rig {
   pub readonly title: Text?,
@@ -49,8 +59,9 @@ pub type Rig {
   pub readonly hauler: Size,
   // The strand that the hauler holds.
   pub readonly haul_strand: Size,
-  // This is private so that package.stet can keep it from the solver.
+  // These are private so that package.stet can keep them from the solver.
   slack: List<Strand>,
+  capture: Capture?,
 }
   where load < parts.size
     and hauler < parts.size
@@ -62,6 +73,7 @@ pub type Rig {
   claim is_threaded(@parts, @strands), pulleys_differ(@strands)
   claim hauler_holds(@parts, @strands, @haul_strand)
   claim can_hang_slack(@parts, @slack)
+  claim can_capture(@parts, @strands, @slack, @capture)
 
 pub spec fn is_the_only(parts: [Part], role: Role, place: Int) -> Bool {
   every index, part in parts { (part.role == role) == (index == place) }
@@ -118,6 +130,17 @@ pub spec fn can_hang_slack(parts: [Part], slack: [Strand]) -> Bool {
   }
 }
 
+pub spec fn can_capture(parts: [Part], loaded: [Strand], slack: [Strand], given: Capture?) -> Bool {
+  capture = given else return true
+  capture.anchor < parts.size
+    and parts[capture.anchor].role is :anchor
+    and ends_at(if capture.is_slack { slack } else { loaded }, capture.strand, capture.anchor)
+}
+
+pub spec fn ends_at(strands: [Strand], index: Size, part: Size) -> Bool {
+  index < strands.size and (strands[index].from == part or strands[index].to == part)
+}
+
 spec fn is_hauler(parts: [Part], place: Size) -> Bool {
   place < parts.size and parts[place].role is :hauler
 }
@@ -131,17 +154,21 @@ pub fn Rig.new(
   hauler: Size,
   haul_strand: Size,
   take slack: List<Strand>,
+  take capture: Capture?,
 ) -> Rig {
   proved require load < parts.size, hauler < parts.size, haul_strand < strands.size
   proved require is_the_only(parts, :load, load), is_the_only(parts, :hauler, hauler)
   proved require is_threaded(parts, strands), pulleys_differ(strands)
   proved require hauler_holds(parts, strands, haul_strand), can_hang_slack(parts, slack)
+  proved require can_capture(parts, strands, slack, capture)
 
-  Rig { title, parts, strands, load, weight, hauler, haul_strand, slack }
+  Rig { title, parts, strands, load, weight, hauler, haul_strand, slack, capture }
 }
 
-// The strands of the ropes that are rigged but never take load, in the order described.
+// The strands of the ropes that are rigged but take no load in a haul, in the order described.
 pub fn Rig.slack_strands(self) -> [Strand] { @slack }
+
+pub fn Rig.progress_capture(self) -> Capture? { @capture }
 
 // Returns 1 if the strand goes up from its start, and -1 if it goes down.
 pub fn Rig.direction(self, strand: Strand) -> Int {

@@ -1,6 +1,6 @@
 // Reads a rig from its description. README.md gives the format.
 import unicode
-import ./rig { Efficiency, Number, Part, Pulley, Rig, Role, Strand, Unit, Weight }
+import ./rig { Capture, Efficiency, Number, Part, Pulley, Rig, Role, Strand, Unit, Weight }
 
 // A mistake that isn't on any one line, such as a missing load, has no line number.
 pub data Mistake { line: Int?, message: Text }
@@ -21,10 +21,12 @@ type Draft {
   strands: List<Strand> = [],
   haul_strand: Size? = none,
   slack: List<Strand> = [],
+  capture: Capture? = none,
 }
   claim at_most_one(@parts, :load), at_most_one(@parts, :hauler)
   claim rig.is_threaded(@parts, @strands), rig.pulleys_differ(@strands)
   claim rig.hauler_holds(@parts, @strands, @haul_strand), rig.can_hang_slack(@parts, @slack)
+  claim rig.can_capture(@parts, @strands, @slack, @capture)
   claim if @haul_strand is some(held) { held < @strands.size }
   claim every name, stop in @stops { stop.name == name and is_named(stop) }
   claim every strand in @strands {
@@ -85,9 +87,10 @@ fn Draft.read_line(edit self, line: Str) {
     "pulley" => @read_pulley(words[1..])
     "rope" => @read_rope(words[1..].join(" "))
     "slack" => @read_slack(words[1..].join(" "))
+    "capture" => @read_capture(words[1..].join(" "))
     else => {
       role = Role.from_name(keyword) else fail @mistake(
-        "a line begins with title, anchor, load, grip, block, hauler, pulley, rope or slack, not {keyword}"
+        "a line begins with title, anchor, load, grip, block, hauler, pulley, rope, slack or capture, not {keyword}"
       )
       [_, name, "at", height, "m"] = words else fail @mistake("write: {keyword} NAME at 2 m")
       @add_part(name, role, height)
@@ -136,16 +139,18 @@ fn Draft.read_pulley(edit self, words: [Str]) {
   @empty_pulleys[name] = @line
 }
 
-// Reads a rope's name, which no other may then have, and the stops on its way.
-fn Draft.read_way(edit self, keyword: Str, text: Str) -> (Text, List<Stop>) {
-  usage = "write: {keyword} NAME: FIRST, NEXT, LAST"
-  (label, some(way)) = text.cut(':') else fail @mistake(usage)
+// Splits "ROPE: A, B, C" into the rope's name and the two or more others.
+fn split_way(text: Str) -> (Str, List<Str>)? {
+  (label, some(way)) = text.cut(':') else return none
   rope = label.trim()
   names = way.split(',').map(name => name.trim())
-  if names.size < 2 or not is_name(rope) or not names.all(name => is_name(name)) {
-    fail @mistake(usage)
-  }
+  if names.size < 2 or not is_name(rope) or not names.all(name => is_name(name)) { return none }
+  (rope, names)
+}
 
+// Reads a rope's name, which no other may then have, and the stops on its way.
+fn Draft.read_way(edit self, keyword: Str, text: Str) -> (Text, List<Stop>) {
+  (rope, names) = split_way(text) else fail @mistake("write: {keyword} NAME: FIRST, NEXT, LAST")
   if @ropes.has(rope) { fail @mistake("there's already a rope named {rope}") }
   @ropes.add(rope)
   (rope, names.map(name => @stop(name)))
@@ -188,6 +193,43 @@ fn Draft.read_slack(edit self, text: Str) {
     @check_apart(from, to)
     @slack.push(Strand { rope, from: from.part, to: to.part, entry: none })
   }
+}
+
+fn Draft.read_capture(edit self, text: Str) {
+  some((rope, [source, seat])) = split_way(text) else fail @mistake("write: capture ROPE: A, B")
+  if @capture is not none { fail @mistake("the rig already has a capture") }
+  if not @ropes.has(rope) { fail @mistake("no earlier line names a rope {rope}") }
+  (from, to) = (@stop(source), @stop(seat))
+  is_slack = @slack.any(strand => strand.rope == rope)
+  [strand] = strands_between(if is_slack { @slack } else { @strands }, rope, from, to)
+    else fail @mistake("{source} and {seat} have to be the ends of exactly one strand of {rope}")
+  if @parts[to.part].role is not :anchor {
+    fail @mistake("a capture sits at an anchor or a pulley on one, not at {seat}")
+  }
+
+  @capture = Capture { is_slack, strand, anchor: to.part, source }
+}
+
+// Returns the places of a rope's strands that run between two stops, either way.
+fn strands_between(strands: [Strand], rope: Str, one: Stop, other: Stop) -> List<Size> {
+  claim every index in result { rig.ends_at(strands, index, other.part) }
+
+  var found = List<Size>()
+  for index, strand in strands {
+    if strand.rope != rope { continue }
+    if runs(strands, index, one, other) or runs(strands, index, other, one) { found.push(index) }
+  }
+
+  found
+}
+
+fn runs(strands: [Strand], index: Size, from: Stop, to: Stop) -> Bool {
+  strand = strands[index]
+  exit = if strands.get(index + 1) is some(next) { next.entry } else { none }
+  strand.from == from.part
+    and strand.entry == from.pulley
+    and strand.to == to.part
+    and exit == to.pulley
 }
 
 fn Draft.check_apart(self, from: Stop, to: Stop) {
@@ -304,5 +346,5 @@ fn Draft.finish(self) -> Rig {
     fail Mistake { line: first.value, message: "no rope goes through pulley {first.key}" }
   }
 
-  Rig(@title, @parts, @strands, load, weight, hauler, haul_strand, @slack)
+  Rig(@title, @parts, @strands, load, weight, hauler, haul_strand, @slack, @capture)
 }

@@ -106,7 +106,7 @@ test "a line that's written wrongly says how to write it" {
     ("rope main: tree,, crew", "write: rope NAME: FIRST, NEXT, LAST"),
     (
       "polea B",
-      "a line begins with title, anchor, load, grip, block, hauler, pulley, rope or slack, not polea",
+      "a line begins with title, anchor, load, grip, block, hauler, pulley, rope, slack or capture, not polea",
     ),
     ("title \u{1b}[2J", "there's a control character in this line"),
     ("block a,b at 1 m", "a name can't have a comma or a colon in it"),
@@ -183,6 +183,57 @@ test "a slack rope needs a name and two parts" {
     "slack tree, litter",
   )
   expect mistake_after_parts(line) == "5: write: slack NAME: FIRST, NEXT, LAST"
+}
+
+test "a capture names a strand by its ends, whichever way its rope is listed" {
+  (lines, is_slack, strand, source) = each<(Text, Bool, Size, Text)>(
+    ("rope r: tree, A, crew\ncapture r: A, tree", false, 0, "A"),
+    ("rope r: crew, A, tree\ncapture r : A,tree # a prusik", false, 1, "A"),
+    ("pulley B 90% on tree\nrope r: litter, B, A, crew\ncapture r: litter, B", false, 0, "litter"),
+    ("pulley B 90% on tree\nrope r: crew, A, B, litter\ncapture r: litter, B", false, 2, "litter"),
+    ("slack s: tree, litter\ncapture s: litter, tree\nrope r: tree, A, crew", true, 0, "litter"),
+    (
+      "slack s: tree, litter\nslack t: litter, tree\nrope r: tree, A, crew\ncapture t: litter, tree",
+      true,
+      1,
+      "litter",
+    ),
+  )
+  expect parse("{parts}\n{lines}").progress_capture()
+    == Capture { is_slack, strand, anchor: 0, source }
+}
+
+test "a mistake in a capture names what's at fault" {
+  ropes = "pulley B 90% on tree\nrope r: litter, B, A, crew\nslack s: litter, tree, litter"
+  (lines, message) = each(
+    ("capture x: litter, B", "8: no earlier line names a rope x"),
+    ("capture x: litter, tree\nslack x: litter, tree", "8: no earlier line names a rope x"),
+    ("capture r: x, B", "8: no earlier line names a part or a pulley x"),
+    ("capture r: litter, x", "8: no earlier line names a part or a pulley x"),
+    ("capture r: crew, B", "8: crew and B have to be the ends of exactly one strand of r"),
+    ("capture r: B, B", "8: B and B have to be the ends of exactly one strand of r"),
+    (
+      "capture r: litter, tree",
+      "8: litter and tree have to be the ends of exactly one strand of r",
+    ),
+    ("capture s: litter, B", "8: litter and B have to be the ends of exactly one strand of s"),
+    (
+      "capture s: litter, tree",
+      "8: litter and tree have to be the ends of exactly one strand of s",
+    ),
+    ("capture r: B, A", "8: a capture sits at an anchor or a pulley on one, not at A"),
+    ("capture r: B, litter", "8: a capture sits at an anchor or a pulley on one, not at litter"),
+    ("capture r: A, crew", "8: a capture sits at an anchor or a pulley on one, not at crew"),
+    ("capture r: litter, B\ncapture r: litter, B", "9: the rig already has a capture"),
+  )
+  expect mistake_after_parts("{ropes}\n{lines}") == message
+}
+
+test "a capture needs a rope and just two names" {
+  rest =
+    each("", "r", "r:", "r: A", "r: A,", "r: A tree", "r: crew, A, tree", ": A, tree", "A, tree")
+  expect mistake_after_parts("rope r: tree, A, crew\ncapture {rest}")
+    == "6: write: capture ROPE: A, B"
 }
 
 expect mistake_in("") == "0: the rig has no load"
