@@ -3,6 +3,8 @@ stet 55 sha384:26ddffcae810c9e652173bd82c143449b901fbec22662ef3d37be99e9c436ea6b
 // All that this program may access. If its code needs more, stet check says what to add.
 limits src/main.stet
   may read args
-  // A slack rope holds nothing, so the solver can't see it.
+  // A slack rope holds nothing in a haul, so the solver can't see it.
   only src/reset, src/handout may use src/rig.Rig.slack_strands
   only src/handout may use src/reset.stet
+  // Nor can it see the capture, which only counts once the hauler lets go.
+  only src/holding may use src/rig.Rig.progress_capture, src/rig.Rig.captured_strand, src/rig.Rig.held_by

@@ -38,6 +38,15 @@ pub fn when_locked(rig: Rig) -> Forces {
   forces.times(forces.effort(rig).sign())
 }
 
+// Returns the tensions that hold the load with no effort, in a rig whose capture stops its one way
+// of moving. A strand that would have to push gets a tension below 0.
+pub fn when_let_go(held: Rig) -> Forces {
+  no_effort = Equation([(1, held.haul_strand)])
+  [forces] = solve(held, resting_equations(held) + [no_effort])
+    else panic("a capture that draws rope in holds the load in just one way")
+  forces.times(forces.weight.sign())
+}
+
 fn Forces.times(self, factor: Int) -> Forces {
   Forces {
     tensions: @tensions.map(tension => tension.mul_int(factor)),
@@ -55,8 +64,11 @@ fn solve(rig: Rig, system: [Equation]) -> List<Forces> {
 }
 
 fn unloaded_equations(rig: Rig) -> List<Equation> {
-  at_rest = List.filled(rig.strands.size, Integer.from_int(0))
-  equations(rig, at_rest, :ideal) + [Equation([(1, weight_unknown(rig))])]
+  resting_equations(rig) + [Equation([(1, weight_unknown(rig))])]
+}
+
+fn resting_equations(rig: Rig) -> List<Equation> {
+  equations(rig, List.filled(rig.strands.size, Integer.from_int(0)), :ideal)
 }
 
 fn equations(rig: Rig, feeds: [Integer], pulleys: Pulleys) -> List<Equation> {

@@ -134,6 +134,33 @@ pub fn check(rig: Rig, motion: Motion, forces: Forces, pulleys: Pulleys) -> Bool
     and check_friction(rig, motion, forces, pulleys)
 }
 
+// With no effort and no friction, the forces balance and no rope pushes.
+pub spec fn holds_still(rig: Rig, forces: Forces) -> Bool {
+  forces_balance(rig, forces)
+    and forces.weight.value() > 0
+    and at(forces.tensions, rig.haul_strand) == 0
+    and every index in 0..rig.strands.size {
+      at(forces.tensions, index) >= 0
+        and (rig.strands[index].entry is none
+          or at(forces.tensions, index - 1) == at(forces.tensions, index))
+    }
+}
+
+pub fn check_held(rig: Rig, forces: Forces) -> Bool {
+  require forces.tensions.size == rig.strands.size
+  claim result == holds_still(rig, forces)
+
+  for index, strand in rig.strands {
+    tension = forces.tensions[index]
+    if tension.sign() < 0 { return false }
+    if strand.entry is not none and forces.tensions[index - 1].compare(tension) != 0 {
+      return false
+    }
+  }
+
+  check_balance(rig, forces) and forces.weight.sign() > 0 and forces.effort(rig).is_zero()
+}
+
 fn check_balance(rig: Rig, forces: Forces) -> Bool {
   require forces.tensions.size == rig.strands.size
   claim result == forces_balance(rig, forces)

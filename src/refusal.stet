@@ -9,6 +9,8 @@ pub type Refusal =
   | locked
   | load_stays
   | jams
+  | capture_draws_nothing(source: Text)
+  | holding_pushes(strands: List<Size>)
 
 const advice =
   "If that rope is meant to hang slack, put it on a slack line: slack NAME: FIRST, LAST"
@@ -27,6 +29,9 @@ pub fn Refusal.explain(self, rig: Rig) -> Text {
     :load_stays => "hauling doesn't move the load."
     :jams => "it works with perfect pulleys, but friction jams it. "
       + "With these efficiencies, no one set of taut ropes keeps the load moving."
+    :capture_draws_nothing(source) => "hauling draws no rope in through the capture from {source}."
+    :holding_pushes(strands) =>
+      "to hold the load on the capture, a rope would have to push: " + "{names_of(rig, strands)}."
   }
 }
 

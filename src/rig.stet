@@ -170,6 +170,26 @@ pub fn Rig.slack_strands(self) -> [Strand] { @slack }
 
 pub fn Rig.progress_capture(self) -> Capture? { @capture }
 
+pub fn Rig.captured_strand(self, capture: Capture) -> Strand {
+  if capture.is_slack { @slack[capture.strand] } else { @strands[capture.strand] }
+}
+
+// Returns the ropes that can take load once the hauler lets go, as a rig of their own. A loaded
+// rope is fastened at its capture, and a captured slack strand follows the loaded ones.
+pub fn Rig.held_by(self, capture: Capture) -> Rig {
+  var strands = @strands
+  strand = @captured_strand(capture)
+  if capture.is_slack {
+    strands.push(strand)
+  } else if strand.from == capture.anchor {
+    strands[capture.strand].entry = none
+  } else if @exit(capture.strand) is not none {
+    strands[capture.strand + 1].entry = none
+  }
+
+  Rig(@title, @parts, strands, @load, @weight, @hauler, @haul_strand, [], none)
+}
+
 // Returns 1 if the strand goes up from its start, and -1 if it goes down.
 pub fn Rig.direction(self, strand: Strand) -> Int {
   require strand.from < @parts.size, strand.to < @parts.size

@@ -12,6 +12,10 @@ pub fn example_text(name: Str) -> Text {
 
 pub fn example(name: Str) -> Rig { rig_file.parse(example_text(name)) }
 
+pub fn example_with(name: Str, lines: [Str]) -> Rig {
+  rig_file.parse(example_text(name) + lines.join("\n"))
+}
+
 // A rig of these lines, after a tree at 10 m, a litter at 0 m and a crew at 12 m.
 pub fn rig_with(lines: [Str]) -> Rig {
   rig_file.parse(
