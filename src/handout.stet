@@ -5,6 +5,7 @@ import unicode/wrapping
 import ./anchors
 import ./drawing
 import ./forces { Forces }
+import ./holding { Hold }
 import ./laws
 import ./ratio { Notation, Ratio }
 import ./reset { Reset }
@@ -22,7 +23,7 @@ pub const notice = """
 
   """
 
-type Page { rig: read Rig, solution: Solution, ending: Reset, notation: Notation }
+type Page { rig: read Rig, solution: Solution, ending: Reset, hold: Hold?, notation: Notation }
   claim laws.all_hold(@rig, @solution.motion, @solution.ideal, :ideal)
   claim laws.all_hold(@rig, @solution.motion, @solution.real, :real)
   claim reset.is_first(@rig, @solution.motion, @ending)
@@ -45,7 +46,8 @@ fn Page.new(rig: Rig, notation: Notation) -> Page {
   claim if succeeds { result.rig == rig }
 
   solution = solver.solve(rig)
-  Page { rig, ending: reset.first(rig, solution.motion), solution, notation }
+  hold = holding.solve(rig, solution.motion)
+  Page { rig, ending: reset.first(rig, solution.motion), solution, hold, notation }
 }
 
 fn Page.body(self) -> Text {
@@ -59,6 +61,13 @@ fn Page.body(self) -> Text {
     + section("Anchor loads", @anchor_loads())
     + section("Pulleys", @pulleys())
     + section("Movement", @movement())
+    + @sections_asked_for()
+}
+
+fn Page.sections_asked_for(self) -> Text {
+  var text = ""
+  if @hold is some(hold) { text.add(section("Holding", @holding(hold))) }
+  text
 }
 
 fn Page.not_drawn(self) -> Text {
@@ -284,6 +293,52 @@ fn Page.movement(self) -> Text {
       @meters(Ratio.of_number(part.height)),
       if part.role is :hauler { "" } else { @meters(@final_height(index)) },
     ])
+  }
+
+  columns(rows, left: 2)
+}
+
+fn Page.holding(self, hold: Hold) -> Text {
+  anchor = @rig.parts[hold.capture.anchor].name
+  force = @force(hold.forces, hold.on_capture)
+  [
+    paragraph("When the hauler lets go, the capture on {anchor} holds {force}."),
+    @held_strands(hold),
+    @held_anchors(hold),
+    "Other strands and anchors carry nothing. Friction is left out.\n",
+  ].join("\n")
+}
+
+fn Page.held_strands(self, hold: Hold) -> Text {
+  var rows: List<List<Text>> = [["Rope", "Strand", "Force"]]
+  for index in hold.strands() {
+    // The held rig has a knot in place of the capture's pulley, so it only names a slack strand.
+    name = if index < @rig.strands.size {
+      @rig.strand_name(index)
+    } else {
+      hold.rig.strand_name(index)
+    }
+
+    rows.push([
+      hold.rig.strands[index].rope,
+      name,
+      @force(hold.forces, hold.forces.tensions[index]),
+    ])
+  }
+
+  columns(rows, left: 2)
+}
+
+fn Page.held_anchors(self, hold: Hold) -> Text {
+  var rows: List<List<Text>> = [["Anchor", "Pulled", "Force"]]
+  for index, part in @rig.parts {
+    if part.role is not :anchor { continue }
+    load = anchors.load_on(hold.rig, hold.forces, index)
+    if not load.down.is_zero() {
+      rows.push([part.name, "down", @force(hold.forces, load.down)])
+    }
+
+    if not load.up.is_zero() { rows.push([part.name, "up", @force(hold.forces, load.up)]) }
   }
 
   columns(rows, left: 2)

@@ -91,6 +91,34 @@ test "a slack rope holds nothing up, and a mistake in one exits with 2" with sce
   })
 }
 
+test "a capture that can't hold exits with 1, and a mistake in one with 2" with scenarios {
+  with_tool(() => {
+    (name, line, exit_code, message) = each<(Text, Text, u8, Text)>(
+      (
+        "block-and-tackle",
+        "capture fall: crew, top2",
+        1,
+        "the rig is refused: hauling draws no rope in through the capture from crew.",
+      ),
+      (
+        "fools-tackle",
+        "capture fall: P3, P1",
+        1,
+        "the rig is refused: it would collapse. "
+          + "With the hauler holding still, nothing keeps these in place: crate, runner.",
+      ),
+      (
+        "z-rig",
+        "capture main: P1, P2",
+        2,
+        "line 12: a capture sits at an anchor or a pulley on one, not at P2",
+      ),
+    )
+    expect run_command("-", input: example_text(name) + line)
+      == CommandResult { exit_code, stderr: "pulleys: {message}\n" }
+  })
+}
+
 test "a reader that goes away ends the tool with 141" with scenarios {
   with_tool(() => {
     process = start_command("z.rig")
