@@ -38,6 +38,8 @@ pub table Unit | label: Str | force_label: Str {
 
 pub data Weight { amount: Number, unit: Unit } where amount > 0
 
+pub type Lift = Number where it > 0
+
 // A progress capture, at the end of a strand that's on an anchor.
 pub data Capture {
   is_slack: Bool,
@@ -62,6 +64,7 @@ pub type Rig {
   // These are private so that package.stet can keep them from the solver.
   slack: List<Strand>,
   capture: Capture?,
+  lift: Lift?,
 }
   where load < parts.size
     and hauler < parts.size
@@ -155,6 +158,7 @@ pub fn Rig.new(
   haul_strand: Size,
   take slack: List<Strand>,
   take capture: Capture?,
+  lift: Lift?,
 ) -> Rig {
   proved require load < parts.size, hauler < parts.size, haul_strand < strands.size
   proved require is_the_only(parts, :load, load), is_the_only(parts, :hauler, hauler)
@@ -162,11 +166,13 @@ pub fn Rig.new(
   proved require hauler_holds(parts, strands, haul_strand), can_hang_slack(parts, slack)
   proved require can_capture(parts, strands, slack, capture)
 
-  Rig { title, parts, strands, load, weight, hauler, haul_strand, slack, capture }
+  Rig { title, parts, strands, load, weight, hauler, haul_strand, slack, capture, lift }
 }
 
 // The strands of the ropes that are rigged but take no load in a haul, in the order described.
 pub fn Rig.slack_strands(self) -> [Strand] { @slack }
+
+pub fn Rig.lift_wanted(self) -> Lift? { @lift }
 
 pub fn Rig.progress_capture(self) -> Capture? { @capture }
 
@@ -187,7 +193,7 @@ pub fn Rig.held_by(self, capture: Capture) -> Rig {
     strands[capture.strand + 1].entry = none
   }
 
-  Rig(@title, @parts, strands, @load, @weight, @hauler, @haul_strand, [], none)
+  Rig(@title, @parts, strands, @load, @weight, @hauler, @haul_strand, [], none, none)
 }
 
 // Returns 1 if the strand goes up from its start, and -1 if it goes down.

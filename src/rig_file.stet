@@ -1,6 +1,6 @@
 // Reads a rig from its description. README.md gives the format.
 import unicode
-import ./rig { Capture, Efficiency, Number, Part, Pulley, Rig, Role, Strand, Unit, Weight }
+import ./rig { Capture, Efficiency, Lift, Number, Part, Pulley, Rig, Role, Strand, Unit, Weight }
 
 // A mistake that isn't on any one line, such as a missing load, has no line number.
 pub data Mistake { line: Int?, message: Text }
@@ -22,6 +22,7 @@ type Draft {
   haul_strand: Size? = none,
   slack: List<Strand> = [],
   capture: Capture? = none,
+  lift: Lift? = none,
 }
   claim at_most_one(@parts, :load), at_most_one(@parts, :hauler)
   claim rig.is_threaded(@parts, @strands), rig.pulleys_differ(@strands)
@@ -88,9 +89,11 @@ fn Draft.read_line(edit self, line: Str) {
     "rope" => @read_rope(words[1..].join(" "))
     "slack" => @read_slack(words[1..].join(" "))
     "capture" => @read_capture(words[1..].join(" "))
+    "raise" => @read_raise(words[1..])
     else => {
       role = Role.from_name(keyword) else fail @mistake(
-        "a line begins with title, anchor, load, grip, block, hauler, pulley, rope, slack or capture, not {keyword}"
+        "a line begins with title, anchor, load, grip, block, hauler, pulley, rope, slack, capture "
+          + "or raise, not {keyword}"
       )
       [_, name, "at", height, "m"] = words else fail @mistake("write: {keyword} NAME at 2 m")
       @add_part(name, role, height)
@@ -113,6 +116,17 @@ fn Draft.read_load(edit self, words: [Str]) {
   if amount <= 0 { fail @mistake("a load has to be more than 0") }
   @add_part(name, :load, height)
   @weight = Weight { amount, unit }
+}
+
+fn Draft.read_raise(edit self, words: [Str]) {
+  [digits, "m"] = words else fail @mistake("write: raise 30 m")
+  if @lift is not none { fail @mistake("the rig already has a raise") }
+  lift = @number(digits)
+  if lift <= 0 {
+    fail @mistake("a raise has to lift more than 0 m, not {digits} m")
+  }
+
+  @lift = lift
 }
 
 fn Draft.add_part(edit self, name: Str, role: Role, height: Str) {
@@ -346,5 +360,5 @@ fn Draft.finish(self) -> Rig {
     fail Mistake { line: first.value, message: "no rope goes through pulley {first.key}" }
   }
 
-  Rig(@title, @parts, @strands, load, weight, hauler, haul_strand, @slack, @capture)
+  Rig(@title, @parts, @strands, load, weight, hauler, haul_strand, @slack, @capture, @lift)
 }

@@ -106,7 +106,8 @@ test "a line that's written wrongly says how to write it" {
     ("rope main: tree,, crew", "write: rope NAME: FIRST, NEXT, LAST"),
     (
       "polea B",
-      "a line begins with title, anchor, load, grip, block, hauler, pulley, rope, slack or capture, not polea",
+      "a line begins with title, anchor, load, grip, block, hauler, pulley, rope, slack, capture "
+        + "or raise, not polea",
     ),
     ("title \u{1b}[2J", "there's a control character in this line"),
     ("block a,b at 1 m", "a name can't have a comma or a colon in it"),
@@ -234,6 +235,29 @@ test "a capture needs a rope and just two names" {
     each("", "r", "r:", "r: A", "r: A,", "r: A tree", "r: crew, A, tree", ": A, tree", "A, tree")
   expect mistake_after_parts("rope r: tree, A, crew\ncapture {rest}")
     == "6: write: capture ROPE: A, B"
+}
+
+test "a raise may come on any line" {
+  var lines = example_text("z-rig").lines().map(line => Text(line))
+  lines.insert(each(0..=lines.size), "raise 2,5 m # to the ledge")
+  expect parse(lines.join("\n")).lift_wanted() == 2.5
+}
+
+test "a mistake in a raise names what's at fault" {
+  (lines, message) = each(
+    ("raise", "5: write: raise 30 m"),
+    ("raise 30", "5: write: raise 30 m"),
+    ("raise 30 ft", "5: write: raise 30 m"),
+    ("raise 30 m up", "5: write: raise 30 m"),
+    ("raise 0 m", "5: a raise has to lift more than 0 m, not 0 m"),
+    ("raise -0,01 m", "5: a raise has to lift more than 0 m, not -0,01 m"),
+    (
+      "raise 1.000 m",
+      "5: 1.000 isn't a number like 1200, 2.5 or 2,75, with at most two decimal places",
+    ),
+    ("raise 3 m\nraise 3 m", "6: the rig already has a raise"),
+  )
+  expect mistake_after_parts(lines) == message
 }
 
 expect mistake_in("") == "0: the rig has no load"
