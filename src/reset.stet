@@ -84,7 +84,7 @@ spec fn is_closing(rig: Rig, motion: Motion, strand: Strand, found: Closing) -> 
     and found.speed.value() == (if rise > 0 { gain } else { -gain })
 }
 
-fn closing(rig: Rig, motion: Motion, strand: Strand) -> Closing {
+pub fn closing(rig: Rig, motion: Motion, strand: Strand) -> Closing {
   require strand.from < rig.parts.size, strand.to < rig.parts.size
   require motion.speeds.size == rig.parts.size
   claim is_closing(rig, motion, strand, result)
@@ -112,7 +112,7 @@ fn compare(strand: Closing, time: Closing) -> Int {
   strand.length.mul(time.speed).compare(time.length.mul(strand.speed))
 }
 
-fn find_soonest(closings: [Closing]) -> Size? {
+pub fn find_soonest(closings: [Closing]) -> Size? {
   proved require every each_one in closings { each_one.length.value() >= 0 }
   claim if result is some(best) {
     best < closings.size
