@@ -1,0 +1,74 @@
+// Plans a whole raise, haul by haul.
+import ./holding { Hold }
+import ./motion { Motion }
+import ./rig { Lift, Rig, Strand }
+import ./stage { Stage }
+
+pub const max_hauls = 1000
+
+pub type Shortfall = cannot_reset | too_many_hauls
+
+pub data Plan { end: Stage, shortfall: Shortfall? }
+
+pub fn plan(rig: Rig, motion: Motion, hold: Hold?, wanted: Lift) -> Plan {
+  var stage = Stage(rig)
+  reset = hold.map(held => (parts_taken_back(held), fixed_spans(rig, held)))
+  loop {
+    stage.haul(motion, wanted)
+    if stage.lift_left(wanted).is_zero() { return Plan { end: stage, shortfall: none } }
+    if stage.hauls.size == max_hauls { return Plan { end: stage, shortfall: :too_many_hauls } }
+    is_reset = reset is some((parts, spans)) and stage.take_back(parts, spans)
+    if not is_reset { return Plan { end: stage, shortfall: :cannot_reset } }
+  }
+}
+
+// Returns the parts that go back to their starting heights at a reset, in the order described.
+pub fn parts_taken_back(hold: Hold) -> List<Size> {
+  var pulling = List.filled(hold.rig.parts.size, List<Size>())
+  for index in hold.strands() {
+    pulling[hold.rig.strands[index].from].push(index)
+    pulling[hold.rig.strands[index].to].push(index)
+  }
+
+  var parts = List<Size>()
+  for index, part in hold.rig.parts {
+    goes_back = match part.role {
+      :grip => pulling[index].is_empty() or can_slide(hold, pulling[index])
+      :block => pulling[index].is_empty()
+      :anchor | :load | :hauler => false
+    }
+
+    if goes_back { parts.push(index) }
+  }
+
+  parts
+}
+
+// Whether a grip can slide while those held strands pull on it.
+fn can_slide(hold: Hold, pulling: [Size]) -> Bool {
+  [one, other] = pulling else return false
+  strands = hold.rig.strands
+  strands[one].rope == strands[other].rope
+    or (hold.capture.is_slack and pulling.has(strands.size - 1))
+}
+
+// Returns each length of loaded rope from one fastening to the next, which a reset mustn't change.
+// The capture is a fastening, but the hauler and the grips that go back aren't.
+fn fixed_spans(rig: Rig, hold: Hold) -> List<List<Strand>> {
+  var sliding = Set.of(parts_taken_back(hold).filter(part => rig.parts[part].role is :grip))
+  sliding.add(rig.hauler)
+
+  var spans = List<List<Strand>>()
+  for rope in hold.rig.strands[..rig.strands.size].chunks_by(strand => strand.rope) {
+    // Each fastening is given by how many of the rope's strands come before it.
+    var fastenings = List<Size>()
+    for at, strand in rope {
+      if strand.entry is none and not sliding.has(strand.from) { fastenings.push(at) }
+    }
+
+    if not sliding.has(rope[rope.size - 1].to) { fastenings.push(rope.size) }
+    for at in 1..fastenings.size { spans.push(rope[fastenings[at - 1]..fastenings[at]]) }
+  }
+
+  spans
+}

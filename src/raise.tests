@@ -1,0 +1,103 @@
+import ./rig_file
+import ./samples { example_text, example_with }
+import ./solver
+
+// The lift of each haul in meters, and why they stop short.
+fn hauls(rig: Rig, wanted: Lift) -> (List<Text>, Shortfall?) {
+  motion = solver.solve(rig).motion
+  found = plan(rig, motion, holding.solve(rig, motion), wanted)
+  (found.end.hauls.map(lift => found.end.in_meters(lift).show(:fractions)), found.shortfall)
+}
+
+fn taken_back(rig: Rig) -> List<Text> {
+  hold = holding.solve(rig, solver.solve(rig).motion) else panic("the rig has a capture")
+  parts_taken_back(hold).map(part => rig.parts[part].name)
+}
+
+// A Z-rig with a capture, which lifts 8 m in a haul. Its prusik starts at 2 m.
+fn z_rig(litter: Int) -> Rig {
+  rig_file.parse(
+    example_text("z-rig").replace("kg at 0 m", "kg at {litter} m") + "capture main: prusik, P1"
+  )
+}
+
+test "the last haul stops at the lift wanted, and needs no reset" {
+  expect hauls(z_rig(-30), 0.01) == (["1/100"], none)
+  expect hauls(z_rig(-30), 8) == (["8"], none)
+  expect hauls(z_rig(-30), 8.01) == (["8", "1/100"], none)
+  expect hauls(z_rig(-30), 32) == (["8", "8", "8", "8"], none)
+}
+
+test "a raise stops short once the prusik would go back to the load, or past it" {
+  expect hauls(z_rig(-15), 30) == (["8", "8", "8"], :cannot_reset)
+  expect hauls(z_rig(-14), 30) == (["8", "8"], :cannot_reset)
+}
+
+test "with no capture there's just one haul" {
+  rig = rig_file.parse(example_text("z-rig").replace("kg at 0 m", "kg at -30 m"))
+  expect hauls(rig, 8) == (["8"], none)
+  expect hauls(rig, 9) == (["8"], :cannot_reset)
+}
+
+test "a block can't go back if that would change its rope's length" {
+  rig = example_with("spanish-burton", [
+    "anchor stop at 4 m",
+    "slack stay: runner, stop",
+    "capture whip: crate, P1",
+  ])
+  expect taken_back(rig) == ["runner"]
+  expect hauls(rig, 2) == (["1"], :cannot_reset)
+}
+
+test "a held part stays, unless it's a grip that can slide" {
+  (name, line, parts) = each<(Text, Text, List<Text>)>(
+    ("compound-9", "capture main: front, P1", ["front", "back"]),
+    ("compound-9", "capture main: back, P3", ["back"]),
+    ("piggyback", "capture tail: grab, capture", ["grab", "link"]),
+    ("piggyback", "slack s: link, truck\ncapture s: link, truck", []),
+    ("block-and-tackle", "capture fall: bottom2, top2", []),
+  )
+  expect taken_back(example_with(name, [line])) == parts
+}
+
+test "a block doesn't slide, and nor does a grip between two loaded ropes" {
+  (written, changed) = each(
+    ("grip prusik", "block prusik"),
+    ("rope main: litter, prusik,", "rope sling: litter, prusik\nrope main: prusik,"),
+  )
+  rig = rig_file.parse(example_text("z-rig").replace(written, changed) + "capture main: prusik, P1")
+  expect taken_back(rig).is_empty()
+}
+
+test "counting stops at 1000 hauls, whether or not the rig could be reset then" {
+  (litter, wanted, count, shortfall) = each<(Int, Lift, Int, Shortfall?)>(
+    (-9000, 8000, 1000, none),
+    (-9000, 8000.01, 1000, :too_many_hauls),
+    (-7998, 8000.01, 1000, :too_many_hauls),
+    (-7990, 8000.01, 999, :cannot_reset),
+  )
+  expect hauls(z_rig(litter), wanted) == (List.filled(count, Text("8")), shortfall)
+}
+
+// The runner comes down to meet the prusik, and stays there at each reset.
+test "hauls that halve each time never quite reach their limit" {
+  rig = rig_file.parse("""
+    anchor top at 20 m
+    anchor floor at 0 m
+    load crate 100 kg at 0 m
+    block runner at 9 m
+    grip prusik at 1 m
+    hauler crew at 21 m
+    pulley A 90% on top
+    pulley B 90% on floor
+    pulley P1 90% on top
+    pulley P2 90% on prusik
+    rope whip: crate, A, runner
+    rope main: runner, B, prusik, P1, P2, crew
+    slack tag: prusik, runner
+    capture main: prusik, P1
+    """)
+  expect hauls(rig, 7.6) == (["4", "2", "1", "1/2", "1/10"], none)
+  (lifts, shortfall) = hauls(rig, 8)
+  expect lifts.size == 1000 and shortfall == :too_many_hauls
+}
