@@ -7,9 +7,10 @@ import ./drawing
 import ./forces { Forces }
 import ./holding { Hold }
 import ./laws
+import ./raise { Shortfall }
 import ./ratio { Notation, Ratio }
 import ./reset { Reset }
-import ./rig { Number, Pulley, Rig, is_above }
+import ./rig { Lift, Number, Pulley, Rig, is_above }
 import ./solver { Solution }
 
 const width = 76.0
@@ -67,6 +68,7 @@ fn Page.body(self) -> Text {
 fn Page.sections_asked_for(self) -> Text {
   var text = ""
   if @hold is some(hold) { text.add(section("Holding", @holding(hold))) }
+  if @rig.lift_wanted() is some(wanted) { text.add(section("Whole raise", @whole_raise(wanted))) }
   text
 }
 
@@ -342,6 +344,39 @@ fn Page.held_anchors(self, hold: Hold) -> Text {
   }
 
   columns(rows, left: 2)
+}
+
+fn Page.whole_raise(self, wanted: Lift) -> Text {
+  plan = raise.plan(@rig, @solution.motion, @hold, wanted)
+  resets = plan.end.hauls.size - 1
+  lift = plan.end.in_meters(plan.end.lift())
+  last_lift = plan.end.in_meters(plan.end.hauls[resets])
+  pulled = lift.times(@per_lift(@solution.motion.rope_pulled(@rig)))
+  figures = columns(
+    [
+      ["Lift", "Hauls", "Resets", "Last lift", "Rope pulled"],
+      [@meters(lift), "{plan.end.hauls.size}", "{resets}", @meters(last_lift), @meters(pulled)],
+    ],
+    left: 0,
+  )
+
+  var remarks = ""
+  if resets > 0 and @hold is some(hold) {
+    parts = raise.parts_taken_back(hold).map(part => @rig.parts[part].name).join(", ")
+    remarks.add(paragraph("Each reset takes back: {parts}."))
+  }
+
+  if plan.shortfall is some(shortfall) { remarks.add(@short_of(wanted, shortfall)) }
+  if remarks.is_empty() { figures } else { figures + "\n" + remarks }
+}
+
+fn Page.short_of(self, wanted: Lift, shortfall: Shortfall) -> Text {
+  reason = match shortfall {
+    :cannot_reset => "the rig can't be fully reset there"
+    :too_many_hauls => "counting stops at {raise.max_hauls} hauls"
+  }
+
+  paragraph("That's short of the {@meters(Ratio.of_number(wanted))} wanted, since {reason}.")
 }
 
 // How far something at this speed goes before the reset, in meters.

@@ -1,5 +1,5 @@
 import ./rig_file
-import ./samples { example, example_text, rig_with }
+import ./samples { example, example_text, example_with, rig_with }
 
 fn shows(rig: Rig, lines: [Str]) -> Bool {
   write(rig, :decimals).contains("\n{lines.join("\n")}\n")
@@ -283,4 +283,29 @@ test "a part that stays still isn't shown as moving" {
     "rope r: hanger, A, crew",
   ])
   expect shows(rig, ["hanger       no                 0 m        8 m           8 m"])
+}
+
+test "a held slack strand is named as its slack line has it" {
+  rig = example_with("z-rig", ["slack belay: tree, litter", "capture belay: litter, tree"])
+  expect shows(rig, ["Rope   Strand            Force", "belay  tree to litter  100 kgf", ""])
+}
+
+test "a raise that takes one haul has no remarks" {
+  expect shows(example_with("z-rig", ["capture main: prusik, P1", "raise 5 m"]), [
+    "Lift  Hauls  Resets  Last lift  Rope pulled",
+    " 5 m      1       0        5 m         15 m",
+    "",
+    notice.lines()[0],
+  ])
+}
+
+test "a raise of more than 1000 hauls says where counting stops" {
+  deep = example_text("z-rig").replace("kg at 0 m", "kg at -9000 m")
+  expect shows(rig_file.parse("{deep}capture main: prusik, P1\nraise 9000 m"), [
+    "  Lift  Hauls  Resets  Last lift  Rope pulled",
+    "8000 m   1000     999        8 m      24000 m",
+    "",
+    "Each reset takes back: prusik.",
+    "That's short of the 9000 m wanted, since counting stops at 1000 hauls.",
+  ])
 }

@@ -42,3 +42,189 @@ test "a block and tackle's capture holds a quarter of the load" {
     """
   expect_added(description, sections, :decimals)
 }
+
+test "a Z-rig's capture holds the whole load, through three resets" {
+  description = """
+    title Z-rig over a cliff
+    anchor tree at 10 m
+    load litter 100 kg at -30 m
+    grip prusik at 2 m
+    hauler crew at 12 m
+    pulley P1 90% on tree
+    pulley P2 90% on prusik
+    rope main: litter, prusik, P1, P2, crew
+    capture main: prusik, P1
+    raise 30 m
+    """
+  sections = """
+    Holding
+    -------
+    When the hauler lets go, the capture on tree holds 100 kgf.
+
+    Rope  Strand              Force
+    main  litter to prusik  100 kgf
+    main  prusik to P1      100 kgf
+
+    Anchor  Pulled    Force
+    tree    down    100 kgf
+
+    Other strands and anchors carry nothing. Friction is left out.
+
+    Whole raise
+    -----------
+    Lift  Hauls  Resets  Last lift  Rope pulled
+    30 m      4       3        6 m         90 m
+
+    Each reset takes back: prusik.
+    """
+  expect_added(description, sections, :decimals)
+}
+
+test "a piggyback is held by its slack tail, and its grab slides back" {
+  description = """
+    raise 12 m
+    anchor truck at 15 m
+    anchor post at 12 m
+    anchor capture at 5 m
+    load litter 150 kg at -12 m
+    grip grab at 3 m
+    block link at 6 m
+    hauler crew at 16 m
+    pulley P1 95% on grab
+    pulley carabiner 50% on link
+    rope main: litter, grab
+    slack tail: grab, capture
+    capture tail: grab, capture
+    rope first: post, P1, link
+    rope second: truck, carabiner, crew
+    """
+  sections = """
+    Holding
+    -------
+    When the hauler lets go, the capture on capture holds 150 kgf.
+
+    Rope  Strand             Force
+    main  litter to grab   150 kgf
+    tail  grab to capture  150 kgf
+
+    Anchor   Pulled    Force
+    capture  down    150 kgf
+
+    Other strands and anchors carry nothing. Friction is left out.
+
+    Whole raise
+    -----------
+    Lift  Hauls  Resets  Last lift  Rope pulled
+    12 m      6       5        2 m         48 m
+
+    Each reset takes back: grab, link.
+    """
+  expect_added(description, sections, :decimals)
+}
+
+test "a belay that meets its rail stops the raise short" {
+  description = """
+    title A Z-rig on a 2:1, with a belay
+    anchor truck at 10 m
+    anchor post at 9 m
+    anchor rail at 1 m
+    load litter 125 kg at -12 m
+    block frame at -11 m
+    grip prusik at 3 m
+    hauler crew at 12 m
+    pulley P0 90% on frame
+    pulley P1 90% on truck
+    pulley P2 90% on prusik
+    rope sling: litter, frame
+    rope main: post, P0, prusik, P1, P2, crew
+    slack belay: litter, rail
+    capture main: prusik, P1
+    raise 15 m
+    """
+  sections = """
+    Holding
+    -------
+    When the hauler lets go, the capture on truck holds 125/2 kgf.
+
+    Rope   Strand               Force
+    sling  litter to frame    125 kgf
+    main   post to P0       125/2 kgf
+    main   P0 to prusik     125/2 kgf
+    main   prusik to P1     125/2 kgf
+
+    Anchor  Pulled      Force
+    truck   down    125/2 kgf
+    post    down    125/2 kgf
+
+    Other strands and anchors carry nothing. Friction is left out.
+
+    Whole raise
+    -----------
+    Lift  Hauls  Resets  Last lift  Rope pulled
+    13 m      4       3      5/2 m         78 m
+
+    Each reset takes back: prusik.
+    That's short of the 15 m wanted, since the rig can't be fully reset there.
+    """
+  expect_added(description, sections, :fractions)
+}
+
+test "a Spanish burton is held, but can't be reset" {
+  description = """
+    title Spanish burton
+    anchor beam at 6 m
+    load crate 90 kg at 0 m
+    block runner at 5 m
+    hauler crew at 1 m
+    pulley P1 90% on beam
+    pulley P2 90% on runner
+    rope whip: crate, P1, runner
+    rope fall: crate, P2, crew
+    capture whip: crate, P1
+    raise 3 m
+    """
+  sections = """
+    Holding
+    -------
+    When the hauler lets go, the capture on beam holds 90 kgf.
+
+    Rope  Strand        Force
+    whip  crate to P1  90 kgf
+
+    Anchor  Pulled   Force
+    beam    down    90 kgf
+
+    Other strands and anchors carry nothing. Friction is left out.
+
+    Whole raise
+    -----------
+     Lift  Hauls  Resets  Last lift  Rope pulled
+    2.5 m      1       0      2.5 m        7.5 m
+
+    That's short of the 3 m wanted, since the rig can't be fully reset there.
+    """
+  expect_added(description, sections, :decimals)
+}
+
+test "with no capture, a raise ends at the first meeting" {
+  description = """
+    title Z-rig over a cliff
+    anchor tree at 10 m
+    load litter 100 kg at -30 m
+    grip prusik at 2 m
+    hauler crew at 12 m
+    pulley P1 90% on tree
+    pulley P2 90% on prusik
+    rope main: litter, prusik, P1, P2, crew
+    raise 30 m
+    """
+  sections = """
+    Whole raise
+    -----------
+    Lift  Hauls  Resets  Last lift  Rope pulled
+     8 m      1       0        8 m         24 m
+
+    That's short of the 30 m wanted, since the rig can't be fully reset there.
+    """
+  expect_added(description, sections, :decimals)
+}
