@@ -12,7 +12,7 @@ import ./reset
 import ./rig_file
 import ./solver
 
-// Parts 0 and 1 are anchors, 2 is the hauler, 3 is the load, and any others are blocks.
+// Parts 0 and 1 are anchors, 2 is the hauler, 3 is the load, and any others are blocks or grips.
 const hauler = 2
 const load = 3
 
@@ -28,6 +28,7 @@ data Sketch {
   posts: List<F64> = [],
   // The parts along each slack rope.
   slack: List<List<Size>> = [],
+  grips: List<Size> = [],
 }
 
 // A straight piece of rope, whose tension is `share` times that of the first piece in its span.
@@ -115,7 +116,8 @@ fn Sketch.name(self, rope: Size, at: Size) -> Text {
 fn Sketch.describe(self) -> Text {
   var text = ""
   for part, height in @heights {
-    kind = ["anchor", "anchor", "hauler", "load"].get(part) else "block"
+    kind = ["anchor", "anchor", "hauler", "load"].get(part)
+      else (if @grips.has(part) { "grip" } else { "block" })
     weight = if part == load { "{@weight} {@unit}" } else { "" }
     text.add("{kind} n{part} {weight} at {height} m\n")
   }
@@ -500,8 +502,8 @@ fn reads_as(shown: Str, expected: Str, notation: Notation) -> Bool {
       and (number - exact).abs() <= min(0.005, exact.abs() * 0.05) + 1e-9
     :fractions => {
       (top, bottom) = shown.cut('/')
-      (top.to_int(), (bottom else "1").to_int()) is (some(a), some(b))
-        and near(F64(a) / F64(b), exact)
+      (Integer.parse_decimal(top), Integer.parse_decimal(bottom else "1")) is (some(a), some(b))
+        and near(ratio(a, b), exact)
     }
   }
 }
@@ -609,4 +611,281 @@ test "slack ropes end a haul at their first meeting, and change nothing else" {
   expect verdicts.keys().sorted().join(" ")
     == "collapses jams load_stays locked mistake pushes rivals slack solved"
   expect shortened >= 100 and tied >= 20
+}
+
+// A piece of rope, loaded or slack, with a capture at its start or else at its end.
+data Catch { rope: Text, piece: Piece, loaded: Size?, is_at_start: Bool }
+
+fn Catch.seat(self) -> Size {
+  if @is_at_start { @piece.from } else { @piece.to }
+}
+
+fn Catch.describe(self) -> Text {
+  (a, b) = if @is_at_start { (@piece.end, @piece.start) } else { (@piece.start, @piece.end) }
+  "capture {@rope}: {a}, {b}\n"
+}
+
+// Both ends of every piece, whether or not a capture could sit there.
+fn Sketch.catches(self) -> List<Catch> {
+  heights = @all_heights()
+  var starts = List<Catch>()
+  for at, piece in @pieces() {
+    starts.push(Catch { rope: "r{piece.rope}", piece, loaded: at, is_at_start: true })
+  }
+
+  for rope, parts in @slack {
+    for at in 1..parts.size {
+      (from, to) = (parts[at - 1], parts[at])
+      up = sign(heights[to] - heights[from])
+      piece = Piece { rope, span: 0, from, to, start: "n{from}", end: "n{to}", up, percent: 0 }
+      starts.push(Catch { rope: "s{rope}", piece, loaded: none, is_at_start: true })
+    }
+  }
+
+  starts + starts.map(start => Catch { ..start, is_at_start: false })
+}
+
+fn Sketch.is_anchor(self, part: Size) -> Bool { not hauler <= part < @heights.size }
+
+// The rope that passes the capture, for one unit of rope pulled.
+fn Answer.drawn_through(self, place: Catch) -> F64 {
+  at = place.loaded
+    else return place.piece.up
+      * ((@speeds.get(place.piece.from) else 0.0) - (@speeds.get(place.piece.to) else 0.0))
+
+  if place.is_at_start { -@pieces[at].feed } else { @pieces.get(at + 1)?.feed else 0.0 }
+}
+
+// The pieces that may hold a load of 1, with each one's rope and tension.
+data Rest { place: Catch, pieces: List<Piece>, ropes: List<Text>, tensions: List<F64> }
+
+fn Sketch.rest(self, place: Catch) -> Rest {
+  var pieces = @pieces(), ropes = @pieces().map(piece => "r{piece.rope}")
+  if place.loaded is some(at) {
+    pieces[if place.is_at_start { at } else { at + 1 }].percent = 0
+  } else {
+    pieces.push(place.piece)
+    ropes.push(place.rope)
+  }
+
+  var spans = 0
+  for edit piece in pieces {
+    if piece.percent == 0 { spans += 1 }
+    piece.span = spans - 1
+  }
+
+  rows = pulls(pieces, load, @all_heights().size)[..@heights.size - load]
+    + [only(pieces[held_piece(pieces)].span, spans)]
+  found = cramer(rows, only(0, spans)) else panic("the capture draws rope in")
+  Rest { place, tensions: pieces.map(piece => found[piece.span]), pieces, ropes }
+}
+
+fn Rest.held_at(self, part: Size) -> List<Size> {
+  places_where(0, @pieces.size, at => {
+    @tensions[at] > 1e-9 and (@pieces[at].from == part or @pieces[at].to == part)
+  })
+}
+
+fn Sketch.holding(self, answer: Answer, rest: Rest) -> Text {
+  // The work of lifting the load could as well be done by pulling at the capture.
+  holds = @force(answer.speeds[load] / answer.drawn_through(rest.place))
+  var text = "Holding When the hauler lets go, the capture on n{rest.place.seat()} holds {holds}.\n"
+  text.add("Rope Strand Force\n")
+  for at, piece in rest.pieces {
+    if rest.tensions[at] > 1e-9 {
+      text.add("{rest.ropes[at]} {piece.start} to {piece.end} {@force(rest.tensions[at])}\n")
+    }
+  }
+
+  text.add("Anchor Pulled Force\n")
+  var downward = 0.0
+  for anchor in places_where(0, @all_heights().size, part => @is_anchor(part)) {
+    for (word, direction) in [("down", -1.0), ("up", 1.0)] {
+      pull = Answer { ..answer, pieces: rest.pieces }.pull_on(anchor, direction, rest.tensions)
+      if pull > 1e-9 { text.add("n{anchor} {word} {@force(pull)}\n") }
+      downward -= direction * pull
+    }
+  }
+
+  expect near(downward, 1.0)
+  text + "Other strands and anchors carry nothing. Friction is left out.\n"
+}
+
+fn Sketch.goes_back(self, rest: Rest, part: Size) -> Bool {
+  if not load < part < @heights.size { return false }
+  ropes = rest.held_at(part).map(at => rest.ropes[at])
+  ropes.is_empty()
+    or (@grips.has(part) and ropes is [one, other] and (one == other or other.starts_with("s")))
+}
+
+// The lengths of loaded rope between the fastenings that count at a reset.
+fn Sketch.fastened_lengths(self, rest: Rest, heights: [Integer]) -> List<Integer> {
+  capture = if rest.place.is_at_start { rest.place.piece.start } else { rest.place.piece.end }
+  var lengths = List<Integer>()
+  for rope, stops in @ropes {
+    var along = Integer.from_int(0), marks = List<Integer>()
+    for at, stop in stops {
+      if at > 0 {
+        along = along.add(heights[stop.part].sub(heights[stops[at - 1].part]).abs())
+      }
+
+      slides = stop.part == hauler or (@grips.has(stop.part) and @goes_back(rest, stop.part))
+      if @name(rope, at) == capture or (stop.percent == 0 and not slides) { marks.push(along) }
+    }
+
+    for at in 1..marks.size { lengths.push(marks[at].sub(marks[at - 1])) }
+  }
+
+  lengths
+}
+
+// Hauls can dwindle without end, which floats couldn't follow. So a raise is measured in whole
+// ticks, which are so short that 1000 hauls leave no remainder.
+fn ticks(meters: F64) -> Integer {
+  Integer.from_int(2520).pow(1001).mul_int(whole(meters * 4.0))
+}
+
+fn whole(x: F64) -> Int {
+  expect near(x, x.round())
+  x.round().to_int() else panic("a sketch's numbers are small")
+}
+
+data Tally { lift: Integer, last: Integer, hauls: Int = 0, why: Text = "" }
+
+fn Sketch.hauls(self, answer: Answer, held: Rest?, wanted: F64) -> Tally {
+  (start, goal) = (@all_heights().map(height => ticks(height)), ticks(wanted))
+
+  // By Cramer's rule, this makes every speed whole.
+  pace = determinant(pulls(@pieces(), load, @heights.size)).abs()
+  rates = List.filled_by(start.size, part => {
+    if load <= part < @heights.size { whole(pace * answer.speeds[part]) } else { 0 }
+  })
+
+  var heights = copy start, tally = Tally { lift: Integer.from_int(0), last: Integer.from_int(0) }
+  loop {
+    var time = divided(goal.sub(tally.lift), rates[load])
+    for (lower, upper) in @neighbors() {
+      gain = rates[lower] - rates[upper]
+      gap = heights[upper].sub(heights[lower])
+      if time.mul_int(gain).compare(gap) > 0 { time = divided(gap, gain) }
+    }
+
+    for part, edit height in heights { height = height.add(time.mul_int(rates[part])) }
+    last = time.mul_int(rates[load])
+    tally = Tally { lift: tally.lift.add(last), last, hauls: tally.hauls + 1 }
+    if tally.lift == goal { return Tally { ..tally, why: "reached" } }
+    if tally.hauls == 1000 { return Tally { ..tally, why: "endless" } }
+
+    rest = held else return Tally { ..tally, why: "uncaptured" }
+    after = List.filled_by(start.size, part => if @goes_back(rest, part) {
+      start[part]
+    } else {
+      heights[part]
+    })
+
+    if @neighbors().any(((lower, upper)) => after[upper].compare(after[lower]) <= 0) {
+      return Tally { ..tally, why: "blocked" }
+    }
+
+    if @fastened_lengths(rest, after) != @fastened_lengths(rest, heights) {
+      return Tally { ..tally, why: "stretched" }
+    }
+
+    heights = after
+  }
+}
+
+fn divided(length: Integer, rate: Int) -> Integer {
+  division = length.div_rem_floor(Integer.from_int(rate)) else panic("the rate is above 0")
+  expect division.remainder.is_zero()
+  division.quotient
+}
+
+fn Sketch.whole_raise(self, answer: Answer, held: Rest?, wanted: F64, tally: Tally) -> Text {
+  (lift, last) = (ratio(tally.lift, ticks(1.0)), ratio(tally.last, ticks(1.0)))
+  var text = "Whole raise Lift Hauls Resets Last lift Rope pulled\n"
+  text.add("{lift} m {tally.hauls} {tally.hauls - 1} {last} m {lift / answer.speeds[load]} m\n")
+  if tally.hauls > 1 and held is some(rest) {
+    parts = places_where(0, @heights.size, part => @goes_back(rest, part))
+    text.add("Each reset takes back: {parts.map(part => "n{part}").join(", ")}.\n")
+  }
+
+  match tally.why {
+    "reached" => text
+    "endless" => "{text}That's short of the {wanted} m wanted, since counting stops at 1000 hauls."
+    else => "{text}That's short of the {wanted} m wanted, since the rig can't be fully reset there."
+  }
+}
+
+// Returns how a working sketch's raise ends, once the program has been compared with the model.
+fn compare_raise(drawn: Sketch, answer: Answer, capture: Catch?, wanted: F64) -> Text {
+  description = "raise {wanted} m\n{drawn.describe()}{capture?.describe() else ""}"
+  var held: Rest? = none, expected = drawn.handout(answer)
+  if capture is some(place) {
+    is_ambiguous = drawn.catches().count(other => other.describe() == place.describe()) > 1
+    if is_ambiguous or not drawn.is_anchor(place.seat()) {
+      expect rig_file.parse(description) fails _
+      return "mistake"
+    }
+
+    if answer.drawn_through(place) < 1e-9 {
+      expect handout.write(
+        rig_file.parse(description),
+        :decimals,
+      ) fails Refusal.capture_draws_nothing(_)
+      return "idle"
+    }
+
+    rest = drawn.rest(place)
+    pushing = places_where(0, rest.pieces.size, at => rest.tensions[at] < -1e-9)
+    if not pushing.is_empty() {
+      expect handout.write(rig_file.parse(description), :decimals) fails Refusal.holding_pushes(
+        named
+      ) and named == pushing
+      return "pushes"
+    }
+
+    expected.add(drawn.holding(answer, rest))
+    held = rest
+  }
+
+  tally = drawn.hauls(answer, held, wanted)
+  expected.add(drawn.whole_raise(answer, held, wanted, tally))
+  for notation in Notation.all {
+    expect_handout(handout.write(rig_file.parse(description), notation), expected, notation)
+  }
+
+  if tally.hauls > 1 { "{tally.why}_later" } else { tally.why }
+}
+
+test "with a capture at any place or none, random rigs are held and raised as the model says" {
+  set_time_limit(120s)
+  var rng = random.new(3), verdicts = Map<Text, Int>()
+  for _ in 0..40_000 {
+    var drawn = sketch(edit rng)
+
+    // Most sketches that work have no grip or block to take back, so few of those are kept.
+    if drawn.heights.size == load + 1 and rng.below(10) > 0 { continue }
+    drawn.add_slack(edit rng)
+    drawn.grips = places_where(load + 1, drawn.heights.size, _ => rng.below(3) > 0)
+
+    // A deep load leaves room for resets. What's below it goes down too, to keep the ropes' turns.
+    (ground, depth) = (drawn.heights[load], F64(rng.below(3) * 10))
+    drawn.heights =
+      drawn.heights.map(height => if height <= ground { height - depth } else { height })
+
+    heights = drawn.all_heights()
+    if drawn.neighbors().any(((lower, upper)) => heights[lower] == heights[upper]) { continue }
+    answer = drawn.answer() else continue
+    wanted = F64(1 + rng.below(60)) / 2.0
+    verdicts.increment(compare_raise(drawn, answer, none, wanted))
+    for place in drawn.catches() {
+      verdicts.increment(compare_raise(drawn, answer, place, wanted))
+    }
+  }
+
+  // The sketches reach every verdict, and some of them only after a reset.
+  expect verdicts.keys().sorted().join(" ")
+    == "blocked blocked_later endless_later idle mistake pushes reached reached_later stretched uncaptured"
+  expect verdicts.values().all(count => count >= 20)
 }
