@@ -1,4 +1,6 @@
 // Adds up what the ropes do to an anchor or a pulley.
+part anchors_proofs
+
 import big { Integer }
 import ./forces { Forces }
 import ./laws

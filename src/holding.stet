@@ -1,5 +1,6 @@
 // Works out what holds the load once the hauler lets go, or refuses the capture.
 import big { Integer }
+import ./anchors
 import ./forces { Forces }
 import ./laws
 import ./motion { Motion }
@@ -15,9 +16,18 @@ pub type Hold {
   pub readonly on_capture: Integer,
 }
   claim laws.holds_still(@rig, @forces)
+  claim anchors.borne(@rig, @forces, @rig.parts.size) == @forces.weight.value()
 
 // Returns none if the rig has no capture, and fails with a Refusal if its capture can't hold.
 pub fn solve(rig: Rig, motion: Motion) -> Hold? {
+  claim if rig.progress_capture() is some(capture) {
+    if succeeds {
+      result is some(hold) and hold.capture == capture and hold.rig == rig.held_by(capture)
+    }
+  } else {
+    succeeds and result is none
+  }
+
   capture = try rig.progress_capture()
   if drawn_in(rig, motion, capture).sign() <= 0 {
     fail Refusal.capture_draws_nothing(capture.source)
@@ -31,6 +41,7 @@ pub fn solve(rig: Rig, motion: Motion) -> Hold? {
   if not pushing.is_empty() { fail Refusal.holding_pushes(pushing) }
   if not laws.check_held(held, found) { panic("the held rig breaks the laws") }
 
+  proof anchors.bear_the_load(held, found)
   Hold { on_capture: load_on_capture(rig, found, capture), rig: held, forces: found, capture }
 }
 

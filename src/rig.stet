@@ -183,6 +183,19 @@ pub fn Rig.captured_strand(self, capture: Capture) -> Strand {
 // Returns the ropes that can take load once the hauler lets go, as a rig of their own. A loaded
 // rope is fastened at its capture, and a captured slack strand follows the loaded ones.
 pub fn Rig.held_by(self, capture: Capture) -> Rig {
+  proved require @capture == capture
+  claim result.parts == @parts, result.load == @load, result.haul_strand == @haul_strand
+  claim if capture.is_slack {
+    result.strands == @strands + [@captured_strand(capture)]
+  } else {
+    result.strands.size == @strands.size and every index, strand in @strands {
+      starts_at_capture =
+        strand.from == capture.anchor and capture.strand <= index <= capture.strand + 1
+      result.strands[index]
+        == if starts_at_capture { Strand { ..strand, entry: none } } else { strand }
+    }
+  }
+
   var strands = @strands
   strand = @captured_strand(capture)
   if capture.is_slack {
