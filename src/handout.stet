@@ -362,7 +362,7 @@ fn Page.whole_raise(self, wanted: Lift) -> Text {
 
   var remarks = ""
   if resets > 0 and @hold is some(hold) {
-    parts = raise.parts_taken_back(hold).map(part => @rig.parts[part].name).join(", ")
+    parts = raise.parts_taken_back(@rig, hold).map(part => @rig.parts[part].name).join(", ")
     remarks.add(paragraph("Each reset takes back: {parts}."))
   }
 

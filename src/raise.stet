@@ -11,9 +11,25 @@ pub type Shortfall = cannot_reset | too_many_hauls
 pub data Plan { end: Stage, shortfall: Shortfall? }
 
 pub fn plan(rig: Rig, motion: Motion, hold: Hold?, wanted: Lift) -> Plan {
+  claim result.end.rig == rig, 1 <= result.end.hauls.size <= 1000
+
+  // The lift is the one wanted unless there's a shortfall. Then it's less, and parts have met.
+  claim if result.shortfall is none {
+    result.end.short_by(wanted) == 0
+  } else {
+    result.end.short_by(wanted) > 0
+      and result.end.has_meeting()
+      and (result.shortfall == :too_many_hauls) == (result.end.hauls.size == 1000)
+  }
+
+  claim if hold is none { result.end.hauls.size == 1 }
+
   var stage = Stage(rig)
-  reset = hold.map(held => (parts_taken_back(held), fixed_spans(rig, held)))
+  reset = hold.map(held => (parts_taken_back(rig, held), fixed_spans(rig, held)))
   loop {
+    invariant stage.rig == rig, stage.short_by(wanted) >= 0, stage.hauls.size < max_hauls
+    invariant if hold is none { stage.hauls.is_empty() }
+
     stage.haul(motion, wanted)
     if stage.lift_left(wanted).is_zero() { return Plan { end: stage, shortfall: none } }
     if stage.hauls.size == max_hauls { return Plan { end: stage, shortfall: :too_many_hauls } }
@@ -23,15 +39,17 @@ pub fn plan(rig: Rig, motion: Motion, hold: Hold?, wanted: Lift) -> Plan {
 }
 
 // Returns the parts that go back to their starting heights at a reset, in the order described.
-pub fn parts_taken_back(hold: Hold) -> List<Size> {
-  var pulling = List.filled(hold.rig.parts.size, List<Size>())
+pub fn parts_taken_back(rig: Rig, hold: Hold) -> List<Size> {
+  claim not result.has(rig.load)
+
+  var pulling = List.filled(rig.parts.size, List<Size>())
   for index in hold.strands() {
     pulling[hold.rig.strands[index].from].push(index)
     pulling[hold.rig.strands[index].to].push(index)
   }
 
   var parts = List<Size>()
-  for index, part in hold.rig.parts {
+  for index, part in rig.parts {
     goes_back = match part.role {
       :grip => pulling[index].is_empty() or can_slide(hold, pulling[index])
       :block => pulling[index].is_empty()
@@ -55,7 +73,7 @@ fn can_slide(hold: Hold, pulling: [Size]) -> Bool {
 // Returns each length of loaded rope from one fastening to the next, which a reset mustn't change.
 // The capture is a fastening, but the hauler and the grips that go back aren't.
 fn fixed_spans(rig: Rig, hold: Hold) -> List<List<Strand>> {
-  var sliding = Set.of(parts_taken_back(hold).filter(part => rig.parts[part].role is :grip))
+  var sliding = Set.of(parts_taken_back(rig, hold).filter(part => rig.parts[part].role is :grip))
   sliding.add(rig.hauler)
 
   var spans = List<List<Strand>>()

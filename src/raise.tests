@@ -11,7 +11,7 @@ fn hauls(rig: Rig, wanted: Lift) -> (List<Text>, Shortfall?) {
 
 fn taken_back(rig: Rig) -> List<Text> {
   hold = holding.solve(rig, solver.solve(rig).motion) else panic("the rig has a capture")
-  parts_taken_back(hold).map(part => rig.parts[part].name)
+  parts_taken_back(rig, hold).map(part => rig.parts[part].name)
 }
 
 // A Z-rig with a capture, which lifts 8 m in a haul. Its prusik starts at 2 m.

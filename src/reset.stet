@@ -12,7 +12,7 @@ pub data Closing { length: Integer, speed: Integer }
 pub data Reset { strands: List<Size>, time: Closing }
 
 // How fast a part's place rises. The hauler stays put while rope passes from hand to hand.
-spec fn drift(rig: Rig, motion: Motion, part: Int) -> Int {
+pub spec fn drift(rig: Rig, motion: Motion, part: Int) -> Int {
   if part == rig.hauler { 0 } else { laws.at(motion.speeds, part) }
 }
 
@@ -101,7 +101,7 @@ pub fn place_speed(rig: Rig, motion: Motion, part: Size) -> Integer {
 }
 
 // What's left of a strand at a time, multiplied by `time.speed`.
-spec fn margin(strand: Closing, time: Closing) -> Int {
+pub spec fn margin(strand: Closing, time: Closing) -> Int {
   strand.length.value() * time.speed.value() - time.length.value() * strand.speed.value()
 }
 

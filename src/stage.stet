@@ -1,10 +1,11 @@
 // Follows a rig's parts through hauls and resets.
 import big { Integer }
+import ./laws { at }
 import ./linear
 import ./motion { Motion }
 import ./ratio { Ratio }
-import ./reset { Closing }
-import ./rig { Lift, Rig, Strand }
+import ./reset { Closing, drift, margin }
+import ./rig { Lift, Rig, Strand, is_above }
 
 // A moment between hauls and resets. Its lengths are in centimeters, multiplied by `scale` to keep
 // them whole.
@@ -15,6 +16,32 @@ pub type Stage {
   pub readonly risen: List<Integer>,
   // The lift of each haul so far.
   pub readonly hauls: List<Integer>,
+}
+  claim @scale.value() > 0, @risen.size == @rig.parts.size
+  claim total(@hauls) == at(@risen, @rig.load)
+  // Parts move steadily from one stage to the next, so none passes another in between, either.
+  claim every strand in reset.rigged(@rig) { room(@rig, @scale, @risen, strand) >= 0 }
+
+spec fn total(lengths: [Integer]) -> Int { lengths.sum(length => length.value()) }
+
+// How far a strand's upper end is above its lower end.
+spec fn room(rig: Rig, scale: Integer, risen: [Integer], strand: Strand) -> Int {
+  rise = height(rig, scale, risen, strand.to) - height(rig, scale, risen, strand.from)
+  if is_above(rig.parts, strand.to, strand.from) { rise } else { -rise }
+}
+
+spec fn height(rig: Rig, scale: Integer, risen: [Integer], part: Size) -> Int {
+  if part >= rig.parts.size { return 0 }
+  rig.parts[part].height.units * scale.value() + at(risen, part)
+}
+
+// How far the load is below the lift wanted.
+pub spec fn Stage.short_by(self, wanted: Lift) -> Int {
+  wanted.units * @scale.value() - at(@risen, @rig.load)
+}
+
+pub spec fn Stage.has_meeting(self) -> Bool {
+  any strand in reset.rigged(@rig) { room(@rig, @scale, @risen, strand) == 0 }
 }
 
 pub fn Stage.new(rig: Rig) -> Stage {
@@ -30,41 +57,149 @@ pub fn Stage.in_meters(self, length: Integer) -> Ratio { Ratio(length, @scale.mu
 
 // Hauls until some strand has no length left, or the load has risen as far as is wanted.
 pub fn Stage.haul(edit self, motion: Motion, wanted: Lift) {
-  var closings = reset.all_strands(@rig).map(strand => @closing(motion, strand))
-  closings.push(Closing { length: @lift_left(wanted), speed: motion.lift(@rig) })
-  soonest = reset.find_soonest(closings) else panic("the load rises")
-  @advance(motion, in_lowest_terms(closings[soonest]))
-}
+  proved require @short_by(wanted) >= 0
+  claim @rig == old @rig, @hauls.size == old @hauls.size + 1
+  claim @short_by(wanted) == 0 or (@short_by(wanted) > 0 and @has_meeting())
 
-fn Stage.closing(self, motion: Motion, strand: Strand) -> Closing {
-  speed = reset.closing(@rig, motion, strand).speed
-  Closing { length: length_of(@rig, @scale, @risen, strand), speed }
-}
-
-// Without this, the scale would grow at every haul, even if they were all alike.
-fn in_lowest_terms(time: Closing) -> Closing {
-  common = linear.gcd(time.length, time.speed)
-  Closing {
-    length: linear.quotient(time.length, common),
-    speed: linear.quotient(time.speed, common),
+  goal = Closing { length: @lift_left(wanted), speed: motion.lift(@rig) }
+  closings = @closings(motion) + [goal]
+  time = soonest(closings)
+  prove every index, strand in reset.rigged(@rig) {
+    @room_after(motion, time, strand) == margin(closings[index], time)
   }
+
+  proof load_drifts(@rig, motion)
+  spec left =
+    @short_by(wanted) * time.speed.value() - time.length.value() * drift(@rig, motion, @rig.load)
+  prove left == margin(closings[closings.size - 1], time)
+  spec before = self
+  @advance(motion, time)
+  proof nears_goal(before, self, wanted, time, drift(@rig, motion, @rig.load))
+}
+
+// The load isn't the hauler, who stays put.
+proof fn load_drifts(rig: Rig, motion: Motion) {
+  claim drift(rig, motion, rig.load) == at(motion.speeds, rig.load)
+
+  prove rig.parts[rig.load].role is :load
+}
+
+proof fn nears_goal(before: Stage, after: Stage, wanted: Lift, time: Closing, speed: Int) {
+  require after.scale.value() == before.scale.value() * time.speed.value()
+  require at(after.risen, after.rig.load)
+    == at(before.risen, before.rig.load) * time.speed.value() + speed * time.length.value()
+  claim after.short_by(wanted)
+    == before.short_by(wanted) * time.speed.value() - time.length.value() * speed
+}
+
+// How fast a strand gets shorter.
+spec fn gain(rig: Rig, motion: Motion, strand: Strand) -> Int {
+  faster = drift(rig, motion, strand.from) - drift(rig, motion, strand.to)
+  if is_above(rig.parts, strand.to, strand.from) { faster } else { -faster }
+}
+
+// What would be left of a strand after hauling for that time, multiplied by `time.speed`.
+spec fn Stage.room_after(self, motion: Motion, time: Closing, strand: Strand) -> Int {
+  room(@rig, @scale, @risen, strand) * time.speed.value()
+    - time.length.value() * gain(@rig, motion, strand)
+}
+
+fn Stage.closings(self, motion: Motion) -> List<Closing> {
+  claim result.size == reset.rigged(@rig).size
+  claim every index, strand in reset.rigged(@rig) {
+    result[index].length.value() == room(@rig, @scale, @risen, strand)
+      and result[index].speed.value() == gain(@rig, motion, strand)
+  }
+
+  reset.all_strands(@rig).map(strand => Closing {
+    length: length_of(@rig, @scale, @risen, strand),
+    speed: reset.closing(@rig, motion, strand).speed,
+  })
+}
+
+// Returns the time in its lowest terms, or the scale would grow even if the hauls were all alike.
+fn soonest(closings: [Closing]) -> Closing {
+  proved require every closing in closings { closing.length.value() >= 0 }
+  claim result.speed.value() > 0
+  claim every closing in closings { margin(closing, result) >= 0 }
+  claim any closing in closings { margin(closing, result) == 0 }
+
+  first = closings[reset.find_soonest(closings) else panic("the load rises")]
+  common = linear.gcd(first.length, first.speed)
+  time = Closing {
+    length: linear.quotient(first.length, common),
+    speed: linear.quotient(first.speed, common),
+  }
+
+  prove common.value() > 0
+  prove every closing in closings {
+    margin(closing, first) == margin(closing, time) * common.value()
+  }
+
+  prove margin(first, time) == 0
+  time
 }
 
 fn Stage.advance(edit self, motion: Motion, time: Closing) {
+  proved require time.speed.value() > 0
+  proved require every strand in reset.rigged(@rig) { @room_after(motion, time, strand) >= 0 }
+  claim @rig == old @rig, @hauls.size == old @hauls.size + 1
+  claim @scale.value() == (old @scale).value() * time.speed.value()
+
+  // Every part moves at its own speed, for the same time.
+  claim every part in 0..@risen.size {
+    at(@risen, part)
+      == at(old @risen, part) * time.speed.value() + drift(@rig, motion, part) * time.length.value()
+  }
+
+  claim every strand in reset.rigged(@rig) {
+    room(@rig, @scale, @risen, strand) == (old self).room_after(motion, time, strand)
+  }
+
+  scale = @scale.mul(time.speed)
   risen = List.filled_by(@risen.size, part => {
     @risen[part].mul(time.speed).add(reset.place_speed(@rig, motion, part).mul(time.length))
   })
 
-  var hauls = @hauls.map(lift => lift.mul(time.speed))
+  prove every strand in reset.rigged(@rig) {
+    room(@rig, scale, risen, strand) == @room_after(motion, time, strand)
+  }
+
+  var hauls = scaled(@hauls, time.speed)
   hauls.push(motion.lift(@rig).mul(time.length))
-  @scale = @scale.mul(time.speed)
+  proof load_drifts(@rig, motion)
+  prove total(hauls)
+    == total(@hauls) * time.speed.value() + at(motion.speeds, @rig.load) * time.length.value()
+  prove total(hauls) == at(risen, @rig.load)
+  @scale = scale
   @risen = risen
   @hauls = hauls
+}
+
+fn scaled(lengths: [Integer], factor: Integer) -> List<Integer> {
+  claim result.size == lengths.size, total(result) == total(lengths) * factor.value()
+
+  var larger = List<Integer>()
+  for index, length in lengths {
+    invariant larger.size == index, total(larger) == total(lengths[..index]) * factor.value()
+
+    larger.push(length.mul(factor))
+  }
+
+  larger
 }
 
 // Takes those parts back to their starting heights. Returns false, and moves nothing, if that would
 // leave a strand's ends level or swapped, or change the length of one of the spans.
 pub fn Stage.take_back(edit self, parts: [Size], spans: [List<Strand>]) -> Bool {
+  proved require not parts.has(@rig.load)
+  claim @rig == old @rig, @scale == old @scale, @hauls == old @hauls
+  claim every part in 0..@risen.size {
+    at(@risen, part) == if result and parts.has(part) { 0 } else { at(old @risen, part) }
+  }
+
+  claim if result { not @has_meeting() } else { @risen == old @risen }
+
   var risen = @risen
   for part in parts { risen[part] = Integer.from_int(0) }
 
@@ -78,10 +213,10 @@ pub fn Stage.take_back(edit self, parts: [Size], spans: [List<Strand>]) -> Bool 
 }
 
 fn Stage.span_length(self, risen: [Integer], span: [Strand]) -> Integer {
-  var total = Integer.from_int(0)
-  for strand in span { total = total.add(length_of(@rig, @scale, risen, strand)) }
+  var length = Integer.from_int(0)
+  for strand in span { length = length.add(length_of(@rig, @scale, risen, strand)) }
 
-  total
+  length
 }
 
 // This is below 0 if the strand's ends have swapped.
