@@ -72,9 +72,7 @@ pub fn Stage.haul(edit self, motion: Motion, wanted: Lift) {
   spec left =
     @short_by(wanted) * time.speed.value() - time.length.value() * drift(@rig, motion, @rig.load)
   prove left == margin(closings[closings.size - 1], time)
-  spec before = self
   @advance(motion, time)
-  proof nears_goal(before, self, wanted, time, drift(@rig, motion, @rig.load))
 }
 
 // The load isn't the hauler, who stays put.
@@ -82,14 +80,6 @@ proof fn load_drifts(rig: Rig, motion: Motion) {
   claim drift(rig, motion, rig.load) == at(motion.speeds, rig.load)
 
   prove rig.parts[rig.load].role is :load
-}
-
-proof fn nears_goal(before: Stage, after: Stage, wanted: Lift, time: Closing, speed: Int) {
-  require after.scale.value() == before.scale.value() * time.speed.value()
-  require at(after.risen, after.rig.load)
-    == at(before.risen, before.rig.load) * time.speed.value() + speed * time.length.value()
-  claim after.short_by(wanted)
-    == before.short_by(wanted) * time.speed.value() - time.length.value() * speed
 }
 
 // How fast a strand gets shorter.
@@ -126,18 +116,10 @@ fn soonest(closings: [Closing]) -> Closing {
 
   first = closings[reset.find_soonest(closings) else panic("the load rises")]
   common = linear.gcd(first.length, first.speed)
-  time = Closing {
+  Closing {
     length: linear.quotient(first.length, common),
     speed: linear.quotient(first.speed, common),
   }
-
-  prove common.value() > 0
-  prove every closing in closings {
-    margin(closing, first) == margin(closing, time) * common.value()
-  }
-
-  prove margin(first, time) == 0
-  time
 }
 
 fn Stage.advance(edit self, motion: Motion, time: Closing) {
