@@ -6,6 +6,8 @@ limits src/main.stet
   // A slack rope holds nothing in a haul, so the solver can't see it.
   only src/reset, src/handout may use src/rig.Rig.slack_strands
   only src/stage, src/handout may use src/reset.stet
+  only src/raise, src/handout may use src/stage.stet
+  only src/handout may use src/raise.stet
   // Nor can it see the capture or the lift wanted, which change nothing in a haul.
   only src/holding may use src/rig.Rig.progress_capture, src/rig.Rig.captured_strand, src/rig.Rig.held_by
   only src/handout may use src/rig.Rig.lift_wanted, src/holding.solve
