@@ -43,3 +43,29 @@ test "$(grep -c '^crate meets a[0-9]* at 5 m\.$' out)" = 1000
 test "$(grep -c '^Not drawn: ' out)" = 1001
 test "$(grep -Ec '^a[0-9]+ +slack$' out)" = 1000
 grep -q '5 m of lift and 5 m of rope' out
+
+# The block and tackle again, held at its last pulley on the anchor.
+printf 'capture fall: p498, p499\nraise 30 m\n' >> tackle.rig
+"$PROGRAM" --exact tackle.rig > out
+grep -q 'the capture on top holds 501/499 kgf\.$' out
+grep -Eq '^10 m +1 +0 +10 m +5010 m$' out
+
+# The 50 Z-rigs again. Each haul lifts 50/3^49 m, so 1,000 of them get nowhere.
+printf 'capture main: g1, a1\nraise 1 m\n' >> compound.rig
+"$PROGRAM" --exact compound.rig > out
+grep -Eq '^50000/239299329230617529590083 m +1000 +999 +50/239299329230617529590083 m +150000 m$' out
+grep -q 'since counting stops at 1000 hauls\.$' out
+
+# A grip comes down to meet the load 500 times as fast as that rises. So each haul lifts 500/501 of
+# the last one's lift, and the exact heights run to thousands of digits.
+awk 'BEGIN {
+  print "anchor top at 20 m\nload crate 500 kg at 0 m\ngrip grab at 10 m\nhauler crew at -1 m"
+  for (i = 1; i <= 500; i++) {
+    print "pulley p" i " 100% on " (i % 2 ? "crate" : "top")
+    way = way ", p" i
+  }
+  print "rope fall: top" way ", grab, crew\nslack tag: crate, grab"
+  print "capture fall: p499, p500\nraise 10 m"
+}' > dwindling.rig
+"$PROGRAM" dwindling.rig > out
+grep -Eq '^8\.64 m +1000 +999 +0\.0027 m +4321\.97 m$' out
