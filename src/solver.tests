@@ -8,7 +8,15 @@ fn verdict(rig: Rig) -> Text {
 }
 
 test "the classic rigs are solved" {
-  name = each("z-rig", "block-and-tackle", "compound-9", "complex-5", "piggyback", "spanish-burton")
+  name = each(
+    "z-rig",
+    "block-and-tackle",
+    "compound-9",
+    "complex-5",
+    "piggyback",
+    "spanish-burton",
+    "cliff",
+  )
   expect verdict(example(name)) == "solved"
 }
 
