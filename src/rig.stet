@@ -40,6 +40,9 @@ pub data Weight { amount: Number, unit: Unit } where amount > 0
 
 pub type Lift = Number where it > 0
 
+// How far apart the crew stops two pulleys that are running together.
+pub type Gap = Number where it > 0
+
 // A progress capture, at the end of a strand that's on an anchor.
 pub data Capture {
   is_slack: Bool,
@@ -65,6 +68,7 @@ pub type Rig {
   slack: List<Strand>,
   capture: Capture?,
   lift: Lift?,
+  gap: Gap?,
 }
   where load < parts.size
     and hauler < parts.size
@@ -159,6 +163,7 @@ pub fn Rig.new(
   take slack: List<Strand>,
   take capture: Capture?,
   lift: Lift?,
+  gap: Gap?,
 ) -> Rig {
   proved require load < parts.size, hauler < parts.size, haul_strand < strands.size
   proved require is_the_only(parts, :load, load), is_the_only(parts, :hauler, hauler)
@@ -166,13 +171,15 @@ pub fn Rig.new(
   proved require hauler_holds(parts, strands, haul_strand), can_hang_slack(parts, slack)
   proved require can_capture(parts, strands, slack, capture)
 
-  Rig { title, parts, strands, load, weight, hauler, haul_strand, slack, capture, lift }
+  Rig { title, parts, strands, load, weight, hauler, haul_strand, slack, capture, lift, gap }
 }
 
 // The strands of the ropes that are rigged but take no load in a haul, in the order described.
 pub fn Rig.slack_strands(self) -> [Strand] { @slack }
 
 pub fn Rig.lift_wanted(self) -> Lift? { @lift }
+
+pub fn Rig.pulley_gap(self) -> Gap? { @gap }
 
 pub fn Rig.progress_capture(self) -> Capture? { @capture }
 
@@ -206,7 +213,7 @@ pub fn Rig.held_by(self, capture: Capture) -> Rig {
     strands[capture.strand + 1].entry = none
   }
 
-  Rig(@title, @parts, strands, @load, @weight, @hauler, @haul_strand, [], none, none)
+  Rig(@title, @parts, strands, @load, @weight, @hauler, @haul_strand, [], none, none, none)
 }
 
 // Returns 1 if the strand goes up from its start, and -1 if it goes down.

@@ -1,6 +1,8 @@
 // Reads a rig from its description. README.md gives the format.
 import unicode
-import ./rig { Capture, Efficiency, Lift, Number, Part, Pulley, Rig, Role, Strand, Unit, Weight }
+import ./rig {
+  Capture, Efficiency, Gap, Lift, Number, Part, Pulley, Rig, Role, Strand, Unit, Weight,
+}
 
 // A mistake that isn't on any one line, such as a missing load, has no line number.
 pub data Mistake { line: Int?, message: Text }
@@ -23,6 +25,7 @@ type Draft {
   slack: List<Strand> = [],
   capture: Capture? = none,
   lift: Lift? = none,
+  gap: Gap? = none,
 }
   claim at_most_one(@parts, :load), at_most_one(@parts, :hauler)
   claim rig.is_threaded(@parts, @strands), rig.pulleys_differ(@strands)
@@ -90,10 +93,11 @@ fn Draft.read_line(edit self, line: Str) {
     "slack" => @read_slack(words[1..].join(" "))
     "capture" => @read_capture(words[1..].join(" "))
     "raise" => @read_raise(words[1..])
+    "gap" => @read_gap(words[1..])
     else => {
       role = Role.from_name(keyword) else fail @mistake(
-        "a line begins with title, anchor, load, grip, block, hauler, pulley, rope, slack, capture "
-          + "or raise, not {keyword}"
+        "a line begins with title, anchor, load, grip, block, hauler, pulley, rope, slack, "
+          + "capture, raise or gap, not {keyword}"
       )
       [_, name, "at", height, "m"] = words else fail @mistake("write: {keyword} NAME at 2 m")
       @add_part(name, role, height)
@@ -127,6 +131,17 @@ fn Draft.read_raise(edit self, words: [Str]) {
   }
 
   @lift = lift
+}
+
+fn Draft.read_gap(edit self, words: [Str]) {
+  [digits, "m"] = words else fail @mistake("write: gap 0.6 m")
+  if @gap is not none { fail @mistake("the rig already has a gap") }
+  gap = @number(digits)
+  if gap <= 0 {
+    fail @mistake("a gap has to be more than 0 m, not {digits} m")
+  }
+
+  @gap = gap
 }
 
 fn Draft.add_part(edit self, name: Str, role: Role, height: Str) {
@@ -360,5 +375,5 @@ fn Draft.finish(self) -> Rig {
     fail Mistake { line: first.value, message: "no rope goes through pulley {first.key}" }
   }
 
-  Rig(@title, @parts, @strands, load, weight, hauler, haul_strand, @slack, @capture, @lift)
+  Rig(@title, @parts, @strands, load, weight, hauler, haul_strand, @slack, @capture, @lift, @gap)
 }

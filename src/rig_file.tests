@@ -106,8 +106,8 @@ test "a line that's written wrongly says how to write it" {
     ("rope main: tree,, crew", "write: rope NAME: FIRST, NEXT, LAST"),
     (
       "polea B",
-      "a line begins with title, anchor, load, grip, block, hauler, pulley, rope, slack, capture "
-        + "or raise, not polea",
+      "a line begins with title, anchor, load, grip, block, hauler, pulley, rope, slack, "
+        + "capture, raise or gap, not polea",
     ),
     ("title \u{1b}[2J", "there's a control character in this line"),
     ("block a,b at 1 m", "a name can't have a comma or a colon in it"),
@@ -256,6 +256,29 @@ test "a mistake in a raise names what's at fault" {
       "5: 1.000 isn't a number like 1200, 2.5 or 2,75, with at most two decimal places",
     ),
     ("raise 3 m\nraise 3 m", "6: the rig already has a raise"),
+  )
+  expect mistake_after_parts(lines) == message
+}
+
+test "a gap may come on any line" {
+  var lines = example_text("z-rig").lines().map(line => Text(line))
+  lines.insert(each(0..=lines.size), "gap 0,6 m # two big pulleys")
+  expect parse(lines.join("\n")).pulley_gap() == 0.6
+}
+
+test "a mistake in a gap names what's at fault" {
+  (lines, message) = each(
+    ("gap", "5: write: gap 0.6 m"),
+    ("gap 0.6", "5: write: gap 0.6 m"),
+    ("gap 60 cm", "5: write: gap 0.6 m"),
+    ("gap 0.6 m at A", "5: write: gap 0.6 m"),
+    ("gap 0 m", "5: a gap has to be more than 0 m, not 0 m"),
+    ("gap -0,01 m", "5: a gap has to be more than 0 m, not -0,01 m"),
+    (
+      "gap 0.125 m",
+      "5: 0.125 isn't a number like 1200, 2.5 or 2,75, with at most two decimal places",
+    ),
+    ("gap 1 m\ngap 1 m", "6: the rig already has a gap"),
   )
   expect mistake_after_parts(lines) == message
 }
