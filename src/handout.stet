@@ -5,6 +5,7 @@ import unicode/wrapping
 import ./anchors
 import ./drawing
 import ./forces { Forces }
+import ./gap
 import ./holding { Hold }
 import ./laws
 import ./raise { Shortfall }
@@ -48,6 +49,7 @@ fn Page.new(rig: Rig, notation: Notation) -> Page {
 
   solution = solver.solve(rig)
   hold = holding.solve(rig, solution.motion)
+  gap.check_start(rig, solution.motion)
   Page { rig, ending: reset.first(rig, solution.motion), solution, hold, notation }
 }
 

@@ -119,6 +119,28 @@ test "a capture that can't hold exits with 1, and a mistake in one with 2" with 
   })
 }
 
+test "a gap that leaves no room exits with 1, and a mistake in one with 2" with scenarios {
+  with_tool(() => {
+    (lines, exit_code, message) = each<(Text, u8, Text)>(
+      (
+        "gap 8 m",
+        1,
+        "the rig is refused: a gap of 8 m leaves no room to haul. "
+          + "These parts start that near, or nearer: prusik and tree.",
+      ),
+      // Every other refusal comes first, even a capture's, which is the last of them.
+      (
+        "gap 8 m\ncapture main: P2, P1",
+        1,
+        "the rig is refused: hauling draws no rope in through the capture from P2.",
+      ),
+      ("gap 0 m", 2, "line 12: a gap has to be more than 0 m, not 0 m"),
+    )
+    expect run_command("-", input: example_text("z-rig") + lines)
+      == CommandResult { exit_code, stderr: "pulleys: {message}\n" }
+  })
+}
+
 test "a reader that goes away ends the tool with 141" with scenarios {
   with_tool(() => {
     process = start_command("z.rig")

@@ -1,5 +1,5 @@
 // Why a rig that can be built doesn't work, in words for the classroom.
-import ./rig { Rig }
+import ./rig { Gap, Rig }
 
 pub type Refusal =
   | collapses(parts: List<Size>)
@@ -11,6 +11,7 @@ pub type Refusal =
   | jams
   | capture_draws_nothing(source: Text)
   | holding_pushes(strands: List<Size>)
+  | starts_within_gap(pairs: List<(Size, Size)>, gap: Gap)
 
 const advice =
   "If that rope is meant to hang slack, put it on a slack line: slack NAME: FIRST, LAST"
@@ -32,6 +33,11 @@ pub fn Refusal.explain(self, rig: Rig) -> Text {
     :capture_draws_nothing(source) => "hauling draws no rope in through the capture from {source}."
     :holding_pushes(strands) =>
       "to hold the load on the capture, a rope would have to push: " + "{names_of(rig, strands)}."
+    :starts_within_gap(pairs, gap) => {
+      names = pairs.map(((lower, upper)) => "{rig.parts[lower].name} and {rig.parts[upper].name}")
+      "a gap of {gap.text().without_trailing_zeros()} m leaves no room to haul. "
+        + "These parts start that near, or nearer: {names.join(", ")}."
+    }
   }
 }
 
