@@ -108,7 +108,8 @@ fn Page.advantage(self) -> Text {
 
 fn Page.advantage_of(self, forces: Forces) -> Ratio { Ratio(forces.weight, forces.effort(@rig)) }
 
-// Two parts that run into each other, with the pulleys on each that face the other.
+// Two parts that run into each other, or stop the gap apart, with the pulleys on each that face the
+// other.
 data Meeting {
   lower: Size,
   upper: Size,
@@ -119,14 +120,16 @@ data Meeting {
 fn Page.first_reset(self) -> Text {
   claim every meeting in @meetings() { result.contains(@announce(meeting)) }
 
+  meetings = @meetings()
   var text = ""
-  for meeting in @meetings() { text.add(@announce(meeting)) }
+  for meeting in meetings { text.add(@announce(meeting)) }
 
   lift = @meters(@travel(@solution.motion.lift(@rig)))
   pulled = @meters(@travel(@solution.motion.rope_pulled(@rig)))
+  has_touched = meetings.any(meeting => @gap_left(meeting) is none)
   text + paragraph(
     "That's after {lift} of lift and {pulled} of rope pulled. "
-      + "Pulleys and knots take up room, so expect less. "
+      + (if has_touched { "Pulleys and knots take up room, so expect less. " } else { "" })
       + "Parts with no strand between them are taken to pass each other."
   )
 }
@@ -134,8 +137,18 @@ fn Page.first_reset(self) -> Text {
 fn Page.announce(self, meeting: Meeting) -> Text {
   lower = @side(meeting.lower, meeting.lower_pulleys)
   upper = @side(meeting.upper, meeting.upper_pulleys)
-  verb = if meeting.lower_pulleys.size > 1 { "meet" } else { "meets" }
-  paragraph("{lower} {verb} {upper} at {@meters(@final_height(meeting.lower))}.")
+  suffix = if meeting.lower_pulleys.size > 1 { "" } else { "s" }
+  height = @meters(@final_height(meeting.lower))
+  paragraph(match @gap_left(meeting) {
+    some(apart) => "{lower} stop{suffix} at {height}, {@meters(apart)} below {upper}."
+    none => "{lower} meet{suffix} {upper} at {height}."
+  })
+}
+
+// How far apart the two parts end, in meters, or none if they touch.
+fn Page.gap_left(self, meeting: Meeting) -> Ratio? {
+  apart = @final_height(meeting.upper).minus(@final_height(meeting.lower))
+  if apart.top.is_zero() { none } else { apart }
 }
 
 // The meeting is between that strand's two ends, and names any pulley at either.

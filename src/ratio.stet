@@ -21,6 +21,8 @@ pub fn Ratio.plus(self, other: Ratio) -> Ratio {
   Ratio(@top.mul(other.bottom).add(other.top.mul(@bottom)), @bottom.mul(other.bottom))
 }
 
+pub fn Ratio.minus(self, other: Ratio) -> Ratio { @plus(Ratio(other.top.neg(), other.bottom)) }
+
 pub fn Ratio.times(self, other: Ratio) -> Ratio {
   Ratio(@top.mul(other.top), @bottom.mul(other.bottom))
 }

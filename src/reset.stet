@@ -1,11 +1,13 @@
-// Finds where a haul ends: at the first moment that some strand has no length left.
+// Finds where a haul ends: at the first moment that some strand has no length left, or just the gap
+// if it's between a closing pair.
 import big { Integer }
+import ./gap { clearance }
 import ./laws
 import ./motion { Motion }
 import ./rig { Rig, Strand, is_above }
 
-// A strand's length in centimeters, and how fast it shrinks on the motion's scale. It's gone after
-// a time of length / speed.
+// The centimeters that a strand has to lose, and how fast it shrinks on the motion's scale. They're
+// gone after a time of length / speed.
 pub data Closing { length: Integer, speed: Integer }
 
 // The strands that close first, by their places in `all_strands`, and when they do.
@@ -35,17 +37,27 @@ pub spec fn room_at(rig: Rig, motion: Motion, index: Int, time: Closing) -> Int 
   if is_above(rig.parts, strand.to, strand.from) { rise } else { -rise }
 }
 
+// How much of that room is more than its ends have to keep.
+pub spec fn spare_at(rig: Rig, motion: Motion, index: Int, time: Closing) -> Int {
+  require 0 <= index < rigged(rig).size
+
+  room_at(rig, motion, index, time)
+    - clearance(rig, motion, rigged(rig)[index]) * time.speed.value()
+}
+
 // Every strand starts with some room and loses it steadily, so none can have closed any sooner.
 pub spec fn is_first(rig: Rig, motion: Motion, ending: Reset) -> Bool {
   ending.time.speed.value() > 0
     and ending.time.length.value() > 0
     // Nothing has run past what it's roped to.
     and (every index in 0..rigged(rig).size { room_at(rig, motion, index, ending.time) >= 0 })
-    // Something has met, and all that has is named.
+    // No closing pair is nearer than the gap.
+    and (every index in 0..rigged(rig).size { spare_at(rig, motion, index, ending.time) >= 0 })
+    // Something has met or stopped, and all that has is named.
     and not ending.strands.is_empty()
     and (every index in ending.strands { index < rigged(rig).size })
     and every index in 0..rigged(rig).size {
-      ending.strands.has(index) == (room_at(rig, motion, index, ending.time) == 0)
+      ending.strands.has(index) == (spare_at(rig, motion, index, ending.time) == 0)
     }
 }
 
@@ -58,16 +70,21 @@ pub fn all_strands(rig: Rig) -> List<Strand> {
 
 pub fn first(rig: Rig, motion: Motion) -> Reset {
   require motion.speeds.size == rig.parts.size
+  proved require gap.starts_clear(rig, motion)
   claim is_first(rig, motion, result)
 
-  var closings = List<Closing>()
-  for strand in all_strands(rig) { closings.push(closing(rig, motion, strand)) }
+  all = all_strands(rig)
+  clearances = gap.clearances(rig, motion, all)
+  closings = List.filled_by(all.size, index => {
+    whole = closing(rig, motion, all[index])
+    Closing { ..whole, length: whole.length.sub_int(clearances[index]) }
+  })
 
   soonest = find_soonest(closings) else panic("what rises fastest gains on whatever holds it up")
   time = closings[soonest]
   proof {
     prove every index in 0..rigged(rig).size {
-      room_at(rig, motion, index, time) == margin(closings[index], time)
+      spare_at(rig, motion, index, time) == margin(closings[index], time)
     }
   }
 

@@ -1,4 +1,4 @@
-import ./samples { example, ints, rig_with }
+import ./samples { example, example_with, ints, rig_with }
 import ./solver
 
 // The strands that close first, and the centimeters of lift by then.
@@ -22,6 +22,11 @@ test "the fast pulley of a compound rig arrives first, though the slow one may b
 test "pulleys that run toward each other meet halfway" {
   expect ending(example("complex-5")) == (["upper to P2", "P2 to P3"], 350)
   expect ending(example("spanish-burton")) == (["crate to P2"], 250)
+}
+
+test "a gap ends the haul sooner, on every strand between the closing pair" {
+  expect ending(example_with("z-rig", ["gap 0.6 m"])) == (["prusik to P1", "P1 to P2"], 740)
+  expect ending(example_with("complex-5", ["gap 1 m"])) == (["upper to P2", "P2 to P3"], 300)
 }
 
 test "a part may reach the hauler first" {

@@ -1,0 +1,142 @@
+// The sections of a handout that a `gap` line changes, as the owner wrote them out.
+import ./handout
+import ./ratio { Notation }
+import ./rig_file
+import ./samples { example, example_text, example_with }
+
+fn page_of(description: Str, notation: Notation) -> Text {
+  handout.write(rig_file.parse(description), notation)
+}
+
+fn without_gap(description: Str) -> Text {
+  description.lines().filter(line => not line.starts_with("gap")).join("\n")
+}
+
+// Splits a page into what's about travel, and all the rest.
+fn split_travel(page: Str) -> (Text, Text) {
+  headings = ["First reset", "Movement", "Whole raise", "Each reset", "That's short"]
+  var travel = List<Str>(), rest = List<Str>()
+  for block in page.split_text("\n\n") {
+    if headings.any(heading => block.starts_with(heading)) {
+      travel.push(block)
+    } else {
+      rest.push(block)
+    }
+  }
+
+  (travel.join("\n\n"), rest.join("\n\n"))
+}
+
+// The rest of the handout has to be just what the rig gets with no gap.
+fn expect_changed(description: Str, sections: Str, notation: Notation) {
+  (_, rest) = split_travel(page_of(without_gap(description), notation))
+  expect split_travel(page_of(description, notation)) == (sections, rest)
+}
+
+test "pulleys that run toward each other stop the gap apart" {
+  description = """
+    gap 0.25 m  # two small pulleys
+    title Complex 5:1, whose pulleys run toward each other
+    anchor tree at 10 m
+    load litter 100 kg at 0 m
+    grip lower at 2 m
+    grip upper at 9 m
+    hauler crew at 1 m
+    pulley P1 90% on tree
+    pulley P2 90% on lower
+    pulley P3 90% on upper
+    rope main: litter, lower, P1, upper, P2, P3, crew
+    """
+  sections = """
+    First reset
+    -----------
+    P2 (on lower) stops at 43/8 m, 1/4 m below P3 (on upper).
+    That's after 27/8 m of lift and 135/8 m of rope pulled. Parts with no strand
+    between them are taken to pass each other.
+
+    Movement
+    --------
+    Part         Moves  Per 1 m of lift  Starts at  At the reset
+    litter       up                 1 m        0 m        27/8 m
+    lower        up                 1 m        2 m        43/8 m
+    upper        down               1 m        9 m        45/8 m
+    crew's rope  down               5 m        1 m
+    """
+  expect_changed(description, sections, :fractions)
+}
+
+test "pairs that stop together are all named" {
+  description = """
+    title A Z-rig on a Z-rig, from two anchors
+    anchor truck at 12 m
+    anchor post at 5.4 m
+    load litter 200 kg at -20 m
+    grip front at 2 m
+    grip back at 3 m
+    hauler crew at 14 m
+    pulley P1 90% on post
+    pulley P2 90% on front
+    pulley P3 90% on truck
+    pulley P4 90% on back
+    rope main: litter, front, P1, P2, back, P3, P4, crew
+    gap 0.6 m
+    """
+  sections = """
+    First reset
+    -----------
+    P2 (on front) stops at 4.8 m, 0.6 m below P1 (on post).
+    P4 (on back) stops at 11.4 m, 0.6 m below P3 (on truck).
+    That's after 2.8 m of lift and 25.2 m of rope pulled. Parts with no strand
+    between them are taken to pass each other.
+
+    Movement
+    --------
+    Part         Moves  Per 1 m of lift  Starts at  At the reset
+    litter       up                 1 m      -20 m       -17.2 m
+    front        up                 1 m        2 m         4.8 m
+    back         up                 3 m        3 m        11.4 m
+    crew's rope  up                 9 m       14 m
+    """
+  expect_changed(description, sections, :decimals)
+}
+
+test "a rig with no closing pair gets the same handout with a gap" {
+  description = """
+    title Two changes of direction
+    anchor beam at 6 m
+    anchor bracket at 5.8 m
+    load crate 50 kg at 0 m
+    hauler crew at 8 m
+    pulley P1 90% on beam
+    pulley P2 90% on bracket
+    rope whip: crate, P1, P2, crew
+    gap 0.5 m
+    """
+  expect page_of(description, :decimals) == page_of(without_gap(description), :decimals)
+
+  // In these, no strand has a pulley at each end.
+  name = each("piggyback", "spanish-burton")
+  expect handout.write(example_with(name, ["gap 90 m"]), :decimals)
+    == handout.write(example(name), :decimals)
+}
+
+// A Z-rig whose pulleys would stop after 7.4 m of lift.
+fn belayed(rail: Str) -> Text {
+  example_text("z-rig") + "anchor rail at {rail} m\nslack belay: litter, rail\ngap 0.6 m"
+}
+
+test "parts that meet before a closing pair stops still end the haul" {
+  expect page_of(belayed("7.39"), :decimals) == page_of(without_gap(belayed("7.39")), :decimals)
+  expect not page_of(belayed("7.41"), :decimals).contains("meets")
+}
+
+test "parts that meet just as a closing pair stops are named too, with their warning" {
+  expect page_of(belayed("7.4"), :decimals).contains("""
+    -----------
+    P2 (on prusik) stops at 9.4 m, 0.6 m below P1 (on tree).
+    litter meets rail at 7.4 m.
+    That's after 7.4 m of lift and 22.2 m of rope pulled. Pulleys and knots take
+    up room, so expect less. Parts with no strand between them are taken to pass
+    each other.
+    """)
+}
