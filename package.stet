@@ -13,4 +13,4 @@ limits src/main.stet
   only src/handout may use src/rig.Rig.lift_wanted, src/holding.solve
   // A gap changes no force or speed, so only the code that ends a haul can see it.
   only src/gap may use src/rig.Rig.pulley_gap
-  only src/reset, src/stage, src/handout may use src/gap.stet
+  only src/reset, src/stage, src/raise, src/handout may use src/gap.stet

@@ -28,7 +28,7 @@ pub const notice = """
 type Page { rig: read Rig, solution: Solution, ending: Reset, hold: Hold?, notation: Notation }
   claim laws.all_hold(@rig, @solution.motion, @solution.ideal, :ideal)
   claim laws.all_hold(@rig, @solution.motion, @solution.real, :real)
-  claim reset.is_first(@rig, @solution.motion, @ending)
+  claim gap.starts_clear(@rig, @solution.motion), reset.is_first(@rig, @solution.motion, @ending)
 
 // Fails with a Refusal if the rig doesn't work.
 pub fn write(rig: Rig, notation: Notation) -> Text {

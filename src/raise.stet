@@ -1,4 +1,5 @@
 // Plans a whole raise, haul by haul.
+import ./gap
 import ./holding { Hold }
 import ./motion { Motion }
 import ./rig { Lift, Rig, Strand }
@@ -11,9 +12,11 @@ pub type Shortfall = cannot_reset | too_many_hauls
 pub data Plan { end: Stage, shortfall: Shortfall? }
 
 pub fn plan(rig: Rig, motion: Motion, hold: Hold?, wanted: Lift) -> Plan {
-  claim result.end.rig == rig, 1 <= result.end.hauls.size <= 1000
+  proved require gap.starts_clear(rig, motion)
+  claim result.end.rig == rig, result.end.motion == motion, 1 <= result.end.hauls.size <= 1000
 
-  // The lift is the one wanted unless there's a shortfall. Then it's less, and parts have met.
+  // The lift is the one wanted unless there's a shortfall. Then it's less, and parts have met or
+  // stopped.
   claim if result.shortfall is none {
     result.end.short_by(wanted) == 0
   } else {
@@ -24,13 +27,13 @@ pub fn plan(rig: Rig, motion: Motion, hold: Hold?, wanted: Lift) -> Plan {
 
   claim if hold is none { result.end.hauls.size == 1 }
 
-  var stage = Stage(rig)
+  var stage = Stage(rig, motion)
   reset = hold.map(held => (parts_taken_back(rig, held), fixed_spans(rig, held)))
   loop {
     invariant stage.rig == rig, stage.short_by(wanted) >= 0, stage.hauls.size < max_hauls
     invariant if hold is none { stage.hauls.is_empty() }
 
-    stage.haul(motion, wanted)
+    stage.haul(wanted)
     if stage.lift_left(wanted).is_zero() { return Plan { end: stage, shortfall: none } }
     if stage.hauls.size == max_hauls { return Plan { end: stage, shortfall: :too_many_hauls } }
     is_reset = reset is some((parts, spans)) and stage.take_back(parts, spans)

@@ -79,6 +79,19 @@ test "counting stops at 1000 hauls, whether or not the rig could be reset then" 
   expect hauls(z_rig(litter), wanted) == (List.filled(count, Text("8")), shortfall)
 }
 
+test "with a gap each haul is shorter, and the last still ends at the lift wanted" {
+  rig = example_with("cliff", ["gap 0.6 m"])
+  expect hauls(rig, 7.4) == (["37/5"], none)
+  expect hauls(rig, 7.41) == (["37/5", "1/100"], none)
+  expect hauls(rig, 14.8) == (["37/5", "37/5"], none)
+}
+
+// The belay's rail is reached in the second haul, before the pulleys stop.
+test "with a gap, no haul takes a part past one that it's joined to" {
+  rig = example_with("cliff", ["gap 0.6 m", "anchor rail at -20 m", "slack belay: litter, rail"])
+  expect hauls(rig, 30) == (["37/5", "13/5"], :cannot_reset)
+}
+
 // The runner comes down to meet the prusik, and stays there at each reset.
 test "hauls that halve each time never quite reach their limit" {
   rig = rig_file.parse("""

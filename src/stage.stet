@@ -1,5 +1,6 @@
 // Follows a rig's parts through hauls and resets.
 import big { Integer }
+import ./gap { clearance }
 import ./laws { at }
 import ./linear
 import ./motion { Motion }
@@ -11,16 +12,25 @@ import ./rig { Lift, Rig, Strand, is_above }
 // them whole.
 pub type Stage {
   pub readonly rig: read Rig,
+  pub readonly motion: read Motion,
   pub readonly scale: Integer,
   // How far each part is above its starting height.
   pub readonly risen: List<Integer>,
   // The lift of each haul so far.
   pub readonly hauls: List<Integer>,
+  // How near each strand's ends may come. These aren't multiplied by `scale`.
+  clearances: List<Int>,
 }
   claim @scale.value() > 0, @risen.size == @rig.parts.size
   claim total(@hauls) == at(@risen, @rig.load)
-  // Parts move steadily from one stage to the next, so none passes another in between, either.
+  claim @clearances.size == reset.rigged(@rig).size
+  claim every index, strand in reset.rigged(@rig) {
+    @clearances[index] == clearance(@rig, @motion, strand)
+  }
+  // No part has passed another, and no closing pair is within the gap. Parts move steadily from one
+  // stage to the next, so that's true in between, too.
   claim every strand in reset.rigged(@rig) { room(@rig, @scale, @risen, strand) >= 0 }
+  claim every strand in reset.rigged(@rig) { spare(@rig, @motion, @scale, @risen, strand) >= 0 }
 
 spec fn total(lengths: [Integer]) -> Int { lengths.sum(length => length.value()) }
 
@@ -28,6 +38,11 @@ spec fn total(lengths: [Integer]) -> Int { lengths.sum(length => length.value())
 spec fn room(rig: Rig, scale: Integer, risen: [Integer], strand: Strand) -> Int {
   rise = height(rig, scale, risen, strand.to) - height(rig, scale, risen, strand.from)
   if is_above(rig.parts, strand.to, strand.from) { rise } else { -rise }
+}
+
+// How much of that room is more than its ends have to keep.
+spec fn spare(rig: Rig, motion: Motion, scale: Integer, risen: [Integer], strand: Strand) -> Int {
+  room(rig, scale, risen, strand) - clearance(rig, motion, strand) * scale.value()
 }
 
 spec fn height(rig: Rig, scale: Integer, risen: [Integer], part: Size) -> Int {
@@ -40,13 +55,17 @@ pub spec fn Stage.short_by(self, wanted: Lift) -> Int {
   wanted.units * @scale.value() - at(@risen, @rig.load)
 }
 
+// Two parts have met, or a closing pair is just the gap apart.
 pub spec fn Stage.has_meeting(self) -> Bool {
-  any strand in reset.rigged(@rig) { room(@rig, @scale, @risen, strand) == 0 }
+  any strand in reset.rigged(@rig) { spare(@rig, @motion, @scale, @risen, strand) == 0 }
 }
 
-pub fn Stage.new(rig: Rig) -> Stage {
+pub fn Stage.new(rig: Rig, motion: Motion) -> Stage {
+  proved require gap.starts_clear(rig, motion)
+
   risen = List.filled(rig.parts.size, Integer.from_int(0))
-  Stage { rig, scale: Integer.from_int(1), risen, hauls: [] }
+  clearances = gap.clearances(rig, motion, reset.all_strands(rig))
+  Stage { rig, motion, scale: Integer.from_int(1), risen, hauls: [], clearances }
 }
 
 pub fn Stage.lift(self) -> Integer { @risen[@rig.load] }
@@ -55,24 +74,24 @@ pub fn Stage.lift_left(self, wanted: Lift) -> Integer { @scale.mul_int(wanted.un
 
 pub fn Stage.in_meters(self, length: Integer) -> Ratio { Ratio(length, @scale.mul_int(100)) }
 
-// Hauls until some strand has no length left, or the load has risen as far as is wanted.
-pub fn Stage.haul(edit self, motion: Motion, wanted: Lift) {
+// Hauls until some strand has no length to spare, or the load has risen as far as is wanted.
+pub fn Stage.haul(edit self, wanted: Lift) {
   proved require @short_by(wanted) >= 0
   claim @rig == old @rig, @hauls.size == old @hauls.size + 1
   claim @short_by(wanted) == 0 or (@short_by(wanted) > 0 and @has_meeting())
 
-  goal = Closing { length: @lift_left(wanted), speed: motion.lift(@rig) }
-  closings = @closings(motion) + [goal]
+  goal = Closing { length: @lift_left(wanted), speed: @motion.lift(@rig) }
+  closings = @closings() + [goal]
   time = soonest(closings)
   prove every index, strand in reset.rigged(@rig) {
-    @room_after(motion, time, strand) == margin(closings[index], time)
+    @spare_after(time, strand) == margin(closings[index], time)
   }
 
-  proof load_drifts(@rig, motion)
+  proof load_drifts(@rig, @motion)
   spec left =
-    @short_by(wanted) * time.speed.value() - time.length.value() * drift(@rig, motion, @rig.load)
+    @short_by(wanted) * time.speed.value() - time.length.value() * drift(@rig, @motion, @rig.load)
   prove left == margin(closings[closings.size - 1], time)
-  @advance(motion, time)
+  @advance(time)
 }
 
 // The load isn't the hauler, who stays put.
@@ -88,22 +107,23 @@ spec fn gain(rig: Rig, motion: Motion, strand: Strand) -> Int {
   if is_above(rig.parts, strand.to, strand.from) { faster } else { -faster }
 }
 
-// What would be left of a strand after hauling for that time, multiplied by `time.speed`.
-spec fn Stage.room_after(self, motion: Motion, time: Closing, strand: Strand) -> Int {
-  room(@rig, @scale, @risen, strand) * time.speed.value()
-    - time.length.value() * gain(@rig, motion, strand)
+// What a strand would have to spare after hauling for that time, multiplied by `time.speed`.
+spec fn Stage.spare_after(self, time: Closing, strand: Strand) -> Int {
+  spare(@rig, @motion, @scale, @risen, strand) * time.speed.value()
+    - time.length.value() * gain(@rig, @motion, strand)
 }
 
-fn Stage.closings(self, motion: Motion) -> List<Closing> {
+fn Stage.closings(self) -> List<Closing> {
   claim result.size == reset.rigged(@rig).size
   claim every index, strand in reset.rigged(@rig) {
-    result[index].length.value() == room(@rig, @scale, @risen, strand)
-      and result[index].speed.value() == gain(@rig, motion, strand)
+    result[index].length.value() == spare(@rig, @motion, @scale, @risen, strand)
+      and result[index].speed.value() == gain(@rig, @motion, strand)
   }
 
-  reset.all_strands(@rig).map(strand => Closing {
-    length: length_of(@rig, @scale, @risen, strand),
-    speed: reset.closing(@rig, motion, strand).speed,
+  strands = reset.all_strands(@rig)
+  List.filled_by(strands.size, index => Closing {
+    length: @spare_length(@risen, strands[index], @clearances[index]),
+    speed: reset.closing(@rig, @motion, strands[index]).speed,
   })
 }
 
@@ -122,36 +142,37 @@ fn soonest(closings: [Closing]) -> Closing {
   }
 }
 
-fn Stage.advance(edit self, motion: Motion, time: Closing) {
+fn Stage.advance(edit self, time: Closing) {
   proved require time.speed.value() > 0
-  proved require every strand in reset.rigged(@rig) { @room_after(motion, time, strand) >= 0 }
+  proved require every strand in reset.rigged(@rig) { @spare_after(time, strand) >= 0 }
   claim @rig == old @rig, @hauls.size == old @hauls.size + 1
   claim @scale.value() == (old @scale).value() * time.speed.value()
 
   // Every part moves at its own speed, for the same time.
   claim every part in 0..@risen.size {
     at(@risen, part)
-      == at(old @risen, part) * time.speed.value() + drift(@rig, motion, part) * time.length.value()
+      == at(old @risen, part) * time.speed.value()
+        + drift(@rig, @motion, part) * time.length.value()
   }
 
   claim every strand in reset.rigged(@rig) {
-    room(@rig, @scale, @risen, strand) == (old self).room_after(motion, time, strand)
+    spare(@rig, @motion, @scale, @risen, strand) == (old self).spare_after(time, strand)
   }
 
   scale = @scale.mul(time.speed)
   risen = List.filled_by(@risen.size, part => {
-    @risen[part].mul(time.speed).add(reset.place_speed(@rig, motion, part).mul(time.length))
+    @risen[part].mul(time.speed).add(reset.place_speed(@rig, @motion, part).mul(time.length))
   })
 
   prove every strand in reset.rigged(@rig) {
-    room(@rig, scale, risen, strand) == @room_after(motion, time, strand)
+    spare(@rig, @motion, scale, risen, strand) == @spare_after(time, strand)
   }
 
   var hauls = scaled(@hauls, time.speed)
-  hauls.push(motion.lift(@rig).mul(time.length))
-  proof load_drifts(@rig, motion)
+  hauls.push(@motion.lift(@rig).mul(time.length))
+  proof load_drifts(@rig, @motion)
   prove total(hauls)
-    == total(@hauls) * time.speed.value() + at(motion.speeds, @rig.load) * time.length.value()
+    == total(@hauls) * time.speed.value() + at(@motion.speeds, @rig.load) * time.length.value()
   prove total(hauls) == at(risen, @rig.load)
   @scale = scale
   @risen = risen
@@ -172,7 +193,8 @@ fn scaled(lengths: [Integer], factor: Integer) -> List<Integer> {
 }
 
 // Takes those parts back to their starting heights. Returns false, and moves nothing, if that would
-// leave a strand's ends level or swapped, or change the length of one of the spans.
+// leave a strand's ends level or swapped, or a closing pair no more than the gap apart, or change
+// the length of one of the spans.
 pub fn Stage.take_back(edit self, parts: [Size], spans: [List<Strand>]) -> Bool {
   proved require not parts.has(@rig.load)
   claim @rig == old @rig, @scale == old @scale, @hauls == old @hauls
@@ -185,8 +207,8 @@ pub fn Stage.take_back(edit self, parts: [Size], spans: [List<Strand>]) -> Bool 
   var risen = @risen
   for part in parts { risen[part] = Integer.from_int(0) }
 
-  if reset.all_strands(@rig).any(strand => length_of(@rig, @scale, risen, strand).sign() <= 0) {
-    return false
+  for index, strand in reset.all_strands(@rig) {
+    if @spare_length(risen, strand, @clearances[index]).sign() <= 0 { return false }
   }
 
   if spans.any(span => @span_length(risen, span) != @span_length(@risen, span)) { return false }
@@ -199,6 +221,10 @@ fn Stage.span_length(self, risen: [Integer], span: [Strand]) -> Integer {
   for strand in span { length = length.add(length_of(@rig, @scale, risen, strand)) }
 
   length
+}
+
+fn Stage.spare_length(self, risen: [Integer], strand: Strand, kept: Int) -> Integer {
+  length_of(@rig, @scale, risen, strand).sub(@scale.mul_int(kept))
 }
 
 // This is below 0 if the strand's ends have swapped.

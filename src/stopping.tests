@@ -100,6 +100,126 @@ test "pairs that stop together are all named" {
   expect_changed(description, sections, :decimals)
 }
 
+test "a gap on the 30 m cliff makes four resets" {
+  description = """
+    title Z-rig over a cliff
+    anchor tree at 10 m
+    load litter 100 kg at -30 m
+    grip prusik at 2 m
+    hauler crew at 12 m
+    pulley P1 90% on tree
+    pulley P2 90% on prusik
+    rope main: litter, prusik, P1, P2, crew
+    capture main: prusik, P1
+    raise 30 m
+    gap 0,6 m
+    """
+  sections = """
+    First reset
+    -----------
+    P2 (on prusik) stops at 9.4 m, 0.6 m below P1 (on tree).
+    That's after 7.4 m of lift and 22.2 m of rope pulled. Parts with no strand
+    between them are taken to pass each other.
+
+    Movement
+    --------
+    Part         Moves  Per 1 m of lift  Starts at  At the reset
+    litter       up                 1 m      -30 m       -22.6 m
+    prusik       up                 1 m        2 m         9.4 m
+    crew's rope  up                 3 m       12 m
+
+    Whole raise
+    -----------
+    Lift  Hauls  Resets  Last lift  Rope pulled
+    30 m      5       4      0.4 m         90 m
+
+    Each reset takes back: prusik.
+    """
+  expect_changed(description, sections, :decimals)
+}
+
+test "several pulleys stop, and can't be reset if they stay the gap apart" {
+  description = """
+    title Block and tackle on a tripod
+    anchor tripod at 2,5 m
+    load rescuer 1,2 kN at -6 m
+    hauler crew at 1 m
+    pulley top1 85% on tripod
+    pulley top2 85% on tripod
+    pulley bottom1 85% on rescuer
+    pulley bottom2 85% on rescuer
+    rope fall: tripod, bottom1, top1, bottom2, top2, crew
+    gap 0,4 m
+    capture fall: bottom2, top2
+    raise 8,25 m
+    """
+  sections = """
+    First reset
+    -----------
+    bottom1 and bottom2 (on rescuer) stop at 2.1 m, 0.4 m below top1 and top2
+    (on tripod).
+    That's after 8.1 m of lift and 32.4 m of rope pulled. Parts with no strand
+    between them are taken to pass each other.
+
+    Movement
+    --------
+    Part         Moves  Per 1 m of lift  Starts at  At the reset
+    rescuer      up                 1 m       -6 m         2.1 m
+    crew's rope  down               4 m        1 m
+
+    Whole raise
+    -----------
+     Lift  Hauls  Resets  Last lift  Rope pulled
+    8.1 m      1       0      8.1 m       32.4 m
+
+    That's short of the 8.25 m wanted, since the rig can't be fully reset there.
+    """
+  expect_changed(description, sections, :decimals)
+}
+
+test "only the pair that stops first is named, and the raise follows it" {
+  description = """
+    title A Z-rig on a Z-rig, from two anchors
+    anchor truck at 12 m
+    anchor post at 5.4 m
+    load litter 200 kg at -20 m
+    grip front at 2 m
+    grip back at 3 m
+    hauler crew at 14 m
+    pulley P1 90% on post
+    pulley P2 90% on front
+    pulley P3 90% on truck
+    pulley P4 90% on back
+    rope main: litter, front, P1, P2, back, P3, P4, crew
+    capture main: front, P1
+    gap 1 m
+    raise 20 m
+    """
+  sections = """
+    First reset
+    -----------
+    P2 (on front) stops at 4.4 m, 1 m below P1 (on post).
+    That's after 2.4 m of lift and 21.6 m of rope pulled. Parts with no strand
+    between them are taken to pass each other.
+
+    Movement
+    --------
+    Part         Moves  Per 1 m of lift  Starts at  At the reset
+    litter       up                 1 m      -20 m       -17.6 m
+    front        up                 1 m        2 m         4.4 m
+    back         up                 3 m        3 m        10.2 m
+    crew's rope  up                 9 m       14 m
+
+    Whole raise
+    -----------
+    Lift  Hauls  Resets  Last lift  Rope pulled
+    20 m      9       8      0.8 m        180 m
+
+    Each reset takes back: front, back.
+    """
+  expect_changed(description, sections, :decimals)
+}
+
 test "a rig with no closing pair gets the same handout with a gap" {
   description = """
     title Two changes of direction
