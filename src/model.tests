@@ -29,6 +29,7 @@ data Sketch {
   // The parts along each slack rope.
   slack: List<List<Size>> = [],
   grips: List<Size> = [],
+  gap: F64? = none,
 }
 
 // A straight piece of rope, whose tension is `share` times that of the first piece in its span.
@@ -122,6 +123,7 @@ fn Sketch.describe(self) -> Text {
     text.add("{kind} n{part} {weight} at {height} m\n")
   }
 
+  if @gap is some(gap) { text.add("gap {gap} m\n") }
   for at, height in @posts { text.add("anchor n{@heights.size + at} at {height} m\n") }
   for rope, parts in @slack {
     text.add("slack s{rope}: {parts.map(part => "n{part}").join(", ")}\n")
@@ -315,7 +317,33 @@ fn Answer.pull_on(self, anchor: Size, direction: F64, found: [F64]) -> F64 {
   total
 }
 
-// The rope that's been pulled when the first parts meet, and where every part is then.
+// Hauling brings them nearer, and some piece between them has a pulley at each end.
+fn Answer.is_closing(self, lower: Size, upper: Size) -> Bool {
+  @pieces.any(piece => {
+    [(lower, upper), (upper, lower)].has((piece.from, piece.to))
+      and piece.start.starts_with("p")
+      and piece.end.starts_with("p")
+  }) and @speeds[lower] - @speeds[upper] > 1e-9
+}
+
+// How near two neighbors may come.
+fn Sketch.least(self, answer: Answer, lower: Size, upper: Size) -> F64 {
+  if @gap is some(gap) and answer.is_closing(lower, upper) { gap } else { 0.0 }
+}
+
+// The neighbors that are as near as they may come, or nearer.
+fn Sketch.stopped(self, answer: Answer, heights: [F64]) -> List<(Size, Size)> {
+  var pairs = List<(Size, Size)>()
+  for (lower, upper) in @neighbors() {
+    if heights[upper] - heights[lower] < @least(answer, lower, upper) + 1e-9 {
+      pairs.push_unique((lower, upper))
+    }
+  }
+
+  pairs
+}
+
+// The rope that's been pulled when the first parts meet or stop, and where every part is then.
 fn Sketch.ending(self, answer: Answer) -> (F64, List<F64>) {
   heights = @all_heights()
   drifts = List.filled_by(heights.size, part => {
@@ -326,7 +354,7 @@ fn Sketch.ending(self, answer: Answer) -> (F64, List<F64>) {
   for (lower, upper) in @neighbors() {
     gain = drifts[lower] - drifts[upper]
     if gain > 1e-9 {
-      pulled = min(pulled, (heights[upper] - heights[lower]) / gain)
+      pulled = min(pulled, (heights[upper] - heights[lower] - @least(answer, lower, upper)) / gain)
     }
   }
 
@@ -391,21 +419,22 @@ fn Sketch.advantage(self, answer: Answer) -> Text {
 
 fn Sketch.first_reset(self, answer: Answer) -> Text {
   (pulled, heights) = @ending(answer)
-  closed = answer.pieces.filter(piece => near(heights[piece.from], heights[piece.to]))
-  var pairs = List<(Size, Size)>(), text = ""
-  for (lower, upper) in @neighbors() {
-    if near(heights[lower], heights[upper]) { pairs.push_unique((lower, upper)) }
-  }
-
-  for (lower, upper) in pairs {
-    (below, above) = (facing(closed, lower, upper), facing(closed, upper, lower))
-    verb = if below.contains(" and ") { "meet" } else { "meets" }
-    text.add("{below} {verb} {above} at {heights[upper]} m.\n")
+  var text = "", warning = ""
+  for (lower, upper) in @stopped(answer, heights) {
+    (below, above) = (facing(answer.pieces, lower, upper), facing(answer.pieces, upper, lower))
+    if @gap is some(gap) and answer.is_closing(lower, upper) {
+      verb = if below.contains(" and ") { "stop" } else { "stops" }
+      text.add("{below} {verb} at {heights[lower]} m, {gap} m below {above}.\n")
+    } else {
+      verb = if below.contains(" and ") { "meet" } else { "meets" }
+      text.add("{below} {verb} {above} at {heights[upper]} m.\n")
+      warning = "Pulleys and knots take up room, so expect less."
+    }
   }
 
   text + """
     That's after {pulled * answer.speeds[load]} m of lift and {pulled} m of rope pulled.
-    Pulleys and knots take up room, so expect less.
+    {warning}
     Parts with no strand between them are taken to pass each other.
     """
 }
@@ -741,9 +770,9 @@ fn Sketch.fastened_lengths(self, rest: Rest, heights: [Integer]) -> List<Integer
 
 // Hauls can dwindle without end, which floats couldn't follow. So a raise is measured in whole
 // ticks, which are so short that 1000 hauls leave no remainder.
-fn ticks(meters: F64) -> Integer {
-  Integer.from_int(2520).pow(1001).mul_int(whole(meters * 4.0))
-}
+const ticks_in_25_cm = Integer.from_int(27_720).pow(1001)
+
+fn ticks(meters: F64) -> Integer { ticks_in_25_cm.mul_int(whole(meters * 4.0)) }
 
 fn whole(x: F64) -> Int {
   expect near(x, x.round())
@@ -761,13 +790,14 @@ fn Sketch.hauls(self, answer: Answer, held: Rest?, wanted: F64) -> Tally {
     if load <= part < @heights.size { whole(pace * answer.speeds[part]) } else { 0 }
   })
 
+  limits = @neighbors().map(((lower, upper)) => (lower, upper, ticks(@least(answer, lower, upper))))
   var heights = copy start, tally = Tally { lift: Integer.from_int(0), last: Integer.from_int(0) }
   loop {
     var time = divided(goal.sub(tally.lift), rates[load])
-    for (lower, upper) in @neighbors() {
+    for (lower, upper, least) in limits {
       gain = rates[lower] - rates[upper]
-      gap = heights[upper].sub(heights[lower])
-      if time.mul_int(gain).compare(gap) > 0 { time = divided(gap, gain) }
+      room = heights[upper].sub(heights[lower]).sub(least)
+      if time.mul_int(gain).compare(room) > 0 { time = divided(room, gain) }
     }
 
     for part, edit height in heights { height = height.add(time.mul_int(rates[part])) }
@@ -789,6 +819,10 @@ fn Sketch.hauls(self, answer: Answer, held: Rest?, wanted: F64) -> Tally {
 
     if @fastened_lengths(rest, after) != @fastened_lengths(rest, heights) {
       return Tally { ..tally, why: "stretched" }
+    }
+
+    if limits.any(((lower, upper, least)) => after[upper].sub(after[lower]).compare(least) <= 0) {
+      return Tally { ..tally, why: "cramped" }
     }
 
     heights = after
@@ -849,6 +883,14 @@ fn compare_raise(drawn: Sketch, answer: Answer, capture: Catch?, wanted: F64) ->
     held = rest
   }
 
+  too_near = drawn.stopped(answer, drawn.all_heights())
+  if not too_near.is_empty() {
+    expect handout.write(rig_file.parse(description), :decimals) fails Refusal.starts_within_gap(
+      named, _,
+    ) and named.sorted() == too_near.sorted()
+    return "too_near"
+  }
+
   tally = drawn.hauls(answer, held, wanted)
   expected.add(drawn.whole_raise(answer, held, wanted, tally))
   for notation in Notation.all {
@@ -858,25 +900,31 @@ fn compare_raise(drawn: Sketch, answer: Answer, capture: Catch?, wanted: F64) ->
   if tally.hauls > 1 { "{tally.why}_later" } else { tally.why }
 }
 
+// Returns a sketch that's worth raising, or none if the one drawn isn't.
+fn sketch_to_raise(edit rng: random.Rng) -> (Sketch, Answer)? {
+  var drawn = sketch(edit rng)
+
+  // Most sketches that work have no grip or block to take back, so few of those are kept.
+  if drawn.heights.size == load + 1 and rng.below(10) > 0 { return none }
+  drawn.add_slack(edit rng)
+  drawn.grips = places_where(load + 1, drawn.heights.size, _ => rng.below(3) > 0)
+
+  // A deep load leaves room for resets. What's below it goes down too, to keep the ropes' turns.
+  (ground, depth) = (drawn.heights[load], F64(rng.below(3) * 10))
+  drawn.heights =
+    drawn.heights.map(height => if height <= ground { height - depth } else { height })
+
+  heights = drawn.all_heights()
+  if drawn.neighbors().any(((lower, upper)) => heights[lower] == heights[upper]) { return none }
+  answer = try drawn.answer()
+  (drawn, answer)
+}
+
 test "with a capture at any place or none, random rigs are held and raised as the model says" {
   set_time_limit(120s)
   var rng = random.new(3), verdicts = Map<Text, Int>()
   for _ in 0..40_000 {
-    var drawn = sketch(edit rng)
-
-    // Most sketches that work have no grip or block to take back, so few of those are kept.
-    if drawn.heights.size == load + 1 and rng.below(10) > 0 { continue }
-    drawn.add_slack(edit rng)
-    drawn.grips = places_where(load + 1, drawn.heights.size, _ => rng.below(3) > 0)
-
-    // A deep load leaves room for resets. What's below it goes down too, to keep the ropes' turns.
-    (ground, depth) = (drawn.heights[load], F64(rng.below(3) * 10))
-    drawn.heights =
-      drawn.heights.map(height => if height <= ground { height - depth } else { height })
-
-    heights = drawn.all_heights()
-    if drawn.neighbors().any(((lower, upper)) => heights[lower] == heights[upper]) { continue }
-    answer = drawn.answer() else continue
+    (drawn, answer) = sketch_to_raise(edit rng) else continue
     wanted = F64(1 + rng.below(60)) / 2.0
     verdicts.increment(compare_raise(drawn, answer, none, wanted))
     for place in drawn.catches() {
@@ -888,4 +936,34 @@ test "with a capture at any place or none, random rigs are held and raised as th
   expect verdicts.keys().sorted().join(" ")
     == "blocked blocked_later endless_later idle mistake pushes reached reached_later stretched uncaptured"
   expect verdicts.values().all(count => count >= 20)
+}
+
+test "with a gap, random rigs are stopped, raised or refused as the model says" {
+  set_time_limit(120s)
+  var rng = random.new(4), verdicts = Map<Text, Int>(), endings = Map<Text, Int>()
+  for _ in 0..60_000 {
+    (bare, answer) = sketch_to_raise(edit rng) else continue
+
+    // Most sketches have no closing pair, so few of those are kept.
+    has_pair = bare.neighbors().any(((lower, upper)) => answer.is_closing(lower, upper))
+    if not has_pair and rng.below(20) > 0 { continue }
+    drawn = Sketch { ..bare, gap: [0.25, 0.75, 1.0, 1.5, 2.0, 3.0][rng.below(6)] }
+    wanted = F64(1 + rng.below(60)) / 2.0
+    verdict = compare_raise(drawn, answer, none, wanted)
+    verdicts.increment(verdict)
+    for place in drawn.catches() {
+      verdicts.increment(compare_raise(drawn, answer, place, wanted))
+    }
+
+    if not has_pair or verdict == "too_near" { continue }
+    said = drawn.first_reset(answer)
+    endings.increment(["meet", "stop"].filter(verb => said.contains(verb)).join("_"))
+  }
+
+  // The gap refuses some rigs, and stops some resets. Other parts meet first, or at the same time.
+  for verdict in ["too_near", "cramped", "cramped_later", "reached_later", "endless_later"] {
+    expect verdicts[verdict] >= 10
+  }
+
+  for verbs in ["stop", "meet", "meet_stop"] { expect endings[verbs] >= 10 }
 }
