@@ -1,5 +1,4 @@
 // Finds the parts that the gap keeps apart, and refuses a rig that starts with them too near.
-import big { Integer }
 import ./laws
 import ./motion { Motion }
 import ./refusal { Refusal }
@@ -7,26 +6,30 @@ import ./rig { Rig, Strand, is_above }
 
 // Hauling brings the two parts nearer, and some strand between them has a pulley at each end.
 pub spec fn is_closing_pair(rig: Rig, motion: Motion, lower: Size, upper: Size) -> Bool {
-  is_above(rig.parts, upper, lower)
+  any index in 0..rig.strands.size { closes_along(rig, motion, index, lower, upper) }
+}
+
+spec fn closes_along(rig: Rig, motion: Motion, index: Int, lower: Size, upper: Size) -> Bool {
+  0 <= index < rig.strands.size - 1
+    and rig.strands[index].entry is not none
+    and rig.strands[index + 1].entry is not none
+    and joins(rig.strands[index], lower, upper)
+    and is_above(rig.parts, upper, lower)
     and laws.at(motion.speeds, lower) > laws.at(motion.speeds, upper)
-    and any index in 0..rig.strands.size {
-      joins(rig.strands[index], lower, upper) and has_two_pulleys(rig, index)
-    }
 }
 
 spec fn joins(strand: Strand, one: Size, other: Size) -> Bool {
   (strand.from == one and strand.to == other) or (strand.from == other and strand.to == one)
 }
 
-spec fn has_two_pulleys(rig: Rig, index: Int) -> Bool {
-  0 <= index < rig.strands.size - 1
-    and rig.strands[index].entry is not none
-    and rig.strands[index + 1].entry is not none
-}
+// The gap in centimeters, or 0 if the rig has none.
+pub spec fn width(rig: Rig) -> Int { rig.pulley_gap()?.units else 0 }
 
 // How near a strand's ends may come, in centimeters. It's the same for every strand between a
 // closing pair, with pulleys or without.
 pub spec fn clearance(rig: Rig, motion: Motion, strand: Strand) -> Int {
+  claim result >= 0
+
   gap = rig.pulley_gap() else return 0
   is_kept_apart = is_closing_pair(rig, motion, strand.from, strand.to)
     or is_closing_pair(rig, motion, strand.to, strand.from)
@@ -51,10 +54,20 @@ pub fn check_start(rig: Rig, motion: Motion) {
   claim succeeds == starts_clear(rig, motion)
 
   gap = rig.pulley_gap() else return
-  too_near = closing_pairs(rig, motion).keys().filter(((lower, upper)) => {
-    apart = Integer.from_int(rig.parts[upper].height.units).sub_int(rig.parts[lower].height.units)
-    apart.sub_int(gap.units).sign() <= 0
-  })
+  var too_near = List<(Size, Size)>()
+  pairs = closing_pairs(rig, motion)
+  for (lower, upper) in pairs {
+    invariant if too_near.is_empty() {
+      every low: Size, high: Size {
+        if pairs.has((low, high)) and not _rest.has((low, high)) {
+          rig.parts[high].height.units - rig.parts[low].height.units > gap.units
+        }
+      }
+    }
+
+    apart = i128(rig.parts[upper].height.units) - rig.parts[lower].height.units
+    if apart <= gap.units { too_near.push((lower, upper)) }
+  }
 
   if not too_near.is_empty() { fail Refusal.starts_within_gap(too_near, gap) }
 }
@@ -81,6 +94,10 @@ fn closing_pairs(rig: Rig, motion: Motion) -> Set<(Size, Size)> {
 
   var pairs = Set<(Size, Size)>()
   for index, strand in rig.strands {
+    invariant every low: Size, high: Size {
+      pairs.has((low, high)) == any done in 0..index { closes_along(rig, motion, done, low, high) }
+    }
+
     if strand.entry is none or rig.exit(index) is none { continue }
     (lower, upper) = if rig.direction(strand) > 0 {
       (strand.from, strand.to)

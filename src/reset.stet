@@ -61,6 +61,13 @@ pub spec fn is_first(rig: Rig, motion: Motion, ending: Reset) -> Bool {
     }
 }
 
+// Said of the parts themselves: the first haul leaves no closing pair nearer than the gap.
+pub proof fn keeps_the_gap(rig: Rig, motion: Motion, ending: Reset, lower: Size, upper: Size) {
+  require is_first(rig, motion, ending), gap.is_closing_pair(rig, motion, lower, upper)
+  claim height_at(rig, motion, upper, ending.time) - height_at(rig, motion, lower, ending.time)
+    >= gap.width(rig) * ending.time.speed.value()
+}
+
 // The loaded strands keep their places, and the slack ones follow.
 pub fn all_strands(rig: Rig) -> List<Strand> {
   claim result == rigged(rig)
@@ -75,10 +82,15 @@ pub fn first(rig: Rig, motion: Motion) -> Reset {
 
   all = all_strands(rig)
   clearances = gap.clearances(rig, motion, all)
-  closings = List.filled_by(all.size, index => {
-    whole = closing(rig, motion, all[index])
-    Closing { ..whole, length: whole.length.sub_int(clearances[index]) }
-  })
+  var closings = List<Closing>()
+  for index, strand in all {
+    invariant closings.size == index
+    invariant every done in 0..index {
+      is_closing(rig, motion, all[done], clearances[done], closings[done])
+    }
+
+    closings.push(closing(rig, motion, strand, clearances[index]))
+  }
 
   soonest = find_soonest(closings) else panic("what rises fastest gains on whatever holds it up")
   time = closings[soonest]
@@ -92,25 +104,26 @@ pub fn first(rig: Rig, motion: Motion) -> Reset {
   Reset { strands, time }
 }
 
-spec fn is_closing(rig: Rig, motion: Motion, strand: Strand, found: Closing) -> Bool {
+spec fn is_closing(rig: Rig, motion: Motion, strand: Strand, kept: Int, found: Closing) -> Bool {
   require strand.from < rig.parts.size, strand.to < rig.parts.size
 
   rise = rig.parts[strand.to].height.units - rig.parts[strand.from].height.units
   gain = drift(rig, motion, strand.from) - drift(rig, motion, strand.to)
-  found.length.value() == (if rise > 0 { rise } else { -rise })
+  found.length.value() == (if rise > 0 { rise } else { -rise }) - kept
     and found.speed.value() == (if rise > 0 { gain } else { -gain })
 }
 
-pub fn closing(rig: Rig, motion: Motion, strand: Strand) -> Closing {
+// `kept` is the length that the strand may not lose.
+pub fn closing(rig: Rig, motion: Motion, strand: Strand, kept: Int) -> Closing {
   require strand.from < rig.parts.size, strand.to < rig.parts.size
   require motion.speeds.size == rig.parts.size
-  claim is_closing(rig, motion, strand, result)
+  claim is_closing(rig, motion, strand, kept, result)
 
   rise =
     Integer.from_int(rig.parts[strand.to].height.units).sub_int(rig.parts[strand.from].height.units)
   gain = place_speed(rig, motion, strand.from).sub(place_speed(rig, motion, strand.to))
   direction = rig.direction(strand)
-  Closing { length: rise.mul_int(direction), speed: gain.mul_int(direction) }
+  Closing { length: rise.mul_int(direction).sub_int(kept), speed: gain.mul_int(direction) }
 }
 
 pub fn place_speed(rig: Rig, motion: Motion, part: Size) -> Integer {

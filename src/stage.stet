@@ -60,6 +60,14 @@ pub spec fn Stage.has_meeting(self) -> Bool {
   any strand in reset.rigged(@rig) { spare(@rig, @motion, @scale, @risen, strand) == 0 }
 }
 
+// Said of the parts themselves: no haul or reset leaves a closing pair nearer than the gap.
+pub proof fn keeps_the_gap(stage: Stage, lower: Size, upper: Size) {
+  require gap.is_closing_pair(stage.rig, stage.motion, lower, upper)
+  claim height(stage.rig, stage.scale, stage.risen, upper)
+      - height(stage.rig, stage.scale, stage.risen, lower)
+    >= gap.width(stage.rig) * stage.scale.value()
+}
+
 pub fn Stage.new(rig: Rig, motion: Motion) -> Stage {
   proved require gap.starts_clear(rig, motion)
 
@@ -123,7 +131,7 @@ fn Stage.closings(self) -> List<Closing> {
   strands = reset.all_strands(@rig)
   List.filled_by(strands.size, index => Closing {
     length: @spare_length(@risen, strands[index], @clearances[index]),
-    speed: reset.closing(@rig, @motion, strands[index]).speed,
+    speed: reset.closing(@rig, @motion, strands[index], @clearances[index]).speed,
   })
 }
 
@@ -166,6 +174,10 @@ fn Stage.advance(edit self, time: Closing) {
 
   prove every strand in reset.rigged(@rig) {
     spare(@rig, @motion, scale, risen, strand) == @spare_after(time, strand)
+  } by {
+    prove room(@rig, scale, risen, strand)
+      == room(@rig, @scale, @risen, strand) * time.speed.value()
+        - time.length.value() * gain(@rig, @motion, strand)
   }
 
   var hauls = scaled(@hauls, time.speed)
@@ -208,6 +220,10 @@ pub fn Stage.take_back(edit self, parts: [Size], spans: [List<Strand>]) -> Bool 
   for part in parts { risen[part] = Integer.from_int(0) }
 
   for index, strand in reset.all_strands(@rig) {
+    invariant every done in reset.rigged(@rig)[..index] {
+      spare(@rig, @motion, @scale, risen, done) > 0
+    }
+
     if @spare_length(risen, strand, @clearances[index]).sign() <= 0 { return false }
   }
 
@@ -224,6 +240,8 @@ fn Stage.span_length(self, risen: [Integer], span: [Strand]) -> Integer {
 }
 
 fn Stage.spare_length(self, risen: [Integer], strand: Strand, kept: Int) -> Integer {
+  claim result.value() == room(@rig, @scale, risen, strand) - kept * @scale.value()
+
   length_of(@rig, @scale, risen, strand).sub(@scale.mul_int(kept))
 }
 
