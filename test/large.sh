@@ -69,3 +69,18 @@ awk 'BEGIN {
 }' > dwindling.rig
 "$PROGRAM" dwindling.rig > out
 grep -Eq '^8\.64 m +1000 +999 +0\.0027 m +4321\.97 m$' out
+
+# The same with a gap, which keeps the load's 250 pulleys from the anchor's. The grab meets the load
+# first, until the 806th haul brings the pulleys to the gap. No reset can part them.
+printf 'gap 12 m\n' >> dwindling.rig
+"$PROGRAM" dwindling.rig > out
+grep -Eq '^ 8 m +806 +805 +0\.0021 m +4000 m$' out
+
+# The 50 Z-rigs with a gap that halves each haul, and then with one that's too wide for 11 of them.
+{ cat compound.rig; echo 'gap 25 m'; } | "$PROGRAM" --exact - > out
+grep -q '^b50 (on g50) stops at 75 m, 25 m below a50 (on top)\.$' out
+grep -Eq '^25000/239299329230617529590083 m +1000 +999 +25/239299329230617529590083 m +75000 m$' out
+code=0
+{ cat compound.rig; echo 'gap 60 m'; } | "$PROGRAM" - > out 2> err || code=$?
+test "$code" = 1
+grep -Eq 'nearer: (g4[0-9] and top, ){10}g50 and top\.$' err
