@@ -114,16 +114,20 @@ spec fn is_closing(rig: Rig, motion: Motion, strand: Strand, kept: Int, found: C
 }
 
 // `kept` is the length that the strand may not lose.
-pub fn closing(rig: Rig, motion: Motion, strand: Strand, kept: Int) -> Closing {
+fn closing(rig: Rig, motion: Motion, strand: Strand, kept: Int) -> Closing {
   require strand.from < rig.parts.size, strand.to < rig.parts.size
   require motion.speeds.size == rig.parts.size
   claim is_closing(rig, motion, strand, kept, result)
 
   rise =
     Integer.from_int(rig.parts[strand.to].height.units).sub_int(rig.parts[strand.from].height.units)
+  length = rise.mul_int(rig.direction(strand)).sub_int(kept)
+  Closing { length, speed: closing_speed(rig, motion, strand) }
+}
+
+pub fn closing_speed(rig: Rig, motion: Motion, strand: Strand) -> Integer {
   gain = place_speed(rig, motion, strand.from).sub(place_speed(rig, motion, strand.to))
-  direction = rig.direction(strand)
-  Closing { length: rise.mul_int(direction).sub_int(kept), speed: gain.mul_int(direction) }
+  gain.mul_int(rig.direction(strand))
 }
 
 pub fn place_speed(rig: Rig, motion: Motion, part: Size) -> Integer {

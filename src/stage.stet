@@ -131,7 +131,7 @@ fn Stage.closings(self) -> List<Closing> {
   strands = reset.all_strands(@rig)
   List.filled_by(strands.size, index => Closing {
     length: @spare_length(@risen, strands[index], @clearances[index]),
-    speed: reset.closing(@rig, @motion, strands[index], @clearances[index]).speed,
+    speed: reset.closing_speed(@rig, @motion, strands[index]),
   })
 }
 
@@ -242,7 +242,8 @@ fn Stage.span_length(self, risen: [Integer], span: [Strand]) -> Integer {
 fn Stage.spare_length(self, risen: [Integer], strand: Strand, kept: Int) -> Integer {
   claim result.value() == room(@rig, @scale, risen, strand) - kept * @scale.value()
 
-  length_of(@rig, @scale, risen, strand).sub(@scale.mul_int(kept))
+  length = length_of(@rig, @scale, risen, strand)
+  if kept == 0 { length } else { length.sub(@scale.mul_int(kept)) }
 }
 
 // This is below 0 if the strand's ends have swapped.
