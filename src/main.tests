@@ -119,6 +119,23 @@ test "a capture that can't hold exits with 1, and a mistake in one with 2" with 
   })
 }
 
+test "a 2:1 belay isn't shown all on one anchor" with scenarios {
+  with_tool(() => {
+    belay = """
+      anchor post at 11 m
+      anchor truck at 11 m
+      slack belay: post, litter, truck
+      capture belay: litter, truck
+      """
+    input = example_text("cliff").replace("capture main: prusik, P1", belay)
+    expect run_command("-", input: input) == CommandResult {
+      exit_code: 1,
+      stderr: "pulleys: the rig is refused: slack rope belay passes litter on its way to the "
+        + "capture, and holding on such rope isn't solved.\n",
+    }
+  })
+}
+
 test "a gap that leaves no room exits with 1, and a mistake in one with 2" with scenarios {
   with_tool(() => {
     (lines, exit_code, message) = each<(Text, u8, Text)>(

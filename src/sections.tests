@@ -122,6 +122,40 @@ test "a piggyback is held by its slack tail, and its grab slides back" {
   expect_added(description, sections, :decimals)
 }
 
+test "a slack tail holds though it runs straight on past the grab, and on past the capture" {
+  description = """
+    anchor truck at 15 m
+    anchor post at 12 m
+    anchor capture at 5 m
+    load litter 150 kg at 0 m
+    grip grab at 3 m
+    block link at 6 m
+    hauler crew at 16 m
+    pulley P1 95% on grab
+    pulley carabiner 50% on link
+    rope main: litter, grab
+    slack tail: post, capture, grab, litter
+    rope first: post, P1, link
+    rope second: truck, carabiner, crew
+    capture tail: grab, capture
+    """
+  sections = """
+    Holding
+    -------
+    When the hauler lets go, the capture on capture holds 150 kgf.
+
+    Rope  Strand             Force
+    main  litter to grab   150 kgf
+    tail  capture to grab  150 kgf
+
+    Anchor   Pulled    Force
+    capture  down    150 kgf
+
+    Other strands and anchors carry nothing. Friction is left out.
+    """
+  expect_added(description, sections, :decimals)
+}
+
 test "a belay that meets its rail stops the raise short" {
   description = """
     title A Z-rig on a 2:1, with a belay
