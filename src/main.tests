@@ -136,6 +136,18 @@ test "a 2:1 belay isn't shown all on one anchor" with scenarios {
   })
 }
 
+test "a tail that runs in around a post isn't said to draw no rope" with scenarios {
+  with_tool(() => {
+    input = example_text("piggyback")
+      .replace("tail: grab, capture", "tail: grab, post, capture\ncapture tail: post, capture")
+    expect run_command("-", input: input) == CommandResult {
+      exit_code: 1,
+      stderr: "pulleys: the rig is refused: slack rope tail passes post on its way to the "
+        + "capture, and holding on such rope isn't solved.\n",
+    }
+  })
+}
+
 test "a gap that leaves no room exits with 1, and a mistake in one with 2" with scenarios {
   with_tool(() => {
     (lines, exit_code, message) = each<(Text, u8, Text)>(
