@@ -34,6 +34,7 @@ type Page { rig: read Rig, solution: Solution, ending: Reset, hold: Hold?, notat
 pub fn write(rig: Rig, notation: Notation) -> Text {
   claim if succeeds { result.ends_with(notice) }
   claim if succeeds { not laws.would_collapse(rig) }
+  claim if succeeds { not rig.turns_before_capture() }
 
   // Every meeting at the reset has its sentence.
   claim if succeeds {

@@ -28,6 +28,8 @@ pub fn solve(rig: Rig, motion: Motion) -> Hold? {
     succeeds and result is none
   }
 
+  claim if succeeds { not rig.turns_before_capture() }
+
   capture = try rig.progress_capture()
   if drawn_in(rig, motion, capture).sign() <= 0 {
     fail Refusal.capture_draws_nothing(capture.source)

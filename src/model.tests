@@ -643,10 +643,22 @@ test "slack ropes end a haul at their first meeting, and change nothing else" {
 }
 
 // A piece of rope, loaded or slack, with a capture at its start or else at its end.
-data Catch { rope: Text, piece: Piece, loaded: Size?, is_at_start: Bool }
+data Catch {
+  rope: Text,
+  piece: Piece,
+  loaded: Size?,
+  is_at_start: Bool,
+  // The parts that a slack line lists just before the piece, and just after it.
+  before: Size? = none,
+  after: Size? = none,
+}
 
 fn Catch.seat(self) -> Size {
   if @is_at_start { @piece.from } else { @piece.to }
+}
+
+fn Catch.source(self) -> Size {
+  if @is_at_start { @piece.to } else { @piece.from }
 }
 
 fn Catch.describe(self) -> Text {
@@ -667,7 +679,8 @@ fn Sketch.catches(self) -> List<Catch> {
       (from, to) = (parts[at - 1], parts[at])
       up = sign(heights[to] - heights[from])
       piece = Piece { rope, span: 0, from, to, start: "n{from}", end: "n{to}", up, percent: 0 }
-      starts.push(Catch { rope: "s{rope}", piece, loaded: none, is_at_start: true })
+      (before, after) = (parts.get(at - 2), parts.get(at + 1))
+      starts.push(Catch { rope: "s{rope}", piece, loaded: none, is_at_start: true, before, after })
     }
   }
 
@@ -675,6 +688,19 @@ fn Sketch.catches(self) -> List<Catch> {
 }
 
 fn Sketch.is_anchor(self, part: Size) -> Bool { not hauler <= part < @heights.size }
+
+// Says why the rope may or may not be tied at the piece's far end, if its slack line leaves a
+// doubt.
+fn Sketch.doubt(self, place: Catch) -> Text? {
+  (source, heights) = (place.source(), @all_heights())
+  beyond = try (if place.is_at_start { place.after } else { place.before })
+  turns = (heights[beyond] > heights[source]) == (heights[place.seat()] > heights[source])
+  if not @is_anchor(source) {
+    return if turns { "turns_at_part" } else { none }
+  }
+
+  if turns { "turns_at_anchor" } else { "passes_anchor" }
+}
 
 // The rope that passes the capture, for one unit of rope pulled.
 fn Answer.drawn_through(self, place: Catch) -> F64 {
@@ -862,6 +888,15 @@ fn compare_raise(drawn: Sketch, answer: Answer, capture: Catch?, wanted: F64) ->
       return "mistake"
     }
 
+    if drawn.doubt(place) is some(doubt) {
+      rig = rig_file.parse(description)
+      expect handout.write(rig, :decimals) fails Refusal(reason)
+        and reason.explain(rig)
+          == "slack rope {place.rope} passes n{place.source()} on its way to the capture, "
+            + "and holding on such rope isn't solved."
+      return doubt
+    }
+
     if answer.drawn_through(place) < 1e-9 {
       expect handout.write(
         rig_file.parse(description),
@@ -934,7 +969,8 @@ test "with a capture at any place or none, random rigs are held and raised as th
 
   // The sketches reach every verdict, and some of them only after a reset.
   expect verdicts.keys().sorted().join(" ")
-    == "blocked blocked_later endless_later idle mistake pushes reached reached_later stretched uncaptured"
+    == "blocked blocked_later endless_later idle mistake passes_anchor pushes reached "
+      + "reached_later stretched turns_at_anchor turns_at_part uncaptured"
   expect verdicts.values().all(count => count >= 20)
 }
 

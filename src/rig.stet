@@ -183,6 +183,17 @@ pub fn Rig.pulley_gap(self) -> Gap? { @gap }
 
 pub fn Rig.progress_capture(self) -> Capture? { @capture }
 
+// The captured strand is slack, and its rope turns back at the end that's away from the capture. If
+// it runs through there, then the strand on the other side takes as much load.
+pub spec fn Rig.turns_before_capture(self) -> Bool {
+  capture = @capture else return false
+  capture.is_slack and any index in 1..@slack.size {
+    (capture.strand == index - 1 or capture.strand == index)
+      and @slack[index].from != capture.anchor
+      and turns_back(@parts, @slack[index - 1], @slack[index])
+  }
+}
+
 pub fn Rig.captured_strand(self, capture: Capture) -> Strand {
   if capture.is_slack { @slack[capture.strand] } else { @strands[capture.strand] }
 }
@@ -190,7 +201,7 @@ pub fn Rig.captured_strand(self, capture: Capture) -> Strand {
 // Returns the ropes that can take load once the hauler lets go, as a rig of their own. A loaded
 // rope is fastened at its capture, and a captured slack strand follows the loaded ones.
 pub fn Rig.held_by(self, capture: Capture) -> Rig {
-  proved require @capture == capture
+  proved require @capture == capture, not @turns_before_capture()
   claim result.parts == @parts, result.load == @load, result.haul_strand == @haul_strand
   claim if capture.is_slack {
     result.strands == @strands + [@captured_strand(capture)]
