@@ -31,6 +31,10 @@ pub fn solve(rig: Rig, motion: Motion) -> Hold? {
   claim if succeeds { not rig.turns_before_capture() }
 
   capture = try rig.progress_capture()
+  if may_run_past_source(rig, capture) {
+    fail Refusal.slack_passes(rig.captured_strand(capture).rope, capture.source)
+  }
+
   if drawn_in(rig, motion, capture).sign() <= 0 {
     fail Refusal.capture_draws_nothing(capture.source)
   }
@@ -45,6 +49,15 @@ pub fn solve(rig: Rig, motion: Motion) -> Hold? {
 
   proof anchors.bear_the_load(held, found)
   Hold { on_capture: load_on_capture(rig, found, capture), rig: held, forces: found, capture }
+}
+
+// A slack line can't say whether its rope is tied to a part or runs through it. A captured strand
+// is solved as tied at its far end, which could mislead if that is an anchor or a turn.
+fn may_run_past_source(rig: Rig, capture: Capture) -> Bool {
+  before = rig.slack_before(capture) else return false
+  strand = rig.captured_strand(capture)
+  source = if strand.to == capture.anchor { strand.from } else { strand.to }
+  rig.parts[source].role is :anchor or rig.direction(before) != rig.direction(strand)
 }
 
 // How fast hauling draws rope out of the captured strand and through the capture.

@@ -69,10 +69,38 @@ test "a capture that hauling draws no rope in through is refused" {
       "anchor floor at -1 m\nslack tag: litter, floor\ncapture tag: litter, floor",
       "litter",
     ),
-    ("z-rig", "anchor post at 1 m\nslack s: litter, tree, post\ncapture s: tree, post", "tree"),
+    ("z-rig", "anchor post at 1 m\nslack s: tree, post\ncapture s: tree, post", "tree"),
   )
   expect verdict(example_with(name, [lines]))
     == "hauling draws no rope in through the capture from {source}."
+}
+
+test "a capture is refused if its slack rope passes an anchor or turns back, just before it" {
+  (way, source) = each<(List<Text>, Text)>(
+    (["tree", "litter", "post"], "litter"),
+    (["litter", "tree", "post"], "tree"),
+    (["tree", "rail", "post"], "rail"),
+    // This would draw no rope in, either.
+    (["litter", "prusik", "post"], "prusik"),
+  )
+  rig = example_with("z-rig", [
+    "anchor post at 1 m",
+    "anchor rail at 5 m",
+    "slack s: {each(way, way.reversed()).join(", ")}",
+    "capture s: {source}, post",
+  ])
+  expect verdict(rig)
+    == "slack rope s passes {source} on its way to the capture, and holding on such rope isn't solved."
+}
+
+test "a slack leg that's tied to the load holds it, beside another leg or if it turns at the capture" {
+  lines = each(
+    "slack other: post, litter\nslack leg: litter, tree",
+    "slack leg: tree, litter\nslack other: litter, post",
+    "slack leg: litter, tree, prusik",
+  )
+  rig = example_with("z-rig", ["anchor post at 11 m", lines, "capture leg: litter, tree"])
+  expect held(rig) == ([0, 0, 0, 0, 36], 36)
 }
 
 test "a capture that leaves a rope to push is refused" {

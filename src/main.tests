@@ -108,6 +108,13 @@ test "a capture that can't hold exits with 1, and a mistake in one with 2" with 
           + "With the hauler holding still, nothing keeps these in place: crate, runner.",
       ),
       (
+        "fools-tackle",
+        "anchor post at 90 m\nanchor truck at 90 m\nslack s: post, crate, truck\ncapture s: crate, truck",
+        1,
+        "the rig is refused: it would collapse. "
+          + "With the hauler holding still, nothing keeps these in place: crate, runner.",
+      ),
+      (
         "z-rig",
         "capture main: P1, P2",
         2,

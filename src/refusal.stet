@@ -9,6 +9,7 @@ pub type Refusal =
   | locked
   | load_stays
   | jams
+  | slack_passes(rope: Text, source: Text)
   | capture_draws_nothing(source: Text)
   | holding_pushes(strands: List<Size>)
   | starts_within_gap(pairs: List<(Size, Size)>, gap: Gap)
@@ -30,6 +31,8 @@ pub fn Refusal.explain(self, rig: Rig) -> Text {
     :load_stays => "hauling doesn't move the load."
     :jams => "it works with perfect pulleys, but friction jams it. "
       + "With these efficiencies, no one set of taut ropes keeps the load moving."
+    :slack_passes(rope, source) => "slack rope {rope} passes {source} on its way to the capture, "
+      + "and holding on such rope isn't solved."
     :capture_draws_nothing(source) => "hauling draws no rope in through the capture from {source}."
     :holding_pushes(strands) =>
       "to hold the load on the capture, a rope would have to push: " + "{names_of(rig, strands)}."

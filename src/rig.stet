@@ -198,6 +198,15 @@ pub fn Rig.captured_strand(self, capture: Capture) -> Strand {
   if capture.is_slack { @slack[capture.strand] } else { @strands[capture.strand] }
 }
 
+// Returns the strand on the other side of a captured slack strand's far end, if its rope goes on.
+pub fn Rig.slack_before(self, capture: Capture) -> Strand? {
+  if not capture.is_slack { return none }
+  strand = @slack[capture.strand]
+  step = if strand.to == capture.anchor { -1 } else { 1 }
+  before = try @slack.get(capture.strand + step)
+  if before.rope == strand.rope { before } else { none }
+}
+
 // Returns the ropes that can take load once the hauler lets go, as a rig of their own. A loaded
 // rope is fastened at its capture, and a captured slack strand follows the loaded ones.
 pub fn Rig.held_by(self, capture: Capture) -> Rig {
