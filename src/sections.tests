@@ -2,6 +2,7 @@
 import ./handout
 import ./ratio { Notation }
 import ./rig_file
+import ./samples { example_text }
 
 // The rest of the handout has to be just what the rig gets without those lines.
 fn expect_added(description: Str, sections: Str, notation: Notation) {
@@ -238,6 +239,63 @@ test "a Spanish burton is held, but can't be reset" {
     That's short of the 3 m wanted, since the rig can't be fully reset there.
     """
   expect_added(description, sections, :decimals)
+}
+
+// Each haul of this burton is half the last, so the lift never reaches its runner's height.
+fn expect_burton_raise(runner: Str, wanted: Str, figures: Str, notation: Notation) {
+  burton = example_text("spanish-burton").replace("block runner at 5", "grip runner at {runner}")
+  holding = """
+    Holding
+    -------
+    When the hauler lets go, the capture on beam holds 90 kgf.
+
+    Rope  Strand        Force
+    whip  crate to P1  90 kgf
+
+    Anchor  Pulled   Force
+    beam    down    90 kgf
+
+    Other strands and anchors carry nothing. Friction is left out.
+    """
+  expect_added(
+    "{burton}capture whip: crate, P1\nraise {wanted} m",
+    "{holding}\n\nWhole raise\n-----------\n{figures}",
+    notation,
+  )
+}
+
+test "a raise stops short before a haul of less than a centimeter" {
+  figures = """
+      Lift  Hauls  Resets  Last lift  Rope pulled
+    4.98 m      8       7    0.020 m      14.94 m
+
+    Each reset takes back: runner.
+    That's short of the 5.5 m wanted, since the next haul would lift less than a
+    centimeter.
+    """
+  expect_burton_raise("5", "5,5", figures, :decimals)
+}
+
+test "a haul of less than a centimeter counts if it finishes the raise" {
+  figures = """
+      Lift  Hauls  Resets  Last lift  Rope pulled
+    4.99 m      9       8   0.0095 m      14.97 m
+
+    Each reset takes back: runner.
+    """
+  expect_burton_raise("5", "4,99", figures, :decimals)
+}
+
+test "a haul of just a centimeter counts" {
+  figures = """
+         Lift  Hauls  Resets  Last lift  Rope pulled
+    511/100 m      9       8    1/100 m   1533/100 m
+
+    Each reset takes back: runner.
+    That's short of the 11/2 m wanted, since the next haul would lift less than
+    a centimeter.
+    """
+  expect_burton_raise("5,12", "5,5", figures, :fractions)
 }
 
 test "with no capture, a raise ends at the first meeting" {
