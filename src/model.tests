@@ -794,8 +794,8 @@ fn Sketch.fastened_lengths(self, rest: Rest, heights: [Integer]) -> List<Integer
   lengths
 }
 
-// Hauls can dwindle without end, which floats couldn't follow. So a raise is measured in whole
-// ticks, which are so short that 1000 hauls leave no remainder.
+// A raise can turn on a tie after many hauls, which floats couldn't follow. So it's measured in
+// whole ticks, which are so short that 1000 hauls leave no remainder.
 const ticks_in_25_cm = Integer.from_int(27_720).pow(1001)
 
 fn ticks(meters: F64) -> Integer { ticks_in_25_cm.mul_int(whole(meters * 4.0)) }
@@ -828,6 +828,11 @@ fn Sketch.hauls(self, answer: Answer, held: Rest?, wanted: F64) -> Tally {
 
     for part, edit height in heights { height = height.add(time.mul_int(rates[part])) }
     last = time.mul_int(rates[load])
+    is_tiny = last.mul_int(25).compare(ticks_in_25_cm) < 0
+    if tally.hauls > 0 and is_tiny and tally.lift.add(last) != goal {
+      return Tally { ..tally, why: "dwindled" }
+    }
+
     tally = Tally { lift: tally.lift.add(last), last, hauls: tally.hauls + 1 }
     if tally.lift == goal { return Tally { ..tally, why: "reached" } }
     if tally.hauls == 1000 { return Tally { ..tally, why: "endless" } }
@@ -873,6 +878,8 @@ fn Sketch.whole_raise(self, answer: Answer, held: Rest?, wanted: F64, tally: Tal
   match tally.why {
     "reached" => text
     "endless" => "{text}That's short of the {wanted} m wanted, since counting stops at 1000 hauls."
+    "dwindled" => "{text}That's short of the {wanted} m wanted, "
+      + "since the next haul would lift less than a centimeter."
     else => "{text}That's short of the {wanted} m wanted, since the rig can't be fully reset there."
   }
 }
@@ -969,9 +976,32 @@ test "with a capture at any place or none, random rigs are held and raised as th
 
   // The sketches reach every verdict, and some of them only after a reset.
   expect verdicts.keys().sorted().join(" ")
-    == "blocked blocked_later endless_later idle mistake passes_anchor pushes reached "
+    == "blocked blocked_later dwindled_later idle mistake passes_anchor pushes reached "
       + "reached_later stretched turns_at_anchor turns_at_part uncaptured"
   expect verdicts.values().all(count => count >= 20)
+}
+
+test "from far down, random rigs are raised for as many as 1000 hauls, as the model says" {
+  set_time_limit(120s)
+  var rng = random.new(5), verdicts = Map<Text, Int>()
+  for _ in 0..10_000 {
+    (shallow, answer) = sketch_to_raise(edit rng) else continue
+    ground = shallow.heights[load]
+    lowered =
+      shallow.all_heights().map(height => if height <= ground { height - 9000.0 } else { height })
+    var drawn = Sketch {
+      ..shallow,
+      heights: lowered[..shallow.heights.size],
+      posts: lowered[shallow.heights.size..],
+    }
+
+    if rng.below(2) == 0 { drawn.gap = 0.25 }
+    for place in drawn.catches() {
+      verdicts.increment(compare_raise(drawn, answer, place, 9000.0))
+    }
+  }
+
+  expect verdicts["endless_later"] >= 20
 }
 
 test "with a gap, random rigs are stopped, raised or refused as the model says" {
@@ -997,7 +1027,7 @@ test "with a gap, random rigs are stopped, raised or refused as the model says" 
   }
 
   // The gap refuses some rigs, and stops some resets. Other parts meet first, or at the same time.
-  for verdict in ["too_near", "cramped", "cramped_later", "reached_later", "endless_later"] {
+  for verdict in ["too_near", "cramped", "cramped_later", "reached_later", "dwindled_later"] {
     expect verdicts[verdict] >= 10
   }
 

@@ -27,6 +27,12 @@ pub fn plan(rig: Rig, motion: Motion, hold: Hold?, wanted: Lift) -> Plan {
 
   claim if hold is none { result.end.hauls.size == 1 }
 
+  // Every haul after the first lifts at least a centimeter, or finishes the raise.
+  claim every index in 1..result.end.hauls.size {
+    result.end.lifts_a_centimeter(index)
+      or (index == result.end.hauls.size - 1 and result.end.short_by(wanted) == 0)
+  }
+
   var stage = Stage(rig, motion)
   reset = hold.map(held => (parts_taken_back(rig, held), fixed_spans(rig, held)))
   loop {

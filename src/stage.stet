@@ -55,6 +55,8 @@ pub spec fn Stage.short_by(self, wanted: Lift) -> Int {
   wanted.units * @scale.value() - at(@risen, @rig.load)
 }
 
+pub spec fn Stage.lifts_a_centimeter(self, haul: Int) -> Bool { at(@hauls, haul) >= @scale.value() }
+
 // Two parts have met, or a closing pair is just the gap apart.
 pub spec fn Stage.has_meeting(self) -> Bool {
   any strand in reset.rigged(@rig) { spare(@rig, @motion, @scale, @risen, strand) == 0 }
