@@ -390,6 +390,7 @@ fn Page.short_of(self, wanted: Lift, shortfall: Shortfall) -> Text {
   reason = match shortfall {
     :cannot_reset => "the rig can't be fully reset there"
     :too_many_hauls => "counting stops at {raise.max_hauls} hauls"
+    :next_haul_too_short => "the next haul would lift less than a centimeter"
   }
 
   paragraph("That's short of the {@meters(Ratio.of_number(wanted))} wanted, since {reason}.")

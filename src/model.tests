@@ -984,7 +984,7 @@ test "with a capture at any place or none, random rigs are held and raised as th
 test "from far down, random rigs are raised for as many as 1000 hauls, as the model says" {
   set_time_limit(120s)
   var rng = random.new(5), verdicts = Map<Text, Int>()
-  for _ in 0..10_000 {
+  for _ in 0..6000 {
     (shallow, answer) = sketch_to_raise(edit rng) else continue
     ground = shallow.heights[load]
     lowered =

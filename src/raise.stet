@@ -7,9 +7,17 @@ import ./stage { Stage }
 
 pub const max_hauls = 1000
 
-pub type Shortfall = cannot_reset | too_many_hauls
+pub type Shortfall = cannot_reset | too_many_hauls | next_haul_too_short
 
 pub data Plan { end: Stage, shortfall: Shortfall? }
+
+// Every haul after the first lifts at least a centimeter, or finishes the raise.
+spec fn hauls_are_worthwhile(stage: Stage, wanted: Lift) -> Bool {
+  every index in 1..stage.hauls.size {
+    stage.lifts_a_centimeter(index)
+      or (index == stage.hauls.size - 1 and stage.short_by(wanted) == 0)
+  }
+}
 
 pub fn plan(rig: Rig, motion: Motion, hold: Hold?, wanted: Lift) -> Plan {
   proved require gap.starts_clear(rig, motion)
@@ -26,24 +34,30 @@ pub fn plan(rig: Rig, motion: Motion, hold: Hold?, wanted: Lift) -> Plan {
   }
 
   claim if hold is none { result.end.hauls.size == 1 }
-
-  // Every haul after the first lifts at least a centimeter, or finishes the raise.
-  claim every index in 1..result.end.hauls.size {
-    result.end.lifts_a_centimeter(index)
-      or (index == result.end.hauls.size - 1 and result.end.short_by(wanted) == 0)
-  }
+  claim hauls_are_worthwhile(result.end, wanted)
 
   var stage = Stage(rig, motion)
   reset = hold.map(held => (parts_taken_back(rig, held), fixed_spans(rig, held)))
+  stage.haul(wanted)
   loop {
-    invariant stage.rig == rig, stage.short_by(wanted) >= 0, stage.hauls.size < max_hauls
-    invariant if hold is none { stage.hauls.is_empty() }
+    invariant stage.rig == rig, 1 <= stage.hauls.size <= max_hauls
+    invariant stage.short_by(wanted) == 0 or (stage.short_by(wanted) > 0 and stage.has_meeting())
+    invariant if hold is none { stage.hauls.size == 1 }
+    invariant hauls_are_worthwhile(stage, wanted)
 
-    stage.haul(wanted)
     if stage.lift_left(wanted).is_zero() { return Plan { end: stage, shortfall: none } }
     if stage.hauls.size == max_hauls { return Plan { end: stage, shortfall: :too_many_hauls } }
-    is_reset = reset is some((parts, spans)) and stage.take_back(parts, spans)
+
+    // The reset and the next haul are tried on a copy, since a haul that's too short gets neither.
+    var next = stage
+    is_reset = reset is some((parts, spans)) and next.take_back(parts, spans)
     if not is_reset { return Plan { end: stage, shortfall: :cannot_reset } }
+    next.haul(wanted)
+    if next.last_haul_is_tiny() and not next.lift_left(wanted).is_zero() {
+      return Plan { end: stage, shortfall: :next_haul_too_short }
+    }
+
+    stage = next
   }
 }
 

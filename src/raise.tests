@@ -93,7 +93,7 @@ test "with a gap, no haul takes a part past one that it's joined to" {
 }
 
 // The runner comes down to meet the prusik, and stays there at each reset.
-test "hauls that halve each time never quite reach their limit" {
+test "hauls that halve each time stop before one of less than a centimeter" {
   rig = rig_file.parse("""
     anchor top at 20 m
     anchor floor at 0 m
@@ -111,6 +111,37 @@ test "hauls that halve each time never quite reach their limit" {
     capture main: prusik, P1
     """)
   expect hauls(rig, 7.6) == (["4", "2", "1", "1/2", "1/10"], none)
-  (lifts, shortfall) = hauls(rig, 8)
-  expect lifts.size == 1000 and shortfall == :too_many_hauls
+  expect hauls(rig, 8)
+    == (["4", "2", "1", "1/2", "1/4", "1/8", "1/16", "1/32", "1/64"], :next_haul_too_short)
+}
+
+// A Z-rig on a Z-rig, which lifts a third of the way from its back grip to the truck in each haul.
+fn cramped(back: Str, lines: Str) -> Rig {
+  rig_file.parse("""
+    anchor truck at 10 m
+    load litter 100 kg at -20 m
+    grip front at 2 m
+    grip back at {back} m
+    hauler crew at 12 m
+    pulley P1 90% on truck
+    pulley P2 90% on front
+    pulley P3 90% on truck
+    pulley P4 90% on back
+    rope main: litter, front, P1, P2, back, P3, P4, crew
+    {lines}
+    """)
+}
+
+test "the first haul counts however short it is, and so does one that finishes the raise" {
+  rig = cramped("9.98", "capture main: front, P1")
+  expect hauls(rig, 0.01) == (["1/150", "1/300"], none)
+  expect hauls(rig, 0.02) == (["1/150"], :next_haul_too_short)
+}
+
+test "any other reason for stopping comes before a haul that would be too short" {
+  expect hauls(cramped("9.98", ""), 1) == (["1/150"], :cannot_reset)
+
+  // The rail is 1/150 m beyond the 1000th haul.
+  rig = cramped("9.96", "capture main: front, P1\nanchor rail at -6.66 m\nslack b: litter, rail")
+  expect hauls(rig, 20) == (List.filled(1000, Text("1/75")), :too_many_hauls)
 }

@@ -16,8 +16,8 @@ pub type Stage {
   pub readonly scale: Integer,
   // How far each part is above its starting height.
   pub readonly risen: List<Integer>,
-  // The lift of each haul so far.
-  pub readonly hauls: List<Integer>,
+  // The lift of each haul so far. A raise copies its stage for every haul, so these are shared.
+  pub readonly hauls: Frozen<List<Integer>>,
   // How near each strand's ends may come. These aren't multiplied by `scale`.
   clearances: List<Int>,
 }
@@ -75,12 +75,15 @@ pub fn Stage.new(rig: Rig, motion: Motion) -> Stage {
 
   risen = List.filled(rig.parts.size, Integer.from_int(0))
   clearances = gap.clearances(rig, motion, reset.all_strands(rig))
-  Stage { rig, motion, scale: Integer.from_int(1), risen, hauls: [], clearances }
+  Stage { rig, motion, scale: Integer.from_int(1), risen, hauls: Frozen.of([]), clearances }
 }
 
 pub fn Stage.lift(self) -> Integer { @risen[@rig.load] }
 
 pub fn Stage.lift_left(self, wanted: Lift) -> Integer { @scale.mul_int(wanted.units).sub(@lift()) }
+
+// Whether the last haul lifted less than a centimeter.
+pub fn Stage.last_haul_is_tiny(self) -> Bool { @hauls[@hauls.size - 1].compare(@scale) < 0 }
 
 pub fn Stage.in_meters(self, length: Integer) -> Ratio { Ratio(length, @scale.mul_int(100)) }
 
@@ -89,6 +92,9 @@ pub fn Stage.haul(edit self, wanted: Lift) {
   proved require @short_by(wanted) >= 0
   claim @rig == old @rig, @hauls.size == old @hauls.size + 1
   claim @short_by(wanted) == 0 or (@short_by(wanted) > 0 and @has_meeting())
+  claim every index in 0..old @hauls.size {
+    if (old self).lifts_a_centimeter(index) { @lifts_a_centimeter(index) }
+  }
 
   goal = Closing { length: @lift_left(wanted), speed: @motion.lift(@rig) }
   closings = @closings() + [goal]
@@ -157,6 +163,9 @@ fn Stage.advance(edit self, time: Closing) {
   proved require every strand in reset.rigged(@rig) { @spare_after(time, strand) >= 0 }
   claim @rig == old @rig, @hauls.size == old @hauls.size + 1
   claim @scale.value() == (old @scale).value() * time.speed.value()
+  claim every index in 0..old @hauls.size {
+    at(@hauls, index) == at(old @hauls, index) * time.speed.value()
+  }
 
   // Every part moves at its own speed, for the same time.
   claim every part in 0..@risen.size {
@@ -190,15 +199,17 @@ fn Stage.advance(edit self, time: Closing) {
   prove total(hauls) == at(risen, @rig.load)
   @scale = scale
   @risen = risen
-  @hauls = hauls
+  @hauls = Frozen.of(hauls)
 }
 
 fn scaled(lengths: [Integer], factor: Integer) -> List<Integer> {
   claim result.size == lengths.size, total(result) == total(lengths) * factor.value()
+  claim every index in 0..lengths.size { at(result, index) == at(lengths, index) * factor.value() }
 
   var larger = List<Integer>()
   for index, length in lengths {
     invariant larger.size == index, total(larger) == total(lengths[..index]) * factor.value()
+    invariant every done in 0..index { at(larger, done) == at(lengths, done) * factor.value() }
 
     larger.push(length.mul(factor))
   }

@@ -50,36 +50,57 @@ printf 'capture fall: p498, p499\nraise 30 m\n' >> tackle.rig
 grep -q 'the capture on top holds 501/499 kgf\.$' out
 grep -Eq '^10 m +1 +0 +10 m +5010 m$' out
 
-# The 50 Z-rigs again. Each haul lifts 50/3^49 m, so 1,000 of them get nowhere.
+# The 50 Z-rigs again. Each haul would lift 50/3^49 m, so only the first counts.
 printf 'capture main: g1, a1\nraise 1 m\n' >> compound.rig
 "$PROGRAM" --exact compound.rig > out
-grep -Eq '^50000/239299329230617529590083 m +1000 +999 +50/239299329230617529590083 m +150000 m$' out
+grep -Eq '^50/239299329230617529590083 m +1 +0 +50/239299329230617529590083 m +150 m$' out
+grep -q 'since the next haul would lift less than a$' out
+
+# 30 Z-rigs, with so far to go that each haul lifts 10^12/3^29 m, which is over a centimeter.
+awk 'BEGIN {
+  print "anchor top at 1000000000030 m\nload crate 100 kg at -100 m\nhauler crew at 1000000000031 m"
+  for (i = 1; i <= 30; i++) {
+    print "grip g" i " at " i " m\npulley a" i " 50% on top\npulley b" i " 50% on g" i
+    way = way ", g" i ", a" i ", b" i
+  }
+  print "rope main: crate" way ", crew\ncapture main: g1, a1\nraise 100 m"
+}' > tall.rig
+"$PROGRAM" --exact tall.rig > out
+grep -Eq '^1000000000000000/68630377364883 m +1000 +999 +1000000000000/68630377364883 m +3000000000000000 m$' out
 grep -q 'since counting stops at 1000 hauls\.$' out
 
 # A grip comes down to meet the load 500 times as fast as that rises. So each haul lifts 500/501 of
 # the last one's lift, and the exact heights run to thousands of digits.
 awk 'BEGIN {
-  print "anchor top at 20 m\nload crate 500 kg at 0 m\ngrip grab at 10 m\nhauler crew at -1 m"
+  print "anchor top at 200 m\nload crate 500 kg at 0 m\ngrip grab at 100 m\nhauler crew at -1 m"
   for (i = 1; i <= 500; i++) {
     print "pulley p" i " 100% on " (i % 2 ? "crate" : "top")
     way = way ", p" i
   }
   print "rope fall: top" way ", grab, crew\nslack tag: crate, grab"
-  print "capture fall: p499, p500\nraise 10 m"
+  print "capture fall: p499, p500\nraise 100 m"
 }' > dwindling.rig
 "$PROGRAM" dwindling.rig > out
-grep -Eq '^8\.64 m +1000 +999 +0\.0027 m +4321\.97 m$' out
+grep -Eq '^86\.44 m +1000 +999 +0\.027 m +43219\.71 m$' out
 
-# The same with a gap, which keeps the load's 250 pulleys from the anchor's. The grab meets the load
-# first, until the 806th haul brings the pulleys to the gap. No reset can part them.
-printf 'gap 12 m\n' >> dwindling.rig
+# With the grab at 10 m, the 347th haul would lift less than a centimeter.
+sed 's/grab at 100 m/grab at 10 m/' dwindling.rig | "$PROGRAM" - > out
+grep -Eq '^4\.99 m +346 +345 +0\.010 m +2495\.40 m$' out
+
+# At 100 m again, with a gap that keeps the load's 250 pulleys from the anchor's. The grab meets the
+# load first, until the 806th haul brings the pulleys to the gap. No reset can part them.
+printf 'gap 120 m\n' >> dwindling.rig
 "$PROGRAM" dwindling.rig > out
-grep -Eq '^ 8 m +806 +805 +0\.0021 m +4000 m$' out
+grep -Eq '^80 m +806 +805 +0\.021 m +40000 m$' out
 
-# The 50 Z-rigs with a gap that halves each haul, and then with one that's too wide for 11 of them.
+# The 30 Z-rigs with a gap that takes a tenth off each haul.
+{ cat tall.rig; echo 'gap 100000000000 m'; } | "$PROGRAM" --exact - > out
+grep -Eq '^100000000000000/7625597484987 m +1000 +999 +100000000000/7625597484987 m +2700000000000000 m$' out
+
+# The 50 Z-rigs with a gap that halves the haul, and then with one that's too wide for 11 of them.
 { cat compound.rig; echo 'gap 25 m'; } | "$PROGRAM" --exact - > out
 grep -q '^b50 (on g50) stops at 75 m, 25 m below a50 (on top)\.$' out
-grep -Eq '^25000/239299329230617529590083 m +1000 +999 +25/239299329230617529590083 m +75000 m$' out
+grep -Eq '^25/239299329230617529590083 m +1 +0 +25/239299329230617529590083 m +75 m$' out
 code=0
 { cat compound.rig; echo 'gap 60 m'; } | "$PROGRAM" - > out 2> err || code=$?
 test "$code" = 1
