@@ -260,3 +260,29 @@ test "parts that meet just as a closing pair stops are named too, with their war
     each other.
     """)
 }
+
+test "a litter that ends a centimeter from its belay gets the warning" {
+  expect page_of(belayed("7,41"), :decimals).contains("""
+    -----------
+    P2 (on prusik) stops at 9.4 m, 0.6 m below P1 (on tree).
+    That's after 7.4 m of lift and 22.2 m of rope pulled. Pulleys and knots take
+    up room, so expect less. Parts with no strand between them are taken to pass
+    each other.
+    """)
+}
+
+// The prusik is within the gap of the litter too, but hauling brings them no nearer.
+test "a litter that ends just the gap from its belay gets no warning" {
+  expect page_of(belayed("9,5").replace("prusik at 2 m", "prusik at 0,5 m"), :decimals).contains("""
+    -----------
+    P2 (on prusik) stops at 9.4 m, 0.6 m below P1 (on tree).
+    That's after 8.9 m of lift and 26.7 m of rope pulled. Parts with no strand
+    between them are taken to pass each other.
+    """)
+}
+
+test "a pulley that ends within the gap of the hauler gets the warning" {
+  (crew, is_warned) = each(("9.99", true), ("10", false))
+  description = example_text("z-rig").replace("crew at 12 m", "crew at {crew} m") + "gap 0.6 m"
+  expect page_of(description, :decimals).contains("expect less") == is_warned
+}
