@@ -42,6 +42,12 @@ pub fn write(rig: Rig, notation: Notation) -> Text {
       and every meeting in page.meetings() { result.contains(page.announce(meeting)) }
   }
 
+  // The first haul never brings two joined parts nearer than the gap without a warning.
+  claim if succeeds {
+    Page(rig, notation) returns page
+      and if page.is_crowded() { result.contains(page.travel_note(expect_less)) }
+  }
+
   Page(rig, notation).body() + notice
 }
 
@@ -56,6 +62,7 @@ fn Page.new(rig: Rig, notation: Notation) -> Page {
 
 fn Page.body(self) -> Text {
   claim every meeting in @meetings() { result.contains(@announce(meeting)) }
+  claim if @is_crowded() { result.contains(@travel_note(expect_less)) }
 
   title = @rig.title else "What the pulleys really give"
   section(title, "\n{drawing.sketch(@rig)}{@not_drawn()}", '=')
@@ -118,19 +125,27 @@ data Meeting {
   upper_pulleys: List<Text> = [],
 }
 
+const expect_less = "Pulleys and knots take up room, so expect less. "
+
+spec fn Page.is_crowded(self) -> Bool { reset.crowds(@rig, @solution.motion, @ending.time) }
+
 fn Page.first_reset(self) -> Text {
   claim every meeting in @meetings() { result.contains(@announce(meeting)) }
+  claim if @is_crowded() { result.contains(@travel_note(expect_less)) }
 
   meetings = @meetings()
   var text = ""
   for meeting in meetings { text.add(@announce(meeting)) }
 
+  has_touched = meetings.any(meeting => @gap_left(meeting) is none)
+  text + @travel_note(if has_touched { expect_less } else { "" })
+}
+
+fn Page.travel_note(self, warning: Str) -> Text {
   lift = @meters(@travel(@solution.motion.lift(@rig)))
   pulled = @meters(@travel(@solution.motion.rope_pulled(@rig)))
-  has_touched = meetings.any(meeting => @gap_left(meeting) is none)
-  text + paragraph(
-    "That's after {lift} of lift and {pulled} of rope pulled. "
-      + (if has_touched { "Pulleys and knots take up room, so expect less. " } else { "" })
+  paragraph(
+    "That's after {lift} of lift and {pulled} of rope pulled. {warning}"
       + "Parts with no strand between them are taken to pass each other."
   )
 }

@@ -432,11 +432,21 @@ fn Sketch.first_reset(self, answer: Answer) -> Text {
     }
   }
 
+  if @is_crowded(heights) { warning = "Pulleys and knots take up room, so expect less." }
   text + """
     That's after {pulled * answer.speeds[load]} m of lift and {pulled} m of rope pulled.
     {warning}
     Parts with no strand between them are taken to pass each other.
     """
+}
+
+// At those heights, some neighbors are nearer than they started, and less than the gap apart.
+fn Sketch.is_crowded(self, heights: [F64]) -> Bool {
+  gap = @gap else return false
+  start = @all_heights()
+  @neighbors().any(((lower, upper)) => {
+    heights[upper] - heights[lower] < min(gap, start[upper] - start[lower]) - 1e-9
+  })
 }
 
 // Names a part, with the pulleys on it from which rope runs to the other.
@@ -1023,7 +1033,7 @@ test "with a gap, random rigs are stopped, raised or refused as the model says" 
 
     if not has_pair or verdict == "too_near" { continue }
     said = drawn.first_reset(answer)
-    endings.increment(["meet", "stop"].filter(verb => said.contains(verb)).join("_"))
+    endings.increment(["meet", "stop", "less"].filter(word => said.contains(word)).join("_"))
   }
 
   // The gap refuses some rigs, and stops some resets. Other parts meet first, or at the same time.
@@ -1031,5 +1041,6 @@ test "with a gap, random rigs are stopped, raised or refused as the model says" 
     expect verdicts[verdict] >= 10
   }
 
-  for verbs in ["stop", "meet", "meet_stop"] { expect endings[verbs] >= 10 }
+  // A haul that ends at the gap may have the warning, or not.
+  for words in ["stop", "stop_less", "meet_less", "meet_stop_less"] { expect endings[words] >= 10 }
 }

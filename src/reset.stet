@@ -68,6 +68,14 @@ pub proof fn keeps_the_gap(rig: Rig, motion: Motion, ending: Reset, lower: Size,
     >= gap.width(rig) * ending.time.speed.value()
 }
 
+// By that time, two parts that a strand joins are nearer than they started, and nearer than the gap.
+pub spec fn crowds(rig: Rig, motion: Motion, time: Closing) -> Bool {
+  any index, strand in rigged(rig) {
+    apart = (rig.parts[strand.to].height.units - rig.parts[strand.from].height.units).abs()
+    room_at(rig, motion, index, time) < min(apart, gap.width(rig)) * time.speed.value()
+  }
+}
+
 // The loaded strands keep their places, and the slack ones follow.
 pub fn all_strands(rig: Rig) -> List<Strand> {
   claim result == rigged(rig)
