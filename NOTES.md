@@ -20,6 +20,7 @@
 13. A gap changes no force, advantage or speed.
 14. No handout shows the load held on slack rope that turns back at the captured strand's far end.
 15. Every haul after the first lifts at least 0.01 m, or finishes the raise.
+16. The first haul never brings two joined parts nearer than the gap without a warning.
 
 ## Other rules
 - A rig is also refused if it's locked, if hauling doesn't move the load, if some `rope` carries no tension, if friction jams it, or if ropes share a load in a way that only their stretch would decide, as two slings side by side do.

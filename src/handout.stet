@@ -138,7 +138,8 @@ fn Page.first_reset(self) -> Text {
   for meeting in meetings { text.add(@announce(meeting)) }
 
   has_touched = meetings.any(meeting => @gap_left(meeting) is none)
-  text + @travel_note(if has_touched { expect_less } else { "" })
+  is_tight = has_touched or reset.is_crowded(@rig, @solution.motion, @ending)
+  text + @travel_note(if is_tight { expect_less } else { "" })
 }
 
 fn Page.travel_note(self, warning: Str) -> Text {

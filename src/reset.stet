@@ -68,12 +68,18 @@ pub proof fn keeps_the_gap(rig: Rig, motion: Motion, ending: Reset, lower: Size,
     >= gap.width(rig) * ending.time.speed.value()
 }
 
-// By that time, two parts that a strand joins are nearer than they started, and nearer than the gap.
+// By that time, two parts that a strand joins are nearer than they started, and than the gap.
 pub spec fn crowds(rig: Rig, motion: Motion, time: Closing) -> Bool {
-  any index, strand in rigged(rig) {
-    apart = (rig.parts[strand.to].height.units - rig.parts[strand.from].height.units).abs()
-    room_at(rig, motion, index, time) < min(apart, gap.width(rig)) * time.speed.value()
-  }
+  any index in 0..rigged(rig).size { crowds_along(rig, motion, index, time) }
+}
+
+spec fn crowds_along(rig: Rig, motion: Motion, index: Int, time: Closing) -> Bool {
+  require 0 <= index < rigged(rig).size
+
+  strand = rigged(rig)[index]
+  apart = (rig.parts[strand.to].height.units - rig.parts[strand.from].height.units).abs()
+  room = room_at(rig, motion, index, time)
+  room < apart * time.speed.value() and room < gap.width(rig) * time.speed.value()
 }
 
 // The loaded strands keep their places, and the slack ones follow.
@@ -110,6 +116,27 @@ pub fn first(rig: Rig, motion: Motion) -> Reset {
 
   strands = gone_at(closings, time)
   Reset { strands, time }
+}
+
+// Whether the haul brings the ends of any strand nearer than the gap, with pulleys or without.
+pub fn is_crowded(rig: Rig, motion: Motion, ending: Reset) -> Bool {
+  require motion.speeds.size == rig.parts.size
+  proved require is_first(rig, motion, ending)
+  claim result == crowds(rig, motion, ending.time)
+
+  time = ending.time
+  for index, strand in all_strands(rig) {
+    invariant every done in 0..index { not crowds_along(rig, motion, done, time) }
+
+    whole = closing(rig, motion, strand, 0)
+    room = whole.length.mul(time.speed).sub(time.length.mul(whole.speed))
+    prove room.value() == room_at(rig, motion, index, time)
+    is_near = whole.speed.sign() > 0 and gap.is_wider_than(rig, room, time.speed)
+    prove is_near == crowds_along(rig, motion, index, time)
+    if is_near { return true }
+  }
+
+  false
 }
 
 spec fn is_closing(rig: Rig, motion: Motion, strand: Strand, kept: Int, found: Closing) -> Bool {
