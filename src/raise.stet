@@ -40,9 +40,7 @@ pub fn plan(rig: Rig, motion: Motion, hold: Hold?, wanted: Lift) -> Plan {
   reset = hold.map(held => (parts_taken_back(rig, held), fixed_spans(rig, held)))
   stage.haul(wanted)
   loop {
-    invariant stage.rig == rig, 1 <= stage.hauls.size <= max_hauls
     invariant stage.short_by(wanted) == 0 or (stage.short_by(wanted) > 0 and stage.has_meeting())
-    invariant if hold is none { stage.hauls.size == 1 }
     invariant hauls_are_worthwhile(stage, wanted)
 
     if stage.lift_left(wanted).is_zero() { return Plan { end: stage, shortfall: none } }

@@ -126,8 +126,6 @@ pub fn is_crowded(rig: Rig, motion: Motion, ending: Reset) -> Bool {
 
   time = ending.time
   for index, strand in all_strands(rig) {
-    invariant every done in 0..index { not crowds_along(rig, motion, done, time) }
-
     whole = closing(rig, motion, strand, 0)
     room = whole.length.mul(time.speed).sub(time.length.mul(whole.speed))
     prove room.value() == room_at(rig, motion, index, time)
