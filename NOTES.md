@@ -1,8 +1,7 @@
 # Notes
 
 ## Open questions
-- With a `gap`, what if two parts that aren't a closing pair meet first, as a load may meet its belay's anchor? The ticket says that each haul runs until a closing pair is the gap apart, but that would run one part through another, against rules 5 and 10. So the haul ends at the meeting, and First reset reads as it does with no gap.
-- What if such a meeting comes just as a closing pair stops? Both are named, and "Pulleys and knots take up room, so expect less" stays, since no room was left for the parts that meet.
+None.
 
 ## Rules that must always hold
 1. The forces on every moving part balance exactly.
@@ -32,6 +31,8 @@
 - A capture that draws no rope in is refused for that, whether or not a rope would also push.
 - A held slack strand is named in the order of its `slack` line, whichever way its `capture` line runs.
 - A rig whose closing pairs start the gap apart, or nearer, is refused only if nothing else refuses it or its capture. The message names every such pair, lower part first.
+- If parts meet just as a closing pair stops, both are named, and "expect less" stays.
+- The handout doesn't say when a gap went unused.
 - A raise that reaches its lift just as parts meet or stop, or on haul 1000, isn't short.
 - A grip or a block that goes back at a reset is named even if hauling never moves it.
 - Ropes, pulleys and grips have no weight, and no size but for the gap. A grip never slips.
