@@ -1,14 +1,9 @@
 import ./rig_file
-import ./samples { example_text, example_with, rig_with }
+import ./samples { example_text, example_with, rig_with, verdict }
 import ./solver
 
 fn clearances_of(rig: Rig) -> List<Int> {
   clearances(rig, solver.solve(rig).motion, rig.strands + rig.slack_strands())
-}
-
-fn verdict(rig: Rig) -> Text {
-  check_start(rig, solver.solve(rig).motion) catch reason { return reason.explain(rig) }
-  "clear"
 }
 
 test "every strand between a closing pair keeps the gap, with pulleys or without" {
@@ -24,7 +19,7 @@ test "pulleys that stay put, or move apart, aren't a closing pair" {
     "rope whip: litter, P1, P2, crew",
     "gap 0.5 m",
   ])
-  expect clearances_of(still) == [0, 0, 0] and verdict(still) == "clear"
+  expect clearances_of(still) == [0, 0, 0] and verdict(still) == "accepted"
 
   // The link rises, and takes C away from B.
   parting = rig_with([
@@ -37,12 +32,12 @@ test "pulleys that stay put, or move apart, aren't a closing pair" {
     "rope second: link, crew",
     "gap 0.5 m",
   ])
-  expect clearances_of(parting) == [0, 0, 0, 0, 0] and verdict(parting) == "clear"
+  expect clearances_of(parting) == [0, 0, 0, 0, 0] and verdict(parting) == "accepted"
 }
 
 test "a closing pair has to start more than the gap apart" {
   refused = "m leaves no room to haul. These parts start that near, or nearer: prusik and tree."
-  expect verdict(example_with("z-rig", ["gap 7.99 m"])) == "clear"
+  expect verdict(example_with("z-rig", ["gap 7.99 m"])) == "accepted"
   expect verdict(example_with("z-rig", ["gap 8 m"])) == "a gap of 8 {refused}"
   expect verdict(example_with("z-rig", ["gap 8,01 m"])) == "a gap of 8.01 {refused}"
 }
@@ -57,5 +52,5 @@ test "each pair that starts too near is named once" {
 test "parts may be farther apart than a number can say" {
   far = "90000000000000000"
   text = example_text("block-and-tackle").replace("2,5 m", "{far} m").replace("-6 m", "-{far} m")
-  expect verdict(rig_file.parse("{text}gap {far} m")) == "clear"
+  expect verdict(rig_file.parse("{text}gap {far} m")) == "accepted"
 }

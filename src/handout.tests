@@ -1,9 +1,7 @@
 import ./rig_file
-import ./samples { example, example_text, example_with, rig_with }
+import ./samples { example, example_text, example_with, handout_of, rig_with }
 
-fn shows(rig: Rig, lines: [Str]) -> Bool {
-  write(rig, :decimals).contains("\n{lines.join("\n")}\n")
-}
+fn shows(rig: Rig, lines: [Str]) -> Bool { handout_of(rig).contains("\n{lines.join("\n")}\n") }
 
 test "the handout gives the ideal and the real advantage" {
   expect shows(example("z-rig"), [
@@ -27,12 +25,12 @@ test "the handout names the pulleys that meet, once for each pair of parts" {
       "8.5 m of lift and 34 m",
     ),
   )
-  expect write(example(name), :decimals).contains("-\n{meeting}\nThat's after {travel} of rope")
+  expect handout_of(example(name)).contains("-\n{meeting}\nThat's after {travel} of rope")
 }
 
 test "with its capture out of reach, a piggyback ends when its pulley meets the truck" {
   rig = rig_file.parse(example_text("piggyback").replace("capture at 5 m", "capture at 12 m"))
-  expect write(rig, :decimals).contains(
+  expect handout_of(rig).contains(
     "-\ncarabiner (on link) meets truck at 15 m.\nThat's after 4.5 m of lift and 18 m of rope"
   )
 }
@@ -51,7 +49,7 @@ test "the hauler stays put, whichever way the rope is pulled" {
 
 test "a handout begins with its title and its sketch, and ends with the whole notice" {
   rig = example("z-rig")
-  page = write(rig, each(Notation.all))
+  page = handout_of(rig, each(Notation.all))
   expect page.starts_with("Z-rig\n=====\n\n{drawing.sketch(rig)}\nAdvantage\n---------\n")
   expect page.ends_with("""
 
@@ -74,7 +72,7 @@ fn expect_whole_title(keyword: Str, title: Str) {
     return
   }
 
-  expect write(rig, :decimals).cut('\n').0 == words and is_allowed
+  expect handout_of(rig).cut('\n').0 == words and is_allowed
 }
 
 test "no character cuts a title short, wherever it stands" {
@@ -91,25 +89,25 @@ test "a title is printed whole, or else it's a mistake" (pieces: List<Text>) {
 }
 
 test "a rig with no title gets the program's" {
-  page = write(rig_with(["rope r: litter, crew"]), :decimals)
+  page = handout_of(rig_with(["rope r: litter, crew"]))
   expect page.starts_with("What the pulleys really give\n")
 }
 
 test "safety is only mentioned to disclaim it" {
-  page = write(example(each("z-rig", "compound-9", "piggyback")), each(Notation.all))
+  page = handout_of(example(each("z-rig", "compound-9", "piggyback")), each(Notation.all))
   expect page.contains("does not certify any rig as safe")
   expect page.lower_ascii().count("safe") == 1
 }
 
 test "a title or a name that says safe is printed, and the notice still follows" {
-  page = write(rig_with(["title Certified SAFE", "rope safe: litter, crew"]), :decimals)
+  page = handout_of(rig_with(["title Certified SAFE", "rope safe: litter, crew"]))
   expect page.starts_with("Certified SAFE\n") and page.contains("\nsafe  litter to crew")
   expect page.ends_with(notice)
 }
 
 // These follow from the tensions that forces.tests counts by the T-method.
 test "the tables of a complex 5:1" {
-  expect write(example("complex-5"), :decimals).contains("""
+  expect handout_of(example("complex-5")).contains("""
     Tensions
     --------
     Rope  Strand           Ideal    Real  Ideal force  Real force
@@ -202,7 +200,7 @@ test "a pulley that doesn't turn is pointed out" {
     "rope sling: litter, bridle, litter",
     "rope r: ring, crew",
   ])
-  expect write(rig, :decimals).contains("No rope runs through bridle.")
+  expect handout_of(rig).contains("No rope runs through bridle.")
 }
 
 test "a bare rope has no empty tables" {
@@ -236,8 +234,7 @@ test "a slack strand adds no meeting, and no pulley, where a loaded one joins th
   rig = rig_file.parse(
     example_text("z-rig") + "slack tail: {each("prusik, tree", "tree, prusik, tree")}"
   )
-  expect write(rig, :decimals)
-    .contains("-\nP2 (on prusik) meets P1 (on tree) at 10 m.\nThat's after 8 m")
+  expect handout_of(rig).contains("-\nP2 (on prusik) meets P1 (on tree) at 10 m.\nThat's after 8 m")
 }
 
 test "in a tie, loaded strands come first, and then slack ones in the order described" {

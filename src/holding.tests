@@ -1,4 +1,4 @@
-import ./samples { example, example_with, ints, rig_with }
+import ./samples { example, example_with, ints, rig_with, verdict }
 import ./solver
 
 fn hold_of(rig: Rig) -> Hold? { solve(rig, solver.solve(rig).motion) }
@@ -9,11 +9,6 @@ fn held(rig: Rig) -> (List<Int>, Int) {
   [weight, on_capture] = ints([hold.forces.weight, hold.on_capture]) else panic("two went in")
   expect 36 % weight == 0
   (ints(hold.forces.tensions).map(tension => tension * 36 / weight), on_capture * 36 / weight)
-}
-
-fn verdict(rig: Rig) -> Text {
-  _ = hold_of(rig) catch reason { return reason.explain(rig) }
-  "held"
 }
 
 expect hold_of(example("z-rig")) is none

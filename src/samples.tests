@@ -1,5 +1,7 @@
-// Rigs that several modules' tests use.
+// Rigs and helpers that several modules' tests use.
 import big { Integer }
+import ./handout
+import ./ratio { Notation }
 import ./rig { Rig }
 import ./rig_file
 
@@ -21,6 +23,14 @@ pub fn rig_with(lines: [Str]) -> Rig {
   rig_file.parse(
     "anchor tree at 10 m\nload litter 100 kg at 0 m\nhauler crew at 12 m\n" + lines.join("\n")
   )
+}
+
+pub fn handout_of(rig: Rig, notation: Notation = :decimals) -> Text { handout.write(rig, notation) }
+
+// Returns "accepted", or else why the rig is refused.
+pub fn verdict(rig: Rig) -> Text {
+  _ = handout_of(rig) catch reason { return reason.explain(rig) }
+  "accepted"
 }
 
 pub fn ints(numbers: [Integer]) -> List<Int> {

@@ -2,15 +2,14 @@
 import ./handout
 import ./ratio { Notation }
 import ./rig_file
-import ./samples { example_text }
+import ./samples { example_text, handout_of }
 
 // The rest of the handout has to be just what the rig gets without those lines.
 fn expect_added(description: Str, sections: Str, notation: Notation) {
   bare = description.lines()
     .filter(line => not line.starts_with("capture") and not line.starts_with("raise"))
-  rest = handout.write(rig_file.parse(bare.join("\n")), notation).trim_suffix(handout.notice)
-  expect handout.write(rig_file.parse(description), notation)
-    == "{rest}{sections}\n\n{handout.notice}"
+  rest = handout_of(rig_file.parse(bare.join("\n")), notation).trim_suffix(handout.notice)
+  expect handout_of(rig_file.parse(description), notation) == "{rest}{sections}\n\n{handout.notice}"
 }
 
 test "a block and tackle's capture holds a quarter of the load" {

@@ -1,11 +1,7 @@
 // Whole handouts of rigs with slack ropes, as the owner wrote them out.
 import ./handout
-import ./ratio { Notation }
 import ./rig_file
-
-fn handout_for(description: Str, notation: Notation) -> Text {
-  handout.write(rig_file.parse(description), notation)
-}
+import ./samples { handout_of }
 
 test "a piggyback's grab reaches its progress capture" {
   description = """
@@ -95,7 +91,7 @@ test "a piggyback's grab reaches its progress capture" {
     link         up                 2 m        6 m          10 m
     crew's rope  up                 4 m       16 m
     """
-  expect handout_for(description, :decimals) == "{expected}\n\n{handout.notice}"
+  expect handout_of(rig_file.parse(description)) == "{expected}\n\n{handout.notice}"
 }
 
 test "a belay that meets later leaves the reset as it was" {
@@ -171,7 +167,7 @@ test "a belay that meets later leaves the reset as it was" {
     prusik       up                 1 m        2 m          10 m
     crew's rope  up                 3 m       12 m
     """
-  expect handout_for(description, :decimals) == "{expected}\n\n{handout.notice}"
+  expect handout_of(rig_file.parse(description)) == "{expected}\n\n{handout.notice}"
 }
 
 test "a loaded and a slack rope meet at the same moment" {
@@ -265,7 +261,7 @@ test "a loaded and a slack rope meet at the same moment" {
     link         up                 2 m        6 m          15 m
     crew's rope  up                 4 m       16 m
     """
-  expect handout_for(description, :fractions) == "{expected}\n\n{handout.notice}"
+  expect handout_of(rig_file.parse(description), :fractions) == "{expected}\n\n{handout.notice}"
 }
 
 test "a grip comes down to a stake, while a tether is drawn out" {
@@ -359,5 +355,5 @@ test "a grip comes down to a stake, while a tether is drawn out" {
     upper        down               1 m        9 m         7.5 m
     crew's rope  down               5 m        1 m
     """
-  expect handout_for(description, :decimals) == "{expected}\n\n{handout.notice}"
+  expect handout_of(rig_file.parse(description)) == "{expected}\n\n{handout.notice}"
 }

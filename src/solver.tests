@@ -1,11 +1,6 @@
 import big { Integer }
 import ./rig_file
-import ./samples { example, integers, rig_with }
-
-fn verdict(rig: Rig) -> Text {
-  _ = solve(rig) catch reason { return reason.explain(rig) }
-  "solved"
-}
+import ./samples { example, integers, rig_with, verdict }
 
 test "the classic rigs are solved" {
   name = each(
@@ -17,7 +12,7 @@ test "the classic rigs are solved" {
     "spanish-burton",
     "cliff",
   )
-  expect verdict(example(name)) == "solved"
+  expect verdict(example(name)) == "accepted"
 }
 
 test "a fool's tackle collapses" {
@@ -61,7 +56,7 @@ test "that main line is solved once its tail is on a slack line" {
     "slack tail: grab, tree",
     "rope haul: tree, P, crew",
   ])
-  expect verdict(rig) == "solved"
+  expect verdict(rig) == "accepted"
 }
 
 test "a block that hangs with nothing on it is slack" {

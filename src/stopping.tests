@@ -1,12 +1,7 @@
 // The sections of a handout that a `gap` line changes, as the owner wrote them out.
-import ./handout
 import ./ratio { Notation }
 import ./rig_file
-import ./samples { example, example_text, example_with }
-
-fn page_of(description: Str, notation: Notation) -> Text {
-  handout.write(rig_file.parse(description), notation)
-}
+import ./samples { example, example_text, example_with, handout_of }
 
 fn without_gap(description: Str) -> Text {
   description.lines().filter(line => not line.starts_with("gap")).join("\n")
@@ -29,8 +24,8 @@ fn split_travel(page: Str) -> (Text, Text) {
 
 // The rest of the handout has to be just what the rig gets with no gap.
 fn expect_changed(description: Str, sections: Str, notation: Notation) {
-  (_, rest) = split_travel(page_of(without_gap(description), notation))
-  expect split_travel(page_of(description, notation)) == (sections, rest)
+  (_, rest) = split_travel(handout_of(rig_file.parse(without_gap(description)), notation))
+  expect split_travel(handout_of(rig_file.parse(description), notation)) == (sections, rest)
 }
 
 test "pulleys that run toward each other stop the gap apart" {
@@ -232,12 +227,12 @@ test "a rig with no closing pair gets the same handout with a gap" {
     rope whip: crate, P1, P2, crew
     gap 0.5 m
     """
-  expect page_of(description, :decimals) == page_of(without_gap(description), :decimals)
+  expect handout_of(rig_file.parse(description))
+    == handout_of(rig_file.parse(without_gap(description)))
 
   // In these, no strand has a pulley at each end.
   name = each("piggyback", "spanish-burton")
-  expect handout.write(example_with(name, ["gap 90 m"]), :decimals)
-    == handout.write(example(name), :decimals)
+  expect handout_of(example_with(name, ["gap 90 m"])) == handout_of(example(name))
 }
 
 // A Z-rig whose pulleys would stop after 7.4 m of lift.
@@ -246,12 +241,13 @@ fn belayed(rail: Str) -> Text {
 }
 
 test "parts that meet before a closing pair stops still end the haul" {
-  expect page_of(belayed("7.39"), :decimals) == page_of(without_gap(belayed("7.39")), :decimals)
-  expect not page_of(belayed("7.41"), :decimals).contains("meets")
+  expect handout_of(rig_file.parse(belayed("7.39")))
+    == handout_of(rig_file.parse(without_gap(belayed("7.39"))))
+  expect not handout_of(rig_file.parse(belayed("7.41"))).contains("meets")
 }
 
 test "parts that meet just as a closing pair stops are named too, with their warning" {
-  expect page_of(belayed("7.4"), :decimals).contains("""
+  expect handout_of(rig_file.parse(belayed("7.4"))).contains("""
     -----------
     P2 (on prusik) stops at 9.4 m, 0.6 m below P1 (on tree).
     litter meets rail at 7.4 m.
@@ -262,7 +258,7 @@ test "parts that meet just as a closing pair stops are named too, with their war
 }
 
 test "a litter that ends a centimeter from its belay gets the warning" {
-  expect page_of(belayed("7,41"), :decimals).contains("""
+  expect handout_of(rig_file.parse(belayed("7,41"))).contains("""
     -----------
     P2 (on prusik) stops at 9.4 m, 0.6 m below P1 (on tree).
     That's after 7.4 m of lift and 22.2 m of rope pulled. Pulleys and knots take
@@ -273,16 +269,17 @@ test "a litter that ends a centimeter from its belay gets the warning" {
 
 // The prusik is within the gap of the litter too, but hauling brings them no nearer.
 test "a litter that ends just the gap from its belay gets no warning" {
-  expect page_of(belayed("9,5").replace("prusik at 2 m", "prusik at 0,5 m"), :decimals).contains("""
-    -----------
-    P2 (on prusik) stops at 9.4 m, 0.6 m below P1 (on tree).
-    That's after 8.9 m of lift and 26.7 m of rope pulled. Parts with no strand
-    between them are taken to pass each other.
-    """)
+  expect handout_of(rig_file.parse(belayed("9,5").replace("prusik at 2 m", "prusik at 0,5 m")))
+    .contains("""
+      -----------
+      P2 (on prusik) stops at 9.4 m, 0.6 m below P1 (on tree).
+      That's after 8.9 m of lift and 26.7 m of rope pulled. Parts with no strand
+      between them are taken to pass each other.
+      """)
 }
 
 test "a pulley that ends within the gap of the hauler gets the warning" {
   (crew, is_warned) = each(("9.99", true), ("10", false))
   description = example_text("z-rig").replace("crew at 12 m", "crew at {crew} m") + "gap 0.6 m"
-  expect page_of(description, :decimals).contains("expect less") == is_warned
+  expect handout_of(rig_file.parse(description)).contains("expect less") == is_warned
 }
