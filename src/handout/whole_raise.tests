@@ -1,46 +1,17 @@
-// The sections that `capture` and `raise` add to a handout, as the owner wrote them out.
-import ./handout
-import ./ratio { Notation }
-import ./rig_file
-import ./samples { example_text, handout_of }
+// The section Whole raise, which a `raise` line adds.
+import ../handout { notice }
+import ../rig_file
+import ../ratio { Notation }
+import ../samples { example_text, example_with }
+import ./checks { expect_added, expect_changed, shows }
 
-// The rest of the handout has to be just what the rig gets without those lines.
-fn expect_added(description: Str, sections: Str, notation: Notation) {
-  bare = description.lines()
-    .filter(line => not line.starts_with("capture") and not line.starts_with("raise"))
-  rest = handout_of(rig_file.parse(bare.join("\n")), notation).trim_suffix(handout.notice)
-  expect handout_of(rig_file.parse(description), notation) == "{rest}{sections}\n\n{handout.notice}"
-}
-
-test "a block and tackle's capture holds a quarter of the load" {
-  description = """
-    anchor tripod at 2,5 m
-    load rescuer 1,2 kN at -6 m
-    hauler crew at 1 m
-    pulley top1 85% on tripod
-    pulley top2 85% on tripod
-    pulley bottom1 85% on rescuer
-    pulley bottom2 85% on rescuer
-    rope fall: crew, top2, bottom2, top1, bottom1, tripod
-    capture fall: bottom2, top2
-    """
-  sections = """
-    Holding
-    -------
-    When the hauler lets go, the capture on tripod holds 0.3 kN.
-
-    Rope  Strand              Force
-    fall  top2 to bottom2    0.3 kN
-    fall  bottom2 to top1    0.3 kN
-    fall  top1 to bottom1    0.3 kN
-    fall  bottom1 to tripod  0.3 kN
-
-    Anchor  Pulled   Force
-    tripod  down    1.2 kN
-
-    Other strands and anchors carry nothing. Friction is left out.
-    """
-  expect_added(description, sections, :decimals)
+test "a raise that takes one haul has no remarks" {
+  expect shows(example_with("z-rig", ["capture main: prusik, P1", "raise 5 m"]), [
+    "Lift  Hauls  Resets  Last lift  Rope pulled",
+    " 5 m      1       0        5 m         15 m",
+    "",
+    notice.lines()[0],
+  ])
 }
 
 test "a Z-rig's capture holds the whole load, through three resets" {
@@ -122,36 +93,25 @@ test "a piggyback is held by its slack tail, and its grab slides back" {
   expect_added(description, sections, :decimals)
 }
 
-test "a slack tail holds though it runs straight on past the grab, and on past the capture" {
+test "with no capture, a raise ends at the first meeting" {
   description = """
-    anchor truck at 15 m
-    anchor post at 12 m
-    anchor capture at 5 m
-    load litter 150 kg at 0 m
-    grip grab at 3 m
-    block link at 6 m
-    hauler crew at 16 m
-    pulley P1 95% on grab
-    pulley carabiner 50% on link
-    rope main: litter, grab
-    slack tail: post, capture, grab, litter
-    rope first: post, P1, link
-    rope second: truck, carabiner, crew
-    capture tail: grab, capture
+    title Z-rig over a cliff
+    anchor tree at 10 m
+    load litter 100 kg at -30 m
+    grip prusik at 2 m
+    hauler crew at 12 m
+    pulley P1 90% on tree
+    pulley P2 90% on prusik
+    rope main: litter, prusik, P1, P2, crew
+    raise 30 m
     """
   sections = """
-    Holding
-    -------
-    When the hauler lets go, the capture on capture holds 150 kgf.
+    Whole raise
+    -----------
+    Lift  Hauls  Resets  Last lift  Rope pulled
+     8 m      1       0        8 m         24 m
 
-    Rope  Strand             Force
-    main  litter to grab   150 kgf
-    tail  capture to grab  150 kgf
-
-    Anchor   Pulled    Force
-    capture  down    150 kgf
-
-    Other strands and anchors carry nothing. Friction is left out.
+    That's short of the 30 m wanted, since the rig can't be fully reset there.
     """
   expect_added(description, sections, :decimals)
 }
@@ -297,7 +257,18 @@ test "a haul of just a centimeter counts" {
   expect_burton_raise("5,12", "5,5", figures, :fractions)
 }
 
-test "with no capture, a raise ends at the first meeting" {
+test "a raise of more than 1000 hauls says where counting stops" {
+  deep = example_text("z-rig").replace("kg at 0 m", "kg at -9000 m")
+  expect shows(rig_file.parse("{deep}capture main: prusik, P1\nraise 9000 m"), [
+    "  Lift  Hauls  Resets  Last lift  Rope pulled",
+    "8000 m   1000     999        8 m      24000 m",
+    "",
+    "Each reset takes back: prusik.",
+    "That's short of the 9000 m wanted, since counting stops at 1000 hauls.",
+  ])
+}
+
+test "a gap on the 30 m cliff makes four resets" {
   description = """
     title Z-rig over a cliff
     anchor tree at 10 m
@@ -307,15 +278,112 @@ test "with no capture, a raise ends at the first meeting" {
     pulley P1 90% on tree
     pulley P2 90% on prusik
     rope main: litter, prusik, P1, P2, crew
+    capture main: prusik, P1
     raise 30 m
+    gap 0,6 m
     """
   sections = """
+    First reset
+    -----------
+    P2 (on prusik) stops at 9.4 m, 0.6 m below P1 (on tree).
+    That's after 7.4 m of lift and 22.2 m of rope pulled. Parts with no strand
+    between them are taken to pass each other.
+
+    Movement
+    --------
+    Part         Moves  Per 1 m of lift  Starts at  At the reset
+    litter       up                 1 m      -30 m       -22.6 m
+    prusik       up                 1 m        2 m         9.4 m
+    crew's rope  up                 3 m       12 m
+
     Whole raise
     -----------
     Lift  Hauls  Resets  Last lift  Rope pulled
-     8 m      1       0        8 m         24 m
+    30 m      5       4      0.4 m         90 m
 
-    That's short of the 30 m wanted, since the rig can't be fully reset there.
+    Each reset takes back: prusik.
     """
-  expect_added(description, sections, :decimals)
+  expect_changed(description, sections, :decimals)
+}
+
+test "several pulleys stop, and can't be reset if they stay the gap apart" {
+  description = """
+    title Block and tackle on a tripod
+    anchor tripod at 2,5 m
+    load rescuer 1,2 kN at -6 m
+    hauler crew at 1 m
+    pulley top1 85% on tripod
+    pulley top2 85% on tripod
+    pulley bottom1 85% on rescuer
+    pulley bottom2 85% on rescuer
+    rope fall: tripod, bottom1, top1, bottom2, top2, crew
+    gap 0,4 m
+    capture fall: bottom2, top2
+    raise 8,25 m
+    """
+  sections = """
+    First reset
+    -----------
+    bottom1 and bottom2 (on rescuer) stop at 2.1 m, 0.4 m below top1 and top2
+    (on tripod).
+    That's after 8.1 m of lift and 32.4 m of rope pulled. Parts with no strand
+    between them are taken to pass each other.
+
+    Movement
+    --------
+    Part         Moves  Per 1 m of lift  Starts at  At the reset
+    rescuer      up                 1 m       -6 m         2.1 m
+    crew's rope  down               4 m        1 m
+
+    Whole raise
+    -----------
+     Lift  Hauls  Resets  Last lift  Rope pulled
+    8.1 m      1       0      8.1 m       32.4 m
+
+    That's short of the 8.25 m wanted, since the rig can't be fully reset there.
+    """
+  expect_changed(description, sections, :decimals)
+}
+
+test "only the pair that stops first is named, and the raise follows it" {
+  description = """
+    title A Z-rig on a Z-rig, from two anchors
+    anchor truck at 12 m
+    anchor post at 5.4 m
+    load litter 200 kg at -20 m
+    grip front at 2 m
+    grip back at 3 m
+    hauler crew at 14 m
+    pulley P1 90% on post
+    pulley P2 90% on front
+    pulley P3 90% on truck
+    pulley P4 90% on back
+    rope main: litter, front, P1, P2, back, P3, P4, crew
+    capture main: front, P1
+    gap 1 m
+    raise 20 m
+    """
+  sections = """
+    First reset
+    -----------
+    P2 (on front) stops at 4.4 m, 1 m below P1 (on post).
+    That's after 2.4 m of lift and 21.6 m of rope pulled. Parts with no strand
+    between them are taken to pass each other.
+
+    Movement
+    --------
+    Part         Moves  Per 1 m of lift  Starts at  At the reset
+    litter       up                 1 m      -20 m       -17.6 m
+    front        up                 1 m        2 m         4.4 m
+    back         up                 3 m        3 m        10.2 m
+    crew's rope  up                 9 m       14 m
+
+    Whole raise
+    -----------
+    Lift  Hauls  Resets  Last lift  Rope pulled
+    20 m      9       8      0.8 m        180 m
+
+    Each reset takes back: front, back.
+    """
+  expect_changed(description, sections, :decimals)
 }

@@ -1,7 +1,8 @@
-// Whole handouts of rigs with slack ropes, as the owner wrote them out.
-import ./handout
-import ./rig_file
-import ./samples { handout_of }
+// Whole handouts, word for word.
+import ../handout
+import ../rig_file
+import ../samples { example, example_with, handout_of }
+import ./checks { without_gap }
 
 test "a piggyback's grab reaches its progress capture" {
   description = """
@@ -356,4 +357,24 @@ test "a grip comes down to a stake, while a tether is drawn out" {
     crew's rope  down               5 m        1 m
     """
   expect handout_of(rig_file.parse(description)) == "{expected}\n\n{handout.notice}"
+}
+
+test "a rig with no closing pair gets the same handout with a gap" {
+  description = """
+    title Two changes of direction
+    anchor beam at 6 m
+    anchor bracket at 5.8 m
+    load crate 50 kg at 0 m
+    hauler crew at 8 m
+    pulley P1 90% on beam
+    pulley P2 90% on bracket
+    rope whip: crate, P1, P2, crew
+    gap 0.5 m
+    """
+  expect handout_of(rig_file.parse(description))
+    == handout_of(rig_file.parse(without_gap(description)))
+
+  // In these, no strand has a pulley at each end.
+  name = each("piggyback", "spanish-burton")
+  expect handout_of(example_with(name, ["gap 90 m"])) == handout_of(example(name))
 }
