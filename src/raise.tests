@@ -1,5 +1,5 @@
 import ./rig_file
-import ./samples { example_text, example_with }
+import ./samples { example_with }
 import ./solver
 
 // The lift of each haul in meters, and why they stop short.
@@ -16,9 +16,7 @@ fn taken_back(rig: Rig) -> List<Text> {
 
 // A Z-rig with a capture, which lifts 8 m in a haul. Its prusik starts at 2 m.
 fn z_rig(litter: Int) -> Rig {
-  rig_file.parse(
-    example_text("z-rig").replace("kg at 0 m", "kg at {litter} m") + "capture main: prusik, P1"
-  )
+  example_with("cliff", changes: [("at -30 m", "at {litter} m")])
 }
 
 test "the last haul stops at the lift wanted, and needs no reset" {
@@ -34,7 +32,7 @@ test "a raise stops short once the prusik would go back to the load, or past it"
 }
 
 test "with no capture there's just one haul" {
-  rig = rig_file.parse(example_text("z-rig").replace("kg at 0 m", "kg at -30 m"))
+  rig = example_with("cliff", changes: [("capture main: prusik, P1\n", "")])
   expect hauls(rig, 8) == (["8"], none)
   expect hauls(rig, 9) == (["8"], :cannot_reset)
 }
@@ -65,7 +63,7 @@ test "a block doesn't slide, and nor does a grip between two loaded ropes" {
     ("grip prusik", "block prusik"),
     ("rope main: litter, prusik,", "rope sling: litter, prusik\nrope main: prusik,"),
   )
-  rig = rig_file.parse(example_text("z-rig").replace(written, changed) + "capture main: prusik, P1")
+  rig = example_with("z-rig", ["capture main: prusik, P1"], [(written, changed)])
   expect taken_back(rig).is_empty()
 }
 

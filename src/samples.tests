@@ -7,15 +7,31 @@ import ./rig_file
 
 const examples = embed "../examples/"
 
-pub fn example_text(name: Str) -> Text {
+// The description in examples/NAME.rig, with those lines added at its end. Each change replaces a
+// text that the file has just once.
+pub fn example_text(name: Str, lines: [Str] = [], changes: [(Str, Str)] = []) -> Text {
   (_, bytes) = examples.first_where(file => file.0 == "{name}.rig") else panic("no such example")
-  bytes.utf8_lossy()
+  var text = bytes.utf8_lossy()
+  for (written, changed) in changes {
+    if text.count(written) != 1 { panic("{name}.rig has to have {written} just once") }
+    text = text.replace(written, changed)
+  }
+
+  text + lines.join("\n")
 }
 
-pub fn example(name: Str) -> Rig { rig_file.parse(example_text(name)) }
+pub fn example(name: Str) -> Rig { example_with(name) }
 
-pub fn example_with(name: Str, lines: [Str]) -> Rig {
-  rig_file.parse(example_text(name) + lines.join("\n"))
+pub fn example_with(name: Str, lines: [Str] = [], changes: [(Str, Str)] = []) -> Rig {
+  rig_file.parse(example_text(name, lines, changes))
+}
+
+// A Z-rig on a Z-rig, from two anchors. With a gap of 0.6 m, both pairs of pulleys stop together.
+pub fn two_z_rigs(lines: [Str]) -> Text {
+  example_text("compound-9", lines, [
+    ("load litter 200 kg at 0 m", "anchor post at 5.4 m\nload litter 200 kg at -20 m"),
+    ("P1 90% on truck", "P1 90% on post"),
+  ])
 }
 
 // A rig of these lines, after a tree at 10 m, a litter at 0 m and a crew at 12 m.

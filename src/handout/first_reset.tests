@@ -1,7 +1,7 @@
 // The section First reset: which parts meet or stop, after how much travel, and with what warning.
-import ../rig_file
-import ../samples { example, example_text, handout_of, rig_with }
-import ./checks { expect_changed, shows, without_gap }
+import ../rig { Rig }
+import ../samples { example, example_text, example_with, handout_of, rig_with, two_z_rigs }
+import ./checks { expect_changed, shows }
 
 test "the handout names the pulleys that meet, once for each pair of parts" {
   (name, meeting, travel) = each(
@@ -18,7 +18,7 @@ test "the handout names the pulleys that meet, once for each pair of parts" {
 }
 
 test "with its capture out of reach, a piggyback ends when its pulley meets the truck" {
-  rig = rig_file.parse(example_text("piggyback").replace("capture at 5 m", "capture at 12 m"))
+  rig = example_with("piggyback", changes: [("capture at 5 m", "capture at 12 m")])
   expect handout_of(rig).contains(
     "-\ncarabiner (on link) meets truck at 15 m.\nThat's after 4.5 m of lift and 18 m of rope"
   )
@@ -53,9 +53,7 @@ test "two pairs that meet at the same moment are both named" {
 }
 
 test "a slack strand adds no meeting, and no pulley, where a loaded one joins the same parts" {
-  rig = rig_file.parse(
-    example_text("z-rig") + "slack tail: {each("prusik, tree", "tree, prusik, tree")}"
-  )
+  rig = example_with("z-rig", ["slack tail: {each("prusik, tree", "tree, prusik, tree")}"])
   expect handout_of(rig).contains("-\nP2 (on prusik) meets P1 (on tree) at 10 m.\nThat's after 8 m")
 }
 
@@ -90,19 +88,7 @@ test "a slack rope joins only its neighbors, and is drawn out as they part" {
 }
 
 test "pulleys that run toward each other stop the gap apart" {
-  description = """
-    gap 0.25 m  # two small pulleys
-    title Complex 5:1, whose pulleys run toward each other
-    anchor tree at 10 m
-    load litter 100 kg at 0 m
-    grip lower at 2 m
-    grip upper at 9 m
-    hauler crew at 1 m
-    pulley P1 90% on tree
-    pulley P2 90% on lower
-    pulley P3 90% on upper
-    rope main: litter, lower, P1, upper, P2, P3, crew
-    """
+  description = "gap 0.25 m  # two small pulleys\n" + example_text("complex-5")
   sections = """
     First reset
     -----------
@@ -122,21 +108,7 @@ test "pulleys that run toward each other stop the gap apart" {
 }
 
 test "pairs that stop together are all named" {
-  description = """
-    title A Z-rig on a Z-rig, from two anchors
-    anchor truck at 12 m
-    anchor post at 5.4 m
-    load litter 200 kg at -20 m
-    grip front at 2 m
-    grip back at 3 m
-    hauler crew at 14 m
-    pulley P1 90% on post
-    pulley P2 90% on front
-    pulley P3 90% on truck
-    pulley P4 90% on back
-    rope main: litter, front, P1, P2, back, P3, P4, crew
-    gap 0.6 m
-    """
+  description = two_z_rigs(["gap 0.6 m"])
   sections = """
     First reset
     -----------
@@ -157,18 +129,22 @@ test "pairs that stop together are all named" {
 }
 
 // A Z-rig whose pulleys would stop after 7.4 m of lift.
-fn belayed(rail: Str) -> Text {
-  example_text("z-rig") + "anchor rail at {rail} m\nslack belay: litter, rail\ngap 0.6 m"
+fn belayed(rail: Str, changes: [(Str, Str)] = []) -> Rig {
+  example_with(
+    "z-rig",
+    ["anchor rail at {rail} m", "slack belay: litter, rail", "gap 0.6 m"],
+    changes,
+  )
 }
 
 test "parts that meet before a closing pair stops still end the haul" {
-  expect handout_of(rig_file.parse(belayed("7.39")))
-    == handout_of(rig_file.parse(without_gap(belayed("7.39"))))
-  expect not handout_of(rig_file.parse(belayed("7.41"))).contains("meets")
+  with_no_gap = example_with("z-rig", ["anchor rail at 7.39 m", "slack belay: litter, rail"])
+  expect handout_of(belayed("7.39")) == handout_of(with_no_gap)
+  expect not handout_of(belayed("7.41")).contains("meets")
 }
 
 test "parts that meet just as a closing pair stops are named too, with their warning" {
-  expect handout_of(rig_file.parse(belayed("7.4"))).contains("""
+  expect handout_of(belayed("7.4")).contains("""
     -----------
     P2 (on prusik) stops at 9.4 m, 0.6 m below P1 (on tree).
     litter meets rail at 7.4 m.
@@ -179,7 +155,7 @@ test "parts that meet just as a closing pair stops are named too, with their war
 }
 
 test "a litter that ends a centimeter from its belay gets the warning" {
-  expect handout_of(rig_file.parse(belayed("7,41"))).contains("""
+  expect handout_of(belayed("7,41")).contains("""
     -----------
     P2 (on prusik) stops at 9.4 m, 0.6 m below P1 (on tree).
     That's after 7.4 m of lift and 22.2 m of rope pulled. Pulleys and knots take
@@ -190,8 +166,7 @@ test "a litter that ends a centimeter from its belay gets the warning" {
 
 // The prusik is within the gap of the litter too, but hauling brings them no nearer.
 test "a litter that ends just the gap from its belay gets no warning" {
-  expect handout_of(rig_file.parse(belayed("9,5").replace("prusik at 2 m", "prusik at 0,5 m")))
-    .contains("""
+  expect handout_of(belayed("9,5", [("prusik at 2 m", "prusik at 0,5 m")])).contains("""
       -----------
       P2 (on prusik) stops at 9.4 m, 0.6 m below P1 (on tree).
       That's after 8.9 m of lift and 26.7 m of rope pulled. Parts with no strand
@@ -201,6 +176,6 @@ test "a litter that ends just the gap from its belay gets no warning" {
 
 test "a pulley that ends within the gap of the hauler gets the warning" {
   (crew, is_warned) = each(("9.99", true), ("10", false))
-  description = example_text("z-rig").replace("crew at 12 m", "crew at {crew} m") + "gap 0.6 m"
-  expect handout_of(rig_file.parse(description)).contains("expect less") == is_warned
+  rig = example_with("z-rig", ["gap 0.6 m"], [("crew at 12 m", "crew at {crew} m")])
+  expect handout_of(rig).contains("expect less") == is_warned
 }

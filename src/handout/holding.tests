@@ -1,19 +1,13 @@
 // The section Holding, which a `capture` line adds.
-import ../samples { example_with }
+import ../samples { example_text, example_with }
 import ./checks { expect_added, shows }
 
 test "a block and tackle's capture holds a quarter of the load" {
-  description = """
-    anchor tripod at 2,5 m
-    load rescuer 1,2 kN at -6 m
-    hauler crew at 1 m
-    pulley top1 85% on tripod
-    pulley top2 85% on tripod
-    pulley bottom1 85% on rescuer
-    pulley bottom2 85% on rescuer
-    rope fall: crew, top2, bottom2, top1, bottom1, tripod
-    capture fall: bottom2, top2
-    """
+  description = example_text(
+    "block-and-tackle",
+    ["capture fall: bottom2, top2"],
+    [("tripod, bottom1, top1, bottom2, top2, crew", "crew, top2, bottom2, top1, bottom1, tripod")],
+  )
   sections = """
     Holding
     -------
@@ -34,22 +28,11 @@ test "a block and tackle's capture holds a quarter of the load" {
 }
 
 test "a slack tail holds though it runs straight on past the grab, and on past the capture" {
-  description = """
-    anchor truck at 15 m
-    anchor post at 12 m
-    anchor capture at 5 m
-    load litter 150 kg at 0 m
-    grip grab at 3 m
-    block link at 6 m
-    hauler crew at 16 m
-    pulley P1 95% on grab
-    pulley carabiner 50% on link
-    rope main: litter, grab
-    slack tail: post, capture, grab, litter
-    rope first: post, P1, link
-    rope second: truck, carabiner, crew
-    capture tail: grab, capture
-    """
+  description = example_text(
+    "piggyback",
+    ["capture tail: grab, capture"],
+    [("tail: grab, capture", "tail: post, capture, grab, litter")],
+  )
   sections = """
     Holding
     -------

@@ -5,22 +5,9 @@ import ../samples { example, example_with, handout_of }
 import ./checks { without_gap }
 
 test "a piggyback's grab reaches its progress capture" {
-  description = """
-    title Piggyback
-    anchor truck at 15 m
-    anchor post at 12 m
-    anchor capture at 5 m
-    load litter 150 kg at 0 m
-    grip grab at 3 m
-    block link at 6 m
-    hauler crew at 16 m
-    pulley P1 95% on grab
-    pulley carabiner 50% on link
-    rope main: litter, grab
-    rope first: post, P1, link
-    rope second: truck, carabiner, crew
-    slack tail: grab, capture
-    """
+  rig = example_with("piggyback", changes: [
+    ("A 2:1 on a 2:1, gripping the main line", "Piggyback"),
+  ])
   expected = """
     Piggyback
     =========
@@ -92,21 +79,15 @@ test "a piggyback's grab reaches its progress capture" {
     link         up                 2 m        6 m          10 m
     crew's rope  up                 4 m       16 m
     """
-  expect handout_of(rig_file.parse(description)) == "{expected}\n\n{handout.notice}"
+  expect handout_of(rig) == "{expected}\n\n{handout.notice}"
 }
 
 test "a belay that meets later leaves the reset as it was" {
-  description = """
-    title Ejercicio #3
-    anchor tree at 10 m
-    load litter 100 kg at 0 m
-    grip prusik at 2 m
-    hauler crew at 12 m
-    pulley P1 90% on tree
-    pulley P2 90% on prusik
-    rope main: litter, prusik, P1, P2, crew
-    slack belay: tree, litter # tended by hand
-    """
+  rig = example_with(
+    "z-rig",
+    ["slack belay: tree, litter # tended by hand"],
+    [("Z-rig", "Ejercicio #3")],
+  )
   expected = """
     Ejercicio #3
     ============
@@ -168,27 +149,16 @@ test "a belay that meets later leaves the reset as it was" {
     prusik       up                 1 m        2 m          10 m
     crew's rope  up                 3 m       12 m
     """
-  expect handout_of(rig_file.parse(description)) == "{expected}\n\n{handout.notice}"
+  expect handout_of(rig) == "{expected}\n\n{handout.notice}"
 }
 
 test "a loaded and a slack rope meet at the same moment" {
-  description = """
-    title Two at once
-    anchor truck at 15 m
-    anchor post at 12 m
-    anchor capture at 7.5 m
-    load litter 150 kg at 0 m
-    grip grab at 3 m
-    block link at 6 m
-    hauler crew at 16 m
-    pulley P1 95% on grab
-    pulley carabiner 50% on link
-    slack tail: capture, grab
-    slack backup: link, truck
-    rope main: litter, grab
-    rope first: post, P1, link
-    rope second: truck, carabiner, crew
-    """
+  rig = example_with("piggyback", changes: [
+    ("A 2:1 on a 2:1, gripping the main line", "Two at once"),
+    ("capture at 5 m", "capture at 7.5 m"),
+    ("slack tail: grab, capture\n", ""),
+    ("rope main", "slack tail: capture, grab\nslack backup: link, truck\nrope main"),
+  ])
   expected = """
     Two at once
     ===========
@@ -262,26 +232,21 @@ test "a loaded and a slack rope meet at the same moment" {
     link         up                 2 m        6 m          15 m
     crew's rope  up                 4 m       16 m
     """
-  expect handout_of(rig_file.parse(description), :fractions) == "{expected}\n\n{handout.notice}"
+  expect handout_of(rig, :fractions) == "{expected}\n\n{handout.notice}"
 }
 
 test "a grip comes down to a stake, while a tether is drawn out" {
-  description = """
-    title Complex 5:1 with a tag line
-    anchor tree at 10 m
+  lines = """
     anchor stake at 7,5 m
     anchor rail at -2 m
-    load litter 100 kg at 0 m
-    grip lower at 2 m
-    grip upper at 9 m
-    hauler crew at 1 m
-    pulley P1 90% on tree
-    pulley P2 90% on lower
-    pulley P3 90% on upper
-    rope main: litter, lower, P1, upper, P2, P3, crew
     slack tag: tree, upper, stake
     slack tether: rail, litter
     """
+  rig = example_with(
+    "complex-5",
+    [lines],
+    [(", whose pulleys run toward each other", " with a tag line")],
+  )
   expected = """
     Complex 5:1 with a tag line
     ===========================
@@ -356,7 +321,7 @@ test "a grip comes down to a stake, while a tether is drawn out" {
     upper        down               1 m        9 m         7.5 m
     crew's rope  down               5 m        1 m
     """
-  expect handout_of(rig_file.parse(description)) == "{expected}\n\n{handout.notice}"
+  expect handout_of(rig) == "{expected}\n\n{handout.notice}"
 }
 
 test "a rig with no closing pair gets the same handout with a gap" {

@@ -1,8 +1,7 @@
 // The section Whole raise, which a `raise` line adds.
 import ../handout { notice }
-import ../rig_file
 import ../ratio { Notation }
-import ../samples { example_text, example_with }
+import ../samples { example_text, example_with, two_z_rigs }
 import ./checks { expect_added, expect_changed, shows }
 
 test "a raise that takes one haul has no remarks" {
@@ -15,18 +14,7 @@ test "a raise that takes one haul has no remarks" {
 }
 
 test "a Z-rig's capture holds the whole load, through three resets" {
-  description = """
-    title Z-rig over a cliff
-    anchor tree at 10 m
-    load litter 100 kg at -30 m
-    grip prusik at 2 m
-    hauler crew at 12 m
-    pulley P1 90% on tree
-    pulley P2 90% on prusik
-    rope main: litter, prusik, P1, P2, crew
-    capture main: prusik, P1
-    raise 30 m
-    """
+  description = example_text("cliff")
   sections = """
     Holding
     -------
@@ -52,23 +40,10 @@ test "a Z-rig's capture holds the whole load, through three resets" {
 }
 
 test "a piggyback is held by its slack tail, and its grab slides back" {
-  description = """
-    raise 12 m
-    anchor truck at 15 m
-    anchor post at 12 m
-    anchor capture at 5 m
-    load litter 150 kg at -12 m
-    grip grab at 3 m
-    block link at 6 m
-    hauler crew at 16 m
-    pulley P1 95% on grab
-    pulley carabiner 50% on link
-    rope main: litter, grab
-    slack tail: grab, capture
-    capture tail: grab, capture
-    rope first: post, P1, link
-    rope second: truck, carabiner, crew
-    """
+  description = "raise 12 m\n" + example_text("piggyback", changes: [
+    ("kg at 0 m", "kg at -12 m"),
+    ("rope first", "capture tail: grab, capture\nrope first"),
+  ])
   sections = """
     Holding
     -------
@@ -94,17 +69,7 @@ test "a piggyback is held by its slack tail, and its grab slides back" {
 }
 
 test "with no capture, a raise ends at the first meeting" {
-  description = """
-    title Z-rig over a cliff
-    anchor tree at 10 m
-    load litter 100 kg at -30 m
-    grip prusik at 2 m
-    hauler crew at 12 m
-    pulley P1 90% on tree
-    pulley P2 90% on prusik
-    rope main: litter, prusik, P1, P2, crew
-    raise 30 m
-    """
+  description = example_text("cliff", changes: [("capture main: prusik, P1\n", "")])
   sections = """
     Whole raise
     -----------
@@ -164,19 +129,7 @@ test "a belay that meets its rail stops the raise short" {
 }
 
 test "a Spanish burton is held, but can't be reset" {
-  description = """
-    title Spanish burton
-    anchor beam at 6 m
-    load crate 90 kg at 0 m
-    block runner at 5 m
-    hauler crew at 1 m
-    pulley P1 90% on beam
-    pulley P2 90% on runner
-    rope whip: crate, P1, runner
-    rope fall: crate, P2, crew
-    capture whip: crate, P1
-    raise 3 m
-    """
+  description = example_text("spanish-burton", ["capture whip: crate, P1", "raise 3 m"])
   sections = """
     Holding
     -------
@@ -202,7 +155,11 @@ test "a Spanish burton is held, but can't be reset" {
 
 // Each haul of this burton is half the last, so the lift never reaches its runner's height.
 fn expect_burton_raise(runner: Str, wanted: Str, figures: Str, notation: Notation) {
-  burton = example_text("spanish-burton").replace("block runner at 5", "grip runner at {runner}")
+  description = example_text(
+    "spanish-burton",
+    ["capture whip: crate, P1", "raise {wanted} m"],
+    [("block runner at 5", "grip runner at {runner}")],
+  )
   holding = """
     Holding
     -------
@@ -216,11 +173,7 @@ fn expect_burton_raise(runner: Str, wanted: Str, figures: Str, notation: Notatio
 
     Other strands and anchors carry nothing. Friction is left out.
     """
-  expect_added(
-    "{burton}capture whip: crate, P1\nraise {wanted} m",
-    "{holding}\n\nWhole raise\n-----------\n{figures}",
-    notation,
-  )
+  expect_added(description, "{holding}\n\nWhole raise\n-----------\n{figures}", notation)
 }
 
 test "a raise stops short before a haul of less than a centimeter" {
@@ -258,8 +211,8 @@ test "a haul of just a centimeter counts" {
 }
 
 test "a raise of more than 1000 hauls says where counting stops" {
-  deep = example_text("z-rig").replace("kg at 0 m", "kg at -9000 m")
-  expect shows(rig_file.parse("{deep}capture main: prusik, P1\nraise 9000 m"), [
+  rig = example_with("cliff", changes: [("at -30 m", "at -9000 m"), ("raise 30 m", "raise 9000 m")])
+  expect shows(rig, [
     "  Lift  Hauls  Resets  Last lift  Rope pulled",
     "8000 m   1000     999        8 m      24000 m",
     "",
@@ -269,19 +222,7 @@ test "a raise of more than 1000 hauls says where counting stops" {
 }
 
 test "a gap on the 30 m cliff makes four resets" {
-  description = """
-    title Z-rig over a cliff
-    anchor tree at 10 m
-    load litter 100 kg at -30 m
-    grip prusik at 2 m
-    hauler crew at 12 m
-    pulley P1 90% on tree
-    pulley P2 90% on prusik
-    rope main: litter, prusik, P1, P2, crew
-    capture main: prusik, P1
-    raise 30 m
-    gap 0,6 m
-    """
+  description = example_text("cliff", ["gap 0,6 m"])
   sections = """
     First reset
     -----------
@@ -307,20 +248,8 @@ test "a gap on the 30 m cliff makes four resets" {
 }
 
 test "several pulleys stop, and can't be reset if they stay the gap apart" {
-  description = """
-    title Block and tackle on a tripod
-    anchor tripod at 2,5 m
-    load rescuer 1,2 kN at -6 m
-    hauler crew at 1 m
-    pulley top1 85% on tripod
-    pulley top2 85% on tripod
-    pulley bottom1 85% on rescuer
-    pulley bottom2 85% on rescuer
-    rope fall: tripod, bottom1, top1, bottom2, top2, crew
-    gap 0,4 m
-    capture fall: bottom2, top2
-    raise 8,25 m
-    """
+  description =
+    example_text("block-and-tackle", ["gap 0,4 m", "capture fall: bottom2, top2", "raise 8,25 m"])
   sections = """
     First reset
     -----------
@@ -346,23 +275,7 @@ test "several pulleys stop, and can't be reset if they stay the gap apart" {
 }
 
 test "only the pair that stops first is named, and the raise follows it" {
-  description = """
-    title A Z-rig on a Z-rig, from two anchors
-    anchor truck at 12 m
-    anchor post at 5.4 m
-    load litter 200 kg at -20 m
-    grip front at 2 m
-    grip back at 3 m
-    hauler crew at 14 m
-    pulley P1 90% on post
-    pulley P2 90% on front
-    pulley P3 90% on truck
-    pulley P4 90% on back
-    rope main: litter, front, P1, P2, back, P3, P4, crew
-    capture main: front, P1
-    gap 1 m
-    raise 20 m
-    """
+  description = two_z_rigs(["capture main: front, P1", "gap 1 m", "raise 20 m"])
   sections = """
     First reset
     -----------
