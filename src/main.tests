@@ -1,7 +1,7 @@
 // These tests run the real main on a simulated machine.
 import tasks
 import server/scenarios { CommandResult, run_command, start_command, write_file }
-import ./samples { example, example_text }
+import ./samples { example, example_text, example_with, rig_with, verdict }
 
 fn with_tool(scene: fn()) {
   scenarios.run(main, autostart: false, () => {
@@ -33,10 +33,15 @@ test "a description that can't be used exits with 2" with scenarios {
   with_tool(() => {
     write_file("typo.rig", "\nanchor tree 3 m")
     write_file("empty.rig", "")
+    write_file("thousand.rig", example_text("z-rig", ["raise 1.000 m"]))
     write_file("latin1.rig", concat(["title cami", [u8(0xf3)], "n"]))
     (file, message) = each(
       ("typo.rig", "line 2: write: anchor NAME at 2 m"),
       ("empty.rig", "the rig has no load"),
+      (
+        "thousand.rig",
+        "line 12: 1.000 isn't a number like 1200, 2.5 or 2,75, with at most two decimal places",
+      ),
       ("latin1.rig", "save the rig as UTF-8 text"),
       ("x", "\"x\": no such file or folder"),
     )
@@ -175,6 +180,45 @@ test "a gap that leaves no room exits with 1, and a mistake in one with 2" with 
     expect run_command("-", input: example_text("z-rig") + lines)
       == CommandResult { exit_code, stderr: "pulleys: {message}\n" }
   })
+}
+
+test "a rig that jams is refused for that, and not for its capture or its gap" {
+  rig = rig_with([
+    "anchor floor at -2 m",
+    "pulley A 75% on litter",
+    "pulley B 50% on tree",
+    "pulley C 50% on floor",
+    "rope main: crew, A, B, C, litter",
+    "capture main: C, B",
+    "gap 20 m",
+  ])
+  expect verdict(rig).starts_with("it works with perfect pulleys, but friction jams it.")
+}
+
+test "a capture that leaves a rope to push is refused before the gap is" {
+  rig = rig_with([
+    "block link at 4 m",
+    "pulley A 90% on litter",
+    "pulley B 90% on tree",
+    "pulley C 90% on link",
+    "rope sling: litter, link",
+    "rope fall: link, A, B, C, crew",
+    "capture fall: A, B",
+    "gap 20 m",
+  ])
+  expect verdict(rig)
+    == "to hold the load on the capture, a rope would have to push: sling from litter to link."
+}
+
+test "a capture whose slack rope passes an anchor is refused before the gap is" {
+  rig = example_with("z-rig", [
+    "anchor rail at 5 m",
+    "anchor truck at 11 m",
+    "slack belay: truck, rail, litter",
+    "capture belay: rail, truck",
+    "gap 8 m",
+  ])
+  expect verdict(rig).starts_with("slack rope belay passes rail on its way to the capture")
 }
 
 test "a reader that goes away ends the tool with 141" with scenarios {

@@ -54,3 +54,39 @@ test "a held slack strand is named as its slack line has it" {
   rig = example_with("z-rig", ["slack belay: tree, litter", "capture belay: litter, tree"])
   expect shows(rig, ["Rope   Strand            Force", "belay  tree to litter  100 kgf", ""])
 }
+
+test "a capture with loaded rope on both sides holds only the difference" {
+  description = """
+    anchor top at 23 m
+    anchor floor at 6 m
+    load crate 120 kg at 1 m
+    block runner at 12 m
+    block link at 20 m
+    hauler crew at 0 m
+    pulley A 90% on top
+    pulley B 90% on floor
+    pulley C 90% on runner
+    rope whip: crew, link, A, runner
+    rope fall: link, B, C, crate
+    capture fall: link, B
+    """
+  sections = """
+    Holding
+    -------
+    When the hauler lets go, the capture on floor holds 120 kgf.
+
+    Rope  Strand         Force
+    whip  link to A    240 kgf
+    whip  A to runner  240 kgf
+    fall  link to B    240 kgf
+    fall  B to C       120 kgf
+    fall  C to crate   120 kgf
+
+    Anchor  Pulled    Force
+    top     down    480 kgf
+    floor   up      360 kgf
+
+    Other strands and anchors carry nothing. Friction is left out.
+    """
+  expect_added(description, sections, :decimals)
+}

@@ -343,3 +343,98 @@ test "a rig with no closing pair gets the same handout with a gap" {
   name = each("piggyback", "spanish-burton")
   expect handout_of(example_with(name, ["gap 90 m"])) == handout_of(example(name))
 }
+
+test "a file typed in Chile, with an idle pulley and an anchor that's pulled both ways" {
+  description = """
+    anchor árbol at 10 m
+    anchor grúa at 20 m
+    anchor estaca at 5 m
+    load camilla 1,5 kN at 0 m
+    block argolla at 1 m
+    hauler compañía at 12 m
+    pulley brida 50% on argolla
+    pulley A 80% on grúa
+    pulley B 50% on árbol
+    pulley C 100% on argolla
+    pulley D 80% on grúa
+    rope eslinga: camilla, brida, camilla
+    rope línea: árbol, C, A, B, D, compañía
+    """
+  expected = """
+    What the pulleys really give
+    ============================
+
+    20 m  grúa      ┄┄┄┄┄┄┄┄┄┄┄┄┄┄┄┄┄┄╭─A─╮┄┄┄╭─D─╮
+                                      │   │   │   │
+    12 m  compañía  ┄┄┄┄┄┄┄┄┄┄┄┄┄┄┄┄┄┄│┄┄┄│┄┄┄│┄┄┄↓
+                                      │   │   │
+    10 m  árbol     ┄┄┄┄┄┄┄┄┄┄┄┄┄┄●┄┄┄│┄┄┄╰─B─╯
+                                  │   │
+     5 m  estaca                  │   │
+                                  │   │
+     1 m  argolla   ┄┄╭─brida─╮┄┄┄╰─C─╯
+                      │       │
+     0 m  camilla   ┄┄●┄┄┄┄┄┄┄●
+
+    ● is a knot or a grip, and an arrow shows how the hauler pulls. Not to scale.
+
+    Advantage
+    ---------
+           Advantage  Effort for 1.5 kN
+    Ideal        2:1            0.75 kN
+    Real      0.64:1            2.34 kN
+
+    Each 1 m of lift takes 2 m of rope, and 32% of the hauler's work reaches the
+    load.
+
+    First reset
+    -----------
+    C (on argolla) meets árbol at 10 m.
+    That's after 9 m of lift and 18 m of rope pulled. Pulleys and knots take up
+    room, so expect less. Parts with no strand between them are taken to pass
+    each other.
+
+    Tensions
+    --------
+    Rope     Strand            Ideal    Real  Ideal force  Real force
+    eslinga  camilla to brida    1 T  0.32 T      0.75 kN     0.75 kN
+    eslinga  brida to camilla    1 T  0.32 T      0.75 kN     0.75 kN
+    línea    árbol to C          1 T  0.32 T      0.75 kN     0.75 kN
+    línea    C to A              1 T  0.32 T      0.75 kN     0.75 kN
+    línea    A to B              1 T   0.4 T      0.75 kN     0.94 kN
+    línea    B to D              1 T   0.8 T      0.75 kN     1.88 kN
+    línea    D to compañía       1 T     1 T      0.75 kN     2.34 kN
+
+    T is the hauler's effort.
+
+    Anchor loads
+    ------------
+    Anchor  Pulled  Ideal force  Real force
+    árbol   down        0.75 kN     0.75 kN
+    árbol   up           1.5 kN     2.81 kN
+    grúa    down           3 kN     5.91 kN
+    estaca  unused
+
+    Pulleys
+    -------
+    Pulley  On       Efficiency  Real force  Rope through it
+    brida   argolla         50%      1.5 kN              0 m
+    C       argolla        100%      1.5 kN              1 m
+    A       grúa            80%     1.69 kN              2 m
+    B       árbol           50%     2.81 kN              2 m
+    D       grúa            80%     4.22 kN              2 m
+
+    The rope through a pulley is for each 1 m of lift.
+    No rope runs through brida. A pulley that doesn't turn is taken to have one
+    tension on both sides, though friction can hold a difference.
+
+    Movement
+    --------
+    Part             Moves  Per 1 m of lift  Starts at  At the reset
+    camilla          up                 1 m        0 m           9 m
+    argolla          up                 1 m        1 m          10 m
+    compañía's rope  down               2 m       12 m
+    """
+  rig = rig_file.parse("\u{feff}{description}\n".replace("\n", "\r\n"))
+  expect handout_of(rig) == "{expected}\n\n{handout.notice}"
+}

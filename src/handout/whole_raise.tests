@@ -221,6 +221,37 @@ test "a raise of more than 1000 hauls says where counting stops" {
   ])
 }
 
+test "a rope that's listed from the hauler's end is held, and raised as far" {
+  description = example_text("cliff", changes: [
+    ("at -30 m", "at -9000 m"),
+    ("litter, prusik, P1, P2, crew", "crew, P2, P1, prusik, litter"),
+    ("raise 30 m", "raise 9000 m"),
+  ])
+  sections = """
+    Holding
+    -------
+    When the hauler lets go, the capture on tree holds 100 kgf.
+
+    Rope  Strand              Force
+    main  P1 to prusik      100 kgf
+    main  prusik to litter  100 kgf
+
+    Anchor  Pulled    Force
+    tree    down    100 kgf
+
+    Other strands and anchors carry nothing. Friction is left out.
+
+    Whole raise
+    -----------
+      Lift  Hauls  Resets  Last lift  Rope pulled
+    8000 m   1000     999        8 m      24000 m
+
+    Each reset takes back: prusik.
+    That's short of the 9000 m wanted, since counting stops at 1000 hauls.
+    """
+  expect_added(description, sections, :decimals)
+}
+
 test "a gap on the 30 m cliff makes four resets" {
   description = example_text("cliff", ["gap 0,6 m"])
   sections = """
@@ -299,4 +330,36 @@ test "only the pair that stops first is named, and the raise follows it" {
     Each reset takes back: front, back.
     """
   expect_changed(description, sections, :decimals)
+}
+
+test "a raise goes on from a pulley that stops just as it meets the hauler" {
+  description = example_text(
+    "cliff",
+    ["gap 0,6 m"],
+    [("crew at 12 m", "crew at 9,4 m"), ("raise 30 m", "raise 20 m")],
+  )
+  sections = """
+    First reset
+    -----------
+    P2 (on prusik) stops at 47/5 m, 3/5 m below P1 (on tree).
+    P2 (on prusik) meets crew at 47/5 m.
+    That's after 37/5 m of lift and 111/5 m of rope pulled. Pulleys and knots
+    take up room, so expect less. Parts with no strand between them are taken to
+    pass each other.
+
+    Movement
+    --------
+    Part         Moves  Per 1 m of lift  Starts at  At the reset
+    litter       up                 1 m      -30 m      -113/5 m
+    prusik       up                 1 m        2 m        47/5 m
+    crew's rope  up                 3 m     47/5 m
+
+    Whole raise
+    -----------
+    Lift  Hauls  Resets  Last lift  Rope pulled
+    20 m      3       2     26/5 m         60 m
+
+    Each reset takes back: prusik.
+    """
+  expect_changed(description, sections, :fractions)
 }
