@@ -19,7 +19,8 @@ const load = 3
 // A stop at 0 percent is a fastening.
 data Stop { part: Size, percent: Int }
 
-data Sketch {
+// A rig as the model has it. The program only gets its description.
+data ModelRig {
   heights: List<F64>,
   ropes: List<List<Stop>>,
   weight: F64,
@@ -48,7 +49,7 @@ data Piece {
   feed: F64 = 0.0,
 }
 
-fn sketch(edit rng: random.Rng) -> Sketch {
+fn random_rig(edit rng: random.Rng) -> ModelRig {
   var heights: List<Int> = [10, rng.below(2) * 14 - 2, rng.below(14) - 1, 0]
   for _ in 0..rng.below(3) { heights.push(1 + rng.below(9)) }
   places = List.filled_by(heights.size, part => Size(part)).filter(part => part != hauler)
@@ -75,7 +76,7 @@ fn sketch(edit rng: random.Rng) -> Sketch {
   }
 
   (step, ground) = ([1.0, 0.75][rng.below(2)], [0.0, -2.5][rng.below(2)])
-  Sketch {
+  ModelRig {
     heights: heights.map(height => ground + step * F64(height)),
     ropes,
     weight: [1.0, 0.25, 137.5][rng.below(3)],
@@ -83,7 +84,7 @@ fn sketch(edit rng: random.Rng) -> Sketch {
   }
 }
 
-fn Sketch.add_slack(edit self, edit rng: random.Rng) {
+fn ModelRig.add_slack(edit self, edit rng: random.Rng) {
   // The posts stand at the same steps of height as the other parts, so that meetings can tie.
   step = (@heights[0] - @heights[load]) / 10.0
   for _ in 0..rng.below(3) { @posts.push(@heights[load] + step * F64(rng.below(13) - 1)) }
@@ -96,10 +97,10 @@ fn Sketch.add_slack(edit self, edit rng: random.Rng) {
   }
 }
 
-fn Sketch.all_heights(self) -> List<F64> { @heights + @posts }
+fn ModelRig.all_heights(self) -> List<F64> { @heights + @posts }
 
 // The lower and the upper end of each piece of rope, with the loaded ones first.
-fn Sketch.neighbors(self) -> List<(Size, Size)> {
+fn ModelRig.neighbors(self) -> List<(Size, Size)> {
   heights = @all_heights()
   var pairs = @pieces().map(piece => (piece.from, piece.to))
   for parts in @slack {
@@ -109,12 +110,12 @@ fn Sketch.neighbors(self) -> List<(Size, Size)> {
   pairs.map(((a, b)) => if heights[a] < heights[b] { (a, b) } else { (b, a) })
 }
 
-fn Sketch.name(self, rope: Size, at: Size) -> Text {
+fn ModelRig.name(self, rope: Size, at: Size) -> Text {
   stop = @ropes[rope][at]
   if stop.percent > 0 { "p{rope}_{at}" } else { "n{stop.part}" }
 }
 
-fn Sketch.describe(self) -> Text {
+fn ModelRig.describe(self) -> Text {
   var text = ""
   for part, height in @heights {
     kind = ["anchor", "anchor", "hauler", "load"].get(part)
@@ -145,7 +146,7 @@ fn Sketch.describe(self) -> Text {
   text
 }
 
-fn Sketch.pieces(self) -> List<Piece> {
+fn ModelRig.pieces(self) -> List<Piece> {
   var pieces = List<Piece>(), spans = 0
   for rope, stops in @ropes {
     for at in 1..stops.size {
@@ -205,10 +206,11 @@ fn tensions(pieces: [Piece], parts: Int) -> List<F64>? {
   if found.all(tension => tension > 1e-9) { found } else { none }
 }
 
+// A steady haul, with the ideal and the real tensions under a load of 1.
 data Answer { pieces: List<Piece>, speeds: List<F64>, ideal: List<F64>, real: List<F64> }
 
 // The speeds are for one unit of rope pulled.
-fn Sketch.answer(self) -> Answer? {
+fn ModelRig.answer(self) -> Answer? {
   var pieces = @pieces()
   ideal = try tensions(pieces, @heights.size)
 
@@ -262,14 +264,14 @@ fn places_where(start: Size, end: Size, test: fn(Size) -> Bool) -> List<Size> {
   List.filled_by(end - start, at => Size(start + at)).filter(place => test(place))
 }
 
-fn held_piece(pieces: [Piece]) -> Size {
+fn hauler_piece(pieces: [Piece]) -> Size {
   pieces.find_where(piece => piece.from == hauler or piece.to == hauler)
-    else panic("every sketch has a rope to the hauler")
+    else panic("every rig has a rope to the hauler")
 }
 
-// Says why a sketch has no answer. All of it is worked out from the balance of forces, where the
+// Says why a rig has no answer. All of it is worked out from the balance of forces, where the
 // program starts from the ropes' lengths.
-fn Sketch.refusal(self) -> Refusal {
+fn ModelRig.refusal(self) -> Refusal {
   pieces = @pieces()
   rows = pulls(pieces, load, @heights.size)
   spans = rows[0].size
@@ -281,7 +283,7 @@ fn Sketch.refusal(self) -> Refusal {
 
   if not loose.is_empty() { return :collapses(loose) }
 
-  held = pieces[held_piece(pieces)].span
+  held = pieces[hauler_piece(pieces)].span
   with_effort = rows + [only(held, spans)]
   rivals = places_where(0, pieces.size, at => {
     rank(with_effort + [only(pieces[at].span, spans)]) > rank(with_effort)
@@ -327,12 +329,12 @@ fn Answer.is_closing(self, lower: Size, upper: Size) -> Bool {
 }
 
 // How near two neighbors may come.
-fn Sketch.least(self, answer: Answer, lower: Size, upper: Size) -> F64 {
+fn ModelRig.least(self, answer: Answer, lower: Size, upper: Size) -> F64 {
   if @gap is some(gap) and answer.is_closing(lower, upper) { gap } else { 0.0 }
 }
 
 // The neighbors that are as near as they may come, or nearer.
-fn Sketch.stopped(self, answer: Answer, heights: [F64]) -> List<(Size, Size)> {
+fn ModelRig.stopped(self, answer: Answer, heights: [F64]) -> List<(Size, Size)> {
   var pairs = List<(Size, Size)>()
   for (lower, upper) in @neighbors() {
     if heights[upper] - heights[lower] < @least(answer, lower, upper) + 1e-9 {
@@ -344,7 +346,7 @@ fn Sketch.stopped(self, answer: Answer, heights: [F64]) -> List<(Size, Size)> {
 }
 
 // The rope that's been pulled when the first parts meet or stop, and where every part is then.
-fn Sketch.ending(self, answer: Answer) -> (F64, List<F64>) {
+fn ModelRig.ending(self, answer: Answer) -> (F64, List<F64>) {
   heights = @all_heights()
   drifts = List.filled_by(heights.size, part => {
     if load <= part < @heights.size { answer.speeds[part] } else { 0.0 }
@@ -375,7 +377,7 @@ fn expect_ratios(found: [Integer], unit: Integer, expected: [F64]) {
 }
 
 // The model's handout, without the sketch and the notice. Its spaces and line breaks mean nothing.
-fn Sketch.handout(self, answer: Answer) -> Text {
+fn ModelRig.handout(self, answer: Answer) -> Text {
   [
     @not_drawn(),
     "Advantage {@advantage(answer)}",
@@ -387,7 +389,7 @@ fn Sketch.handout(self, answer: Answer) -> Text {
   ].join("\n")
 }
 
-fn Sketch.not_drawn(self) -> Text {
+fn ModelRig.not_drawn(self) -> Text {
   var text = ""
   for rope, parts in @slack {
     text.add("Not drawn: slack rope s{rope} ({parts.map(part => "n{part}").join(", ")}).\n")
@@ -396,17 +398,17 @@ fn Sketch.not_drawn(self) -> Text {
   text
 }
 
-fn Sketch.force(self, share: F64) -> Text {
+fn ModelRig.force(self, share: F64) -> Text {
   "{share * @weight} {if @unit == "kg" { "kgf" } else { "kN" }}"
 }
 
 // The ideal and the real effort, under a load of 1.
 fn Answer.efforts(self) -> (F64, F64) {
-  held = held_piece(@pieces)
+  held = hauler_piece(@pieces)
   (@ideal[held], @real[held])
 }
 
-fn Sketch.advantage(self, answer: Answer) -> Text {
+fn ModelRig.advantage(self, answer: Answer) -> Text {
   (ideal, real) = answer.efforts()
   """
     Advantage Effort for {@weight} {@unit}
@@ -417,7 +419,7 @@ fn Sketch.advantage(self, answer: Answer) -> Text {
     """
 }
 
-fn Sketch.first_reset(self, answer: Answer) -> Text {
+fn ModelRig.first_reset(self, answer: Answer) -> Text {
   (pulled, heights) = @ending(answer)
   var text = "", warning = ""
   for (lower, upper) in @stopped(answer, heights) {
@@ -441,7 +443,7 @@ fn Sketch.first_reset(self, answer: Answer) -> Text {
 }
 
 // At those heights, some neighbors are nearer than they started, and less than the gap apart.
-fn Sketch.is_crowded(self, heights: [F64]) -> Bool {
+fn ModelRig.is_crowded(self, heights: [F64]) -> Bool {
   gap = @gap else return false
   start = @all_heights()
   @neighbors().any(((lower, upper)) => {
@@ -461,7 +463,7 @@ fn facing(pieces: [Piece], part: Size, other: Size) -> Text {
   if pulleys.is_empty() { "n{part}" } else { "{pulleys.join(" and ")} (on n{part})" }
 }
 
-fn Sketch.tension_table(self, answer: Answer) -> Text {
+fn ModelRig.tension_table(self, answer: Answer) -> Text {
   (ideal_effort, real_effort) = answer.efforts()
   var text = "Rope Strand Ideal Real Ideal force Real force\n"
   for at, piece in answer.pieces {
@@ -473,9 +475,9 @@ fn Sketch.tension_table(self, answer: Answer) -> Text {
   text + "T is the hauler's effort."
 }
 
-fn Sketch.anchor_table(self, answer: Answer) -> Text {
+fn ModelRig.anchor_table(self, answer: Answer) -> Text {
   var text = "Anchor Pulled Ideal force Real force\n"
-  for anchor in places_where(0, @all_heights().size, part => not hauler <= part < @heights.size) {
+  for anchor in places_where(0, @all_heights().size, part => @is_anchor(part)) {
     if not answer.pieces.any(piece => piece.from == anchor or piece.to == anchor) {
       word = if @slack.any(parts => parts.has(anchor)) { "slack" } else { "unused" }
       text.add("n{anchor} {word}\n")
@@ -493,7 +495,7 @@ fn Sketch.anchor_table(self, answer: Answer) -> Text {
   text
 }
 
-fn Sketch.pulley_table(self, answer: Answer) -> Text {
+fn ModelRig.pulley_table(self, answer: Answer) -> Text {
   if answer.pieces.all(piece => piece.percent == 0) { return "This rig has no pulleys." }
   var text = "Pulley On Efficiency Real force Rope through it\n"
   for at, piece in answer.pieces {
@@ -512,7 +514,7 @@ fn Sketch.pulley_table(self, answer: Answer) -> Text {
     """
 }
 
-fn Sketch.movement_table(self, answer: Answer) -> Text {
+fn ModelRig.movement_table(self, answer: Answer) -> Text {
   (_, heights) = @ending(answer)
   var text = "Part Moves Per 1 m of lift Starts at At the reset\n"
   for part in hauler..@heights.size {
@@ -559,24 +561,24 @@ fn expect_handout(page: Str, expected: Str, notation: Notation) {
   }
 }
 
-// Returns the program's verdict on a sketch, once it's been compared with the model's.
-fn compare(drawn: Sketch) -> Text {
-  var heights = drawn.all_heights()
-  if drawn.neighbors().any(((lower, upper)) => heights[lower] == heights[upper]) {
-    expect rig_file.parse(drawn.describe()) fails _
+// Returns the program's verdict on a rig, once it's been compared with the model's.
+fn compare(model: ModelRig) -> Text {
+  var heights = model.all_heights()
+  if model.neighbors().any(((lower, upper)) => heights[lower] == heights[upper]) {
+    expect rig_file.parse(model.describe()) fails _
     return "mistake"
   }
 
-  rig = rig_file.parse(drawn.describe())
+  rig = rig_file.parse(model.describe())
   solution = solver.solve(rig) catch reason {
-    expect drawn.answer() is none
-    expect reason == drawn.refusal()
+    expect model.answer() is none
+    expect reason == model.refusal()
     return "{reason}".cut('(').0
   }
 
-  answer = drawn.answer() else panic("the model refuses\n{drawn.describe()}")
+  answer = model.answer() else panic("the model refuses\n{model.describe()}")
   pulled = solution.motion.rope_pulled(rig)
-  expect_ratios(solution.motion.speeds, pulled, answer.speeds + drawn.posts.map(_ => 0.0))
+  expect_ratios(solution.motion.speeds, pulled, answer.speeds + model.posts.map(_ => 0.0))
   expect_ratios(solution.ideal.tensions, solution.ideal.weight, answer.ideal)
   expect_ratios(solution.real.tensions, solution.real.weight, answer.real)
 
@@ -589,8 +591,8 @@ fn compare(drawn: Sketch) -> Text {
 
   ending = reset.first(rig, solution.motion)
   meters = ratio(ending.time.length.mul(pulled), ending.time.speed) / 100.0
-  for part in load..drawn.heights.size { heights[part] += answer.speeds[part] * meters }
-  for at, (lower, upper) in drawn.neighbors() {
+  for part in load..model.heights.size { heights[part] += answer.speeds[part] * meters }
+  for at, (lower, upper) in model.neighbors() {
     room = heights[upper] - heights[lower]
     expect if ending.strands.has(at) { near(room, 0.0) } else { room > 1e-9 }
   }
@@ -598,7 +600,7 @@ fn compare(drawn: Sketch) -> Text {
   for notation in Notation.all {
     page = handout.write(rig, notation)
     expect page.lower_ascii().count("safe") == 1
-    expect_handout(page, drawn.handout(answer), notation)
+    expect_handout(page, model.handout(answer), notation)
   }
 
   "solved"
@@ -608,12 +610,12 @@ test "random rigs are solved or refused as the model says" {
   set_time_limit(120s)
   var rng = random.new(1), verdicts = Map<Text, Int>(), pages = List<Text>()
   for _ in 0..20_000 {
-    drawn = sketch(edit rng)
-    verdicts.increment(compare(drawn))
-    if drawn.answer() is some(answer) { pages.push(drawn.handout(answer)) }
+    model = random_rig(edit rng)
+    verdicts.increment(compare(model))
+    if model.answer() is some(answer) { pages.push(model.handout(answer)) }
   }
 
-  // The sketches reach every verdict.
+  // The rigs reach every verdict.
   expect verdicts.keys().sorted().join(" ")
     == "collapses jams load_stays locked mistake pushes rivals slack solved"
   expect verdicts["solved"] >= 1000
@@ -631,31 +633,32 @@ test "slack ropes end a haul at their first meeting, and change nothing else" {
   set_time_limit(120s)
   var rng = random.new(2), verdicts = Map<Text, Int>(), shortened = 0, tied = 0
   for _ in 0..20_000 {
-    bare = sketch(edit rng)
-    var drawn = copy bare
-    drawn.add_slack(edit rng)
-    verdict = compare(drawn)
+    bare = random_rig(edit rng)
+    var model = copy bare
+    model.add_slack(edit rng)
+    verdict = compare(model)
     verdicts.increment(verdict)
     if verdict != "solved" { continue }
 
     answer = bare.answer() else panic("the model solved it with its slack ropes")
-    if not near(drawn.ending(answer).0, bare.ending(answer).0) {
+    if not near(model.ending(answer).0, bare.ending(answer).0) {
       shortened += 1
-    } else if drawn.first_reset(answer) != bare.first_reset(answer) {
+    } else if model.first_reset(answer) != bare.first_reset(answer) {
       tied += 1
     }
   }
 
-  // The sketches reach every verdict, and slack ropes that meet before loaded ones or with them.
+  // The rigs reach every verdict, and slack ropes that meet before loaded ones or with them.
   expect verdicts.keys().sorted().join(" ")
     == "collapses jams load_stays locked mistake pushes rivals slack solved"
   expect shortened >= 100 and tied >= 20
 }
 
-// A piece of rope, loaded or slack, with a capture at its start or else at its end.
-data Catch {
+// Somewhere to try a capture: the start or else the end of a piece of rope, loaded or slack.
+data CaptureSite {
   rope: Text,
   piece: Piece,
+  // The piece's place among the loaded ones, or none if it's slack.
   loaded: Size?,
   is_at_start: Bool,
   // The parts that a slack line lists just before the piece, and just after it.
@@ -663,25 +666,25 @@ data Catch {
   after: Size? = none,
 }
 
-fn Catch.seat(self) -> Size {
+fn CaptureSite.seat(self) -> Size {
   if @is_at_start { @piece.from } else { @piece.to }
 }
 
-fn Catch.source(self) -> Size {
+fn CaptureSite.source(self) -> Size {
   if @is_at_start { @piece.to } else { @piece.from }
 }
 
-fn Catch.describe(self) -> Text {
+fn CaptureSite.describe(self) -> Text {
   (a, b) = if @is_at_start { (@piece.end, @piece.start) } else { (@piece.start, @piece.end) }
   "capture {@rope}: {a}, {b}\n"
 }
 
 // Both ends of every piece, whether or not a capture could sit there.
-fn Sketch.catches(self) -> List<Catch> {
+fn ModelRig.capture_sites(self) -> List<CaptureSite> {
   heights = @all_heights()
-  var starts = List<Catch>()
+  var starts = List<CaptureSite>()
   for at, piece in @pieces() {
-    starts.push(Catch { rope: "r{piece.rope}", piece, loaded: at, is_at_start: true })
+    starts.push(CaptureSite { rope: "r{piece.rope}", piece, loaded: at, is_at_start: true })
   }
 
   for rope, parts in @slack {
@@ -690,21 +693,28 @@ fn Sketch.catches(self) -> List<Catch> {
       up = sign(heights[to] - heights[from])
       piece = Piece { rope, span: 0, from, to, start: "n{from}", end: "n{to}", up, percent: 0 }
       (before, after) = (parts.get(at - 2), parts.get(at + 1))
-      starts.push(Catch { rope: "s{rope}", piece, loaded: none, is_at_start: true, before, after })
+      starts.push(CaptureSite {
+        rope: "s{rope}",
+        piece,
+        loaded: none,
+        is_at_start: true,
+        before,
+        after,
+      })
     }
   }
 
-  starts + starts.map(start => Catch { ..start, is_at_start: false })
+  starts + starts.map(start => CaptureSite { ..start, is_at_start: false })
 }
 
-fn Sketch.is_anchor(self, part: Size) -> Bool { not hauler <= part < @heights.size }
+fn ModelRig.is_anchor(self, part: Size) -> Bool { not hauler <= part < @heights.size }
 
 // Says why the rope may or may not be tied at the piece's far end, if its slack line leaves a
 // doubt.
-fn Sketch.doubt(self, place: Catch) -> Text? {
-  (source, heights) = (place.source(), @all_heights())
-  beyond = try (if place.is_at_start { place.after } else { place.before })
-  turns = (heights[beyond] > heights[source]) == (heights[place.seat()] > heights[source])
+fn ModelRig.doubt(self, site: CaptureSite) -> Text? {
+  (source, heights) = (site.source(), @all_heights())
+  beyond = try (if site.is_at_start { site.after } else { site.before })
+  turns = (heights[beyond] > heights[source]) == (heights[site.seat()] > heights[source])
   if not @is_anchor(source) {
     return if turns { "turns_at_part" } else { none }
   }
@@ -713,24 +723,25 @@ fn Sketch.doubt(self, place: Catch) -> Text? {
 }
 
 // The rope that passes the capture, for one unit of rope pulled.
-fn Answer.drawn_through(self, place: Catch) -> F64 {
-  at = place.loaded
-    else return place.piece.up
-      * ((@speeds.get(place.piece.from) else 0.0) - (@speeds.get(place.piece.to) else 0.0))
+fn Answer.drawn_through(self, site: CaptureSite) -> F64 {
+  at = site.loaded
+    else return site.piece.up
+      * ((@speeds.get(site.piece.from) else 0.0) - (@speeds.get(site.piece.to) else 0.0))
 
-  if place.is_at_start { -@pieces[at].feed } else { @pieces.get(at + 1)?.feed else 0.0 }
+  if site.is_at_start { -@pieces[at].feed } else { @pieces.get(at + 1)?.feed else 0.0 }
 }
 
-// The pieces that may hold a load of 1, with each one's rope and tension.
-data Rest { place: Catch, pieces: List<Piece>, ropes: List<Text>, tensions: List<F64> }
+// The ropes once the hauler lets go: the pieces that may hold a load of 1, with each one's rope and
+// tension.
+data HeldRopes { site: CaptureSite, pieces: List<Piece>, ropes: List<Text>, tensions: List<F64> }
 
-fn Sketch.rest(self, place: Catch) -> Rest {
+fn ModelRig.hold(self, site: CaptureSite) -> HeldRopes {
   var pieces = @pieces(), ropes = @pieces().map(piece => "r{piece.rope}")
-  if place.loaded is some(at) {
-    pieces[if place.is_at_start { at } else { at + 1 }].percent = 0
+  if site.loaded is some(at) {
+    pieces[if site.is_at_start { at } else { at + 1 }].percent = 0
   } else {
-    pieces.push(place.piece)
-    ropes.push(place.rope)
+    pieces.push(site.piece)
+    ropes.push(site.rope)
   }
 
   var spans = 0
@@ -740,25 +751,25 @@ fn Sketch.rest(self, place: Catch) -> Rest {
   }
 
   rows = pulls(pieces, load, @all_heights().size)[..@heights.size - load]
-    + [only(pieces[held_piece(pieces)].span, spans)]
+    + [only(pieces[hauler_piece(pieces)].span, spans)]
   found = cramer(rows, only(0, spans)) else panic("the capture draws rope in")
-  Rest { place, tensions: pieces.map(piece => found[piece.span]), pieces, ropes }
+  HeldRopes { site, tensions: pieces.map(piece => found[piece.span]), pieces, ropes }
 }
 
-fn Rest.held_at(self, part: Size) -> List<Size> {
+fn HeldRopes.pulling_on(self, part: Size) -> List<Size> {
   places_where(0, @pieces.size, at => {
     @tensions[at] > 1e-9 and (@pieces[at].from == part or @pieces[at].to == part)
   })
 }
 
-fn Sketch.holding(self, answer: Answer, rest: Rest) -> Text {
+fn ModelRig.holding(self, answer: Answer, held: HeldRopes) -> Text {
   // The work of lifting the load could as well be done by pulling at the capture.
-  holds = @force(answer.speeds[load] / answer.drawn_through(rest.place))
-  var text = "Holding When the hauler lets go, the capture on n{rest.place.seat()} holds {holds}.\n"
+  holds = @force(answer.speeds[load] / answer.drawn_through(held.site))
+  var text = "Holding When the hauler lets go, the capture on n{held.site.seat()} holds {holds}.\n"
   text.add("Rope Strand Force\n")
-  for at, piece in rest.pieces {
-    if rest.tensions[at] > 1e-9 {
-      text.add("{rest.ropes[at]} {piece.start} to {piece.end} {@force(rest.tensions[at])}\n")
+  for at, piece in held.pieces {
+    if held.tensions[at] > 1e-9 {
+      text.add("{held.ropes[at]} {piece.start} to {piece.end} {@force(held.tensions[at])}\n")
     }
   }
 
@@ -766,7 +777,7 @@ fn Sketch.holding(self, answer: Answer, rest: Rest) -> Text {
   var downward = 0.0
   for anchor in places_where(0, @all_heights().size, part => @is_anchor(part)) {
     for (word, direction) in [("down", -1.0), ("up", 1.0)] {
-      pull = Answer { ..answer, pieces: rest.pieces }.pull_on(anchor, direction, rest.tensions)
+      pull = Answer { ..answer, pieces: held.pieces }.pull_on(anchor, direction, held.tensions)
       if pull > 1e-9 { text.add("n{anchor} {word} {@force(pull)}\n") }
       downward -= direction * pull
     }
@@ -776,16 +787,16 @@ fn Sketch.holding(self, answer: Answer, rest: Rest) -> Text {
   text + "Other strands and anchors carry nothing. Friction is left out.\n"
 }
 
-fn Sketch.goes_back(self, rest: Rest, part: Size) -> Bool {
+fn ModelRig.goes_back(self, held: HeldRopes, part: Size) -> Bool {
   if not load < part < @heights.size { return false }
-  ropes = rest.held_at(part).map(at => rest.ropes[at])
+  ropes = held.pulling_on(part).map(at => held.ropes[at])
   ropes.is_empty()
     or (@grips.has(part) and ropes is [one, other] and (one == other or other.starts_with("s")))
 }
 
 // The lengths of loaded rope between the fastenings that count at a reset.
-fn Sketch.fastened_lengths(self, rest: Rest, heights: [Integer]) -> List<Integer> {
-  capture = if rest.place.is_at_start { rest.place.piece.start } else { rest.place.piece.end }
+fn ModelRig.fastened_lengths(self, held: HeldRopes, heights: [Integer]) -> List<Integer> {
+  capture = if held.site.is_at_start { held.site.piece.start } else { held.site.piece.end }
   var lengths = List<Integer>()
   for rope, stops in @ropes {
     var along = Integer.from_int(0), marks = List<Integer>()
@@ -794,7 +805,7 @@ fn Sketch.fastened_lengths(self, rest: Rest, heights: [Integer]) -> List<Integer
         along = along.add(heights[stop.part].sub(heights[stops[at - 1].part]).abs())
       }
 
-      slides = stop.part == hauler or (@grips.has(stop.part) and @goes_back(rest, stop.part))
+      slides = stop.part == hauler or (@grips.has(stop.part) and @goes_back(held, stop.part))
       if @name(rope, at) == capture or (stop.percent == 0 and not slides) { marks.push(along) }
     }
 
@@ -805,19 +816,22 @@ fn Sketch.fastened_lengths(self, rest: Rest, heights: [Integer]) -> List<Integer
 }
 
 // A raise can turn on a tie after many hauls, which floats couldn't follow. So it's measured in
-// whole ticks, which are so short that 1000 hauls leave no remainder.
+// whole ticks, which are so short that 1000 hauls leave no remainder. Each haul divides a length
+// by a whole rate, and 27,720 is the least number that 1 to 12 all divide. That covers these small
+// rigs' rates, and `divided` fails the test if it ever doesn't.
 const ticks_in_25_cm = Integer.from_int(27_720).pow(1001)
 
 fn ticks(meters: F64) -> Integer { ticks_in_25_cm.mul_int(whole(meters * 4.0)) }
 
 fn whole(x: F64) -> Int {
   expect near(x, x.round())
-  x.round().to_int() else panic("a sketch's numbers are small")
+  x.round().to_int() else panic("a rig's numbers are small")
 }
 
+// A raise's lift and its last haul's, in ticks, and why it ended.
 data Tally { lift: Integer, last: Integer, hauls: Int = 0, why: Text = "" }
 
-fn Sketch.hauls(self, answer: Answer, held: Rest?, wanted: F64) -> Tally {
+fn ModelRig.hauls(self, answer: Answer, hold: HeldRopes?, wanted: F64) -> Tally {
   (start, goal) = (@all_heights().map(height => ticks(height)), ticks(wanted))
 
   // By Cramer's rule, this makes every speed whole.
@@ -847,8 +861,8 @@ fn Sketch.hauls(self, answer: Answer, held: Rest?, wanted: F64) -> Tally {
     if tally.lift == goal { return Tally { ..tally, why: "reached" } }
     if tally.hauls == 1000 { return Tally { ..tally, why: "endless" } }
 
-    rest = held else return Tally { ..tally, why: "uncaptured" }
-    after = List.filled_by(start.size, part => if @goes_back(rest, part) {
+    held = hold else return Tally { ..tally, why: "uncaptured" }
+    after = List.filled_by(start.size, part => if @goes_back(held, part) {
       start[part]
     } else {
       heights[part]
@@ -858,7 +872,7 @@ fn Sketch.hauls(self, answer: Answer, held: Rest?, wanted: F64) -> Tally {
       return Tally { ..tally, why: "blocked" }
     }
 
-    if @fastened_lengths(rest, after) != @fastened_lengths(rest, heights) {
+    if @fastened_lengths(held, after) != @fastened_lengths(held, heights) {
       return Tally { ..tally, why: "stretched" }
     }
 
@@ -876,12 +890,12 @@ fn divided(length: Integer, rate: Int) -> Integer {
   division.quotient
 }
 
-fn Sketch.whole_raise(self, answer: Answer, held: Rest?, wanted: F64, tally: Tally) -> Text {
+fn ModelRig.whole_raise(self, answer: Answer, hold: HeldRopes?, wanted: F64, tally: Tally) -> Text {
   (lift, last) = (ratio(tally.lift, ticks(1.0)), ratio(tally.last, ticks(1.0)))
   var text = "Whole raise Lift Hauls Resets Last lift Rope pulled\n"
   text.add("{lift} m {tally.hauls} {tally.hauls - 1} {last} m {lift / answer.speeds[load]} m\n")
-  if tally.hauls > 1 and held is some(rest) {
-    parts = places_where(0, @heights.size, part => @goes_back(rest, part))
+  if tally.hauls > 1 and hold is some(held) {
+    parts = places_where(0, @heights.size, part => @goes_back(held, part))
     text.add("Each reset takes back: {parts.map(part => "n{part}").join(", ")}.\n")
   }
 
@@ -894,27 +908,27 @@ fn Sketch.whole_raise(self, answer: Answer, held: Rest?, wanted: F64, tally: Tal
   }
 }
 
-// Returns how a working sketch's raise ends, once the program has been compared with the model.
-fn compare_raise(drawn: Sketch, answer: Answer, capture: Catch?, wanted: F64) -> Text {
-  description = "raise {wanted} m\n{drawn.describe()}{capture?.describe() else ""}"
-  var held: Rest? = none, expected = drawn.handout(answer)
-  if capture is some(place) {
-    is_ambiguous = drawn.catches().count(other => other.describe() == place.describe()) > 1
-    if is_ambiguous or not drawn.is_anchor(place.seat()) {
+// Returns how a working rig's raise ends, once the program has been compared with the model.
+fn compare_raise(model: ModelRig, answer: Answer, capture: CaptureSite?, wanted: F64) -> Text {
+  description = "raise {wanted} m\n{model.describe()}{capture?.describe() else ""}"
+  var hold: HeldRopes? = none, expected = model.handout(answer)
+  if capture is some(site) {
+    is_ambiguous = model.capture_sites().count(other => other.describe() == site.describe()) > 1
+    if is_ambiguous or not model.is_anchor(site.seat()) {
       expect rig_file.parse(description) fails _
       return "mistake"
     }
 
-    if drawn.doubt(place) is some(doubt) {
+    if model.doubt(site) is some(doubt) {
       rig = rig_file.parse(description)
       expect handout.write(rig, :decimals) fails Refusal(reason)
         and reason.explain(rig)
-          == "slack rope {place.rope} passes n{place.source()} on its way to the capture, "
+          == "slack rope {site.rope} passes n{site.source()} on its way to the capture, "
             + "and holding on such rope isn't solved."
       return doubt
     }
 
-    if answer.drawn_through(place) < 1e-9 {
+    if answer.drawn_through(site) < 1e-9 {
       expect handout.write(
         rig_file.parse(description),
         :decimals,
@@ -922,8 +936,8 @@ fn compare_raise(drawn: Sketch, answer: Answer, capture: Catch?, wanted: F64) ->
       return "idle"
     }
 
-    rest = drawn.rest(place)
-    pushing = places_where(0, rest.pieces.size, at => rest.tensions[at] < -1e-9)
+    held = model.hold(site)
+    pushing = places_where(0, held.pieces.size, at => held.tensions[at] < -1e-9)
     if not pushing.is_empty() {
       expect handout.write(rig_file.parse(description), :decimals) fails Refusal.holding_pushes(
         named
@@ -931,11 +945,11 @@ fn compare_raise(drawn: Sketch, answer: Answer, capture: Catch?, wanted: F64) ->
       return "pushes"
     }
 
-    expected.add(drawn.holding(answer, rest))
-    held = rest
+    expected.add(model.holding(answer, held))
+    hold = held
   }
 
-  too_near = drawn.stopped(answer, drawn.all_heights())
+  too_near = model.stopped(answer, model.all_heights())
   if not too_near.is_empty() {
     expect handout.write(rig_file.parse(description), :decimals) fails Refusal.starts_within_gap(
       named, _,
@@ -943,8 +957,8 @@ fn compare_raise(drawn: Sketch, answer: Answer, capture: Catch?, wanted: F64) ->
     return "too_near"
   }
 
-  tally = drawn.hauls(answer, held, wanted)
-  expected.add(drawn.whole_raise(answer, held, wanted, tally))
+  tally = model.hauls(answer, hold, wanted)
+  expected.add(model.whole_raise(answer, hold, wanted, tally))
   for notation in Notation.all {
     expect_handout(handout.write(rig_file.parse(description), notation), expected, notation)
   }
@@ -952,39 +966,39 @@ fn compare_raise(drawn: Sketch, answer: Answer, capture: Catch?, wanted: F64) ->
   if tally.hauls > 1 { "{tally.why}_later" } else { tally.why }
 }
 
-// Returns a sketch that's worth raising, or none if the one drawn isn't.
-fn sketch_to_raise(edit rng: random.Rng) -> (Sketch, Answer)? {
-  var drawn = sketch(edit rng)
+// Returns a rig that's worth raising, or none if the one that came up isn't.
+fn random_rig_to_raise(edit rng: random.Rng) -> (ModelRig, Answer)? {
+  var model = random_rig(edit rng)
 
-  // Most sketches that work have no grip or block to take back, so few of those are kept.
-  if drawn.heights.size == load + 1 and rng.below(10) > 0 { return none }
-  drawn.add_slack(edit rng)
-  drawn.grips = places_where(load + 1, drawn.heights.size, _ => rng.below(3) > 0)
+  // Most rigs that work have no grip or block to take back, so few of those are kept.
+  if model.heights.size == load + 1 and rng.below(10) > 0 { return none }
+  model.add_slack(edit rng)
+  model.grips = places_where(load + 1, model.heights.size, _ => rng.below(3) > 0)
 
   // A deep load leaves room for resets. What's below it goes down too, to keep the ropes' turns.
-  (ground, depth) = (drawn.heights[load], F64(rng.below(3) * 10))
-  drawn.heights =
-    drawn.heights.map(height => if height <= ground { height - depth } else { height })
+  (ground, depth) = (model.heights[load], F64(rng.below(3) * 10))
+  model.heights =
+    model.heights.map(height => if height <= ground { height - depth } else { height })
 
-  heights = drawn.all_heights()
-  if drawn.neighbors().any(((lower, upper)) => heights[lower] == heights[upper]) { return none }
-  answer = try drawn.answer()
-  (drawn, answer)
+  heights = model.all_heights()
+  if model.neighbors().any(((lower, upper)) => heights[lower] == heights[upper]) { return none }
+  answer = try model.answer()
+  (model, answer)
 }
 
 test "with a capture at any place or none, random rigs are held and raised as the model says" {
   set_time_limit(120s)
   var rng = random.new(3), verdicts = Map<Text, Int>()
   for _ in 0..40_000 {
-    (drawn, answer) = sketch_to_raise(edit rng) else continue
+    (model, answer) = random_rig_to_raise(edit rng) else continue
     wanted = F64(1 + rng.below(60)) / 2.0
-    verdicts.increment(compare_raise(drawn, answer, none, wanted))
-    for place in drawn.catches() {
-      verdicts.increment(compare_raise(drawn, answer, place, wanted))
+    verdicts.increment(compare_raise(model, answer, none, wanted))
+    for site in model.capture_sites() {
+      verdicts.increment(compare_raise(model, answer, site, wanted))
     }
   }
 
-  // The sketches reach every verdict, and some of them only after a reset.
+  // The rigs reach every verdict, and some of them only after a reset.
   expect verdicts.keys().sorted().join(" ")
     == "blocked blocked_later dwindled_later idle mistake passes_anchor pushes reached "
       + "reached_later stretched turns_at_anchor turns_at_part uncaptured"
@@ -995,19 +1009,19 @@ test "from far down, random rigs are raised for as many as 1000 hauls, as the mo
   set_time_limit(120s)
   var rng = random.new(5), verdicts = Map<Text, Int>()
   for _ in 0..6000 {
-    (shallow, answer) = sketch_to_raise(edit rng) else continue
+    (shallow, answer) = random_rig_to_raise(edit rng) else continue
     ground = shallow.heights[load]
     lowered =
       shallow.all_heights().map(height => if height <= ground { height - 9000.0 } else { height })
-    var drawn = Sketch {
+    var model = ModelRig {
       ..shallow,
       heights: lowered[..shallow.heights.size],
       posts: lowered[shallow.heights.size..],
     }
 
-    if rng.below(2) == 0 { drawn.gap = 0.25 }
-    for place in drawn.catches() {
-      verdicts.increment(compare_raise(drawn, answer, place, 9000.0))
+    if rng.below(2) == 0 { model.gap = 0.25 }
+    for site in model.capture_sites() {
+      verdicts.increment(compare_raise(model, answer, site, 9000.0))
     }
   }
 
@@ -1018,21 +1032,21 @@ test "with a gap, random rigs are stopped, raised or refused as the model says" 
   set_time_limit(120s)
   var rng = random.new(4), verdicts = Map<Text, Int>(), endings = Map<Text, Int>()
   for _ in 0..60_000 {
-    (bare, answer) = sketch_to_raise(edit rng) else continue
+    (bare, answer) = random_rig_to_raise(edit rng) else continue
 
-    // Most sketches have no closing pair, so few of those are kept.
+    // Most rigs have no closing pair, so few of those are kept.
     has_pair = bare.neighbors().any(((lower, upper)) => answer.is_closing(lower, upper))
     if not has_pair and rng.below(20) > 0 { continue }
-    drawn = Sketch { ..bare, gap: [0.25, 0.75, 1.0, 1.5, 2.0, 3.0][rng.below(6)] }
+    model = ModelRig { ..bare, gap: [0.25, 0.75, 1.0, 1.5, 2.0, 3.0][rng.below(6)] }
     wanted = F64(1 + rng.below(60)) / 2.0
-    verdict = compare_raise(drawn, answer, none, wanted)
+    verdict = compare_raise(model, answer, none, wanted)
     verdicts.increment(verdict)
-    for place in drawn.catches() {
-      verdicts.increment(compare_raise(drawn, answer, place, wanted))
+    for site in model.capture_sites() {
+      verdicts.increment(compare_raise(model, answer, site, wanted))
     }
 
     if not has_pair or verdict == "too_near" { continue }
-    said = drawn.first_reset(answer)
+    said = model.first_reset(answer)
     endings.increment(["meet", "stop", "less"].filter(word => said.contains(word)).join("_"))
   }
 
