@@ -6,48 +6,13 @@ import big { Integer }
 import random
 import ./anchors
 import ./handout
+import ./model/floats { cramer, determinant, near, only, places_where, rank, sign, to_float }
+import ./model/rigs { CaptureSite, ModelRig, Piece, Stop, hauler, hauler_piece, load }
 import ./ratio { Notation }
 import ./refusal { Refusal }
 import ./reset
 import ./rig_file
 import ./solver
-
-// Parts 0 and 1 are anchors, 2 is the hauler, 3 is the load, and any others are blocks or grips.
-const hauler = 2
-const load = 3
-
-// A stop at 0 percent is a fastening.
-data Stop { part: Size, percent: Int }
-
-// A rig as the model has it. The program only gets its description.
-data ModelRig {
-  heights: List<F64>,
-  ropes: List<List<Stop>>,
-  weight: F64,
-  unit: Text,
-  // The heights of more anchors, which come after the other parts and have no loaded rope.
-  posts: List<F64> = [],
-  // The parts along each slack rope.
-  slack: List<List<Size>> = [],
-  grips: List<Size> = [],
-  gap: F64? = none,
-}
-
-// A straight piece of rope, whose tension is `share` times that of the first piece in its span.
-data Piece {
-  rope: Size,
-  span: Size,
-  from: Size,
-  to: Size,
-  // The pulley or the part at each end.
-  start: Text,
-  end: Text,
-  up: F64,
-  percent: Int,
-  share: F64 = 1.0,
-  // How fast rope runs in at its start.
-  feed: F64 = 0.0,
-}
 
 fn random_rig(edit rng: random.Rng) -> ModelRig {
   var heights: List<Int> = [10, rng.below(2) * 14 - 2, rng.below(14) - 1, 0]
@@ -97,77 +62,6 @@ fn ModelRig.add_slack(edit self, edit rng: random.Rng) {
   }
 }
 
-fn ModelRig.all_heights(self) -> List<F64> { @heights + @posts }
-
-// The lower and the upper end of each piece of rope, with the loaded ones first.
-fn ModelRig.neighbors(self) -> List<(Size, Size)> {
-  heights = @all_heights()
-  var pairs = @pieces().map(piece => (piece.from, piece.to))
-  for parts in @slack {
-    for at in 1..parts.size { pairs.push((parts[at - 1], parts[at])) }
-  }
-
-  pairs.map(((a, b)) => if heights[a] < heights[b] { (a, b) } else { (b, a) })
-}
-
-fn ModelRig.name(self, rope: Size, at: Size) -> Text {
-  stop = @ropes[rope][at]
-  if stop.percent > 0 { "p{rope}_{at}" } else { "n{stop.part}" }
-}
-
-fn ModelRig.describe(self) -> Text {
-  var text = ""
-  for part, height in @heights {
-    kind = ["anchor", "anchor", "hauler", "load"].get(part)
-      else (if @grips.has(part) { "grip" } else { "block" })
-    weight = if part == load { "{@weight} {@unit}" } else { "" }
-    text.add("{kind} n{part} {weight} at {height} m\n")
-  }
-
-  if @gap is some(gap) { text.add("gap {gap} m\n") }
-  for at, height in @posts { text.add("anchor n{@heights.size + at} at {height} m\n") }
-  for rope, parts in @slack {
-    text.add("slack s{rope}: {parts.map(part => "n{part}").join(", ")}\n")
-  }
-
-  for rope, stops in @ropes {
-    var names = List<Text>()
-    for at, stop in stops {
-      if stop.percent > 0 {
-        text.add("pulley {@name(rope, at)} {stop.percent}% on n{stop.part}\n")
-      }
-
-      names.push(@name(rope, at))
-    }
-
-    text.add("rope r{rope}: {names.join(", ")}\n")
-  }
-
-  text
-}
-
-fn ModelRig.pieces(self) -> List<Piece> {
-  var pieces = List<Piece>(), spans = 0
-  for rope, stops in @ropes {
-    for at in 1..stops.size {
-      (from, to, percent) = (stops[at - 1].part, stops[at].part, stops[at - 1].percent)
-      if percent == 0 { spans += 1 }
-      pieces.push(Piece {
-        rope,
-        span: spans - 1,
-        from,
-        to,
-        start: @name(rope, at - 1),
-        end: @name(rope, at),
-        up: sign(@heights[to] - @heights[from]),
-        percent,
-      })
-    }
-  }
-
-  pieces
-}
-
 // How hard each span pulls each part up, with a row for each part from `first` up to `end`.
 fn pulls(pieces: [Piece], first: Int, end: Int) -> List<List<F64>> {
   var rows = List.filled(end, List.filled(pieces[pieces.size - 1].span + 1, 0.0))
@@ -177,26 +71,6 @@ fn pulls(pieces: [Piece], first: Int, end: Int) -> List<List<F64>> {
   }
 
   rows[first..]
-}
-
-fn determinant(rows: [List<F64>]) -> F64 {
-  if rows.is_empty() { return 1.0 }
-  var sum = 0.0
-  for at, entry in rows[0] {
-    minor = determinant(rows[1..].map(row => row[..at] + row[at + 1..]))
-    sum += if at % 2 == 0 { entry * minor } else { -entry * minor }
-  }
-
-  sum
-}
-
-fn cramer(rows: [List<F64>], right: [F64]) -> List<F64>? {
-  if rows[0].size != rows.size or near(determinant(rows), 0.0) { return none }
-  List.filled_by(rows.size, column => {
-    var changed = copy rows
-    for at, edit row in changed { row[column] = right[at] }
-    determinant(changed) / determinant(rows)
-  })
 }
 
 // The tensions under a load of 1, or none unless they all pull.
@@ -235,38 +109,6 @@ fn ModelRig.answer(self) -> Answer? {
   }
 
   Answer { pieces, speeds, ideal, real: try tensions(pieces, @heights.size) }
-}
-
-// How many of the rows are independent, by Gram-Schmidt.
-fn rank(rows: [List<F64>]) -> Int {
-  var basis = List<List<F64>>()
-  for row in rows {
-    var rest = copy row
-    for axis in basis {
-      along = dot(rest, axis) / dot(axis, axis)
-      for at, edit entry in rest { entry -= along * axis[at] }
-    }
-
-    if dot(rest, rest) > 1e-9 { basis.push(rest) }
-  }
-
-  basis.size
-}
-
-fn dot(a: [F64], b: [F64]) -> F64 { List.filled_by(a.size, at => a[at] * b[at]).sum() }
-
-// A row that's 1 at one place, and 0 at the others.
-fn only(place: Int, size: Size) -> List<F64> {
-  List.filled_by(size, at => if at == place { 1.0 } else { 0.0 })
-}
-
-fn places_where(start: Size, end: Size, test: fn(Size) -> Bool) -> List<Size> {
-  List.filled_by(end - start, at => Size(start + at)).filter(place => test(place))
-}
-
-fn hauler_piece(pieces: [Piece]) -> Size {
-  pieces.find_where(piece => piece.from == hauler or piece.to == hauler)
-    else panic("every rig has a rope to the hauler")
 }
 
 // Says why a rig has no answer. All of it is worked out from the balance of forces, where the
@@ -363,17 +205,9 @@ fn ModelRig.ending(self, answer: Answer) -> (F64, List<F64>) {
   (pulled, List.filled_by(heights.size, part => heights[part] + drifts[part] * pulled))
 }
 
-fn sign(x: F64) -> F64 {
-  if x > 1e-9 { 1.0 } else if x < -1e-9 { -1.0 } else { 0.0 }
-}
-
-fn near(a: F64, b: F64) -> Bool { (a - b).abs() <= 1e-9 * (1.0 + b.abs()) }
-
-fn ratio(a: Integer, b: Integer) -> F64 { a.divide_to_float(b) else panic("no ratio") }
-
 fn expect_ratios(found: [Integer], unit: Integer, expected: [F64]) {
   expect found.size == expected.size
-  for at, number in found { expect near(ratio(number, unit), expected[at]) }
+  for at, number in found { expect near(to_float(number, unit), expected[at]) }
 }
 
 // The model's handout, without the sketch and the notice. Its spaces and line breaks mean nothing.
@@ -544,7 +378,7 @@ fn reads_as(shown: Str, expected: Str, notation: Notation) -> Bool {
     :fractions => {
       (top, bottom) = shown.cut('/')
       (Integer.parse_decimal(top), Integer.parse_decimal(bottom else "1")) is (some(a), some(b))
-        and near(ratio(a, b), exact)
+        and near(to_float(a, b), exact)
     }
   }
 }
@@ -590,7 +424,7 @@ fn compare(model: ModelRig) -> Text {
   }
 
   ending = reset.first(rig, solution.motion)
-  meters = ratio(ending.time.length.mul(pulled), ending.time.speed) / 100.0
+  meters = to_float(ending.time.length.mul(pulled), ending.time.speed) / 100.0
   for part in load..model.heights.size { heights[part] += answer.speeds[part] * meters }
   for at, (lower, upper) in model.neighbors() {
     room = heights[upper] - heights[lower]
@@ -653,61 +487,6 @@ test "slack ropes end a haul at their first meeting, and change nothing else" {
     == "collapses jams load_stays locked mistake pushes rivals slack solved"
   expect shortened >= 100 and tied >= 20
 }
-
-// Somewhere to try a capture: the start or else the end of a piece of rope, loaded or slack.
-data CaptureSite {
-  rope: Text,
-  piece: Piece,
-  // The piece's place among the loaded ones, or none if it's slack.
-  loaded: Size?,
-  is_at_start: Bool,
-  // The parts that a slack line lists just before the piece, and just after it.
-  before: Size? = none,
-  after: Size? = none,
-}
-
-fn CaptureSite.seat(self) -> Size {
-  if @is_at_start { @piece.from } else { @piece.to }
-}
-
-fn CaptureSite.source(self) -> Size {
-  if @is_at_start { @piece.to } else { @piece.from }
-}
-
-fn CaptureSite.describe(self) -> Text {
-  (a, b) = if @is_at_start { (@piece.end, @piece.start) } else { (@piece.start, @piece.end) }
-  "capture {@rope}: {a}, {b}\n"
-}
-
-// Both ends of every piece, whether or not a capture could sit there.
-fn ModelRig.capture_sites(self) -> List<CaptureSite> {
-  heights = @all_heights()
-  var starts = List<CaptureSite>()
-  for at, piece in @pieces() {
-    starts.push(CaptureSite { rope: "r{piece.rope}", piece, loaded: at, is_at_start: true })
-  }
-
-  for rope, parts in @slack {
-    for at in 1..parts.size {
-      (from, to) = (parts[at - 1], parts[at])
-      up = sign(heights[to] - heights[from])
-      piece = Piece { rope, span: 0, from, to, start: "n{from}", end: "n{to}", up, percent: 0 }
-      (before, after) = (parts.get(at - 2), parts.get(at + 1))
-      starts.push(CaptureSite {
-        rope: "s{rope}",
-        piece,
-        loaded: none,
-        is_at_start: true,
-        before,
-        after,
-      })
-    }
-  }
-
-  starts + starts.map(start => CaptureSite { ..start, is_at_start: false })
-}
-
-fn ModelRig.is_anchor(self, part: Size) -> Bool { not hauler <= part < @heights.size }
 
 // Says why the rope may or may not be tied at the piece's far end, if its slack line leaves a
 // doubt.
@@ -891,7 +670,7 @@ fn divided(length: Integer, rate: Int) -> Integer {
 }
 
 fn ModelRig.whole_raise(self, answer: Answer, hold: HeldRopes?, wanted: F64, tally: Tally) -> Text {
-  (lift, last) = (ratio(tally.lift, ticks(1.0)), ratio(tally.last, ticks(1.0)))
+  (lift, last) = (to_float(tally.lift, ticks(1.0)), to_float(tally.last, ticks(1.0)))
   var text = "Whole raise Lift Hauls Resets Last lift Rope pulled\n"
   text.add("{lift} m {tally.hauls} {tally.hauls - 1} {last} m {lift / answer.speeds[load]} m\n")
   if tally.hauls > 1 and hold is some(held) {
