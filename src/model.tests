@@ -6,7 +6,8 @@ import big { Integer }
 import random
 import ./anchors
 import ./handout
-import ./model/floats { cramer, determinant, near, only, places_where, rank, sign, to_float }
+import ./model/floats { cramer, determinant, near, only, places_where, to_float }
+import ./model/hauling { Answer, pulls }
 import ./model/rigs { CaptureSite, ModelRig, Piece, Stop, hauler, hauler_piece, load }
 import ./ratio { Notation }
 import ./refusal { Refusal }
@@ -62,149 +63,6 @@ fn ModelRig.add_slack(edit self, edit rng: random.Rng) {
   }
 }
 
-// How hard each span pulls each part up, with a row for each part from `first` up to `end`.
-fn pulls(pieces: [Piece], first: Int, end: Int) -> List<List<F64>> {
-  var rows = List.filled(end, List.filled(pieces[pieces.size - 1].span + 1, 0.0))
-  for piece in pieces {
-    rows[piece.from][piece.span] += piece.up * piece.share
-    rows[piece.to][piece.span] -= piece.up * piece.share
-  }
-
-  rows[first..]
-}
-
-// The tensions under a load of 1, or none unless they all pull.
-fn tensions(pieces: [Piece], parts: Int) -> List<F64>? {
-  spans = try cramer(pulls(pieces, load, parts), [1.0, 0.0, 0.0])
-  found = pieces.map(piece => spans[piece.span] * piece.share)
-  if found.all(tension => tension > 1e-9) { found } else { none }
-}
-
-// A steady haul, with the ideal and the real tensions under a load of 1.
-data Answer { pieces: List<Piece>, speeds: List<F64>, ideal: List<F64>, real: List<F64> }
-
-// The speeds are for one unit of rope pulled.
-fn ModelRig.answer(self) -> Answer? {
-  var pieces = @pieces()
-  ideal = try tensions(pieces, @heights.size)
-
-  rows = pulls(pieces, hauler, @heights.size)
-  by_span = List.filled_by(rows.size - 1, span => rows[1..].map(row => row[span]))
-  hand_speed = -rows[0].sum()
-  speeds = [0.0, 0.0, hand_speed] + (try cramer(by_span, rows[0].map(pull => -pull * hand_speed)))
-
-  // Rope that the earlier pieces of a span give up has to pass through the next pulley.
-  var given_up = 0.0, share = 1.0
-  for edit piece in pieces {
-    if piece.percent == 0 {
-      given_up = 0.0
-      share = 1.0
-    }
-
-    if given_up > 1e-9 { share /= F64(piece.percent) / 100.0 }
-    if given_up < -1e-9 { share *= F64(piece.percent) / 100.0 }
-    piece.share = share
-    piece.feed = given_up
-    given_up += piece.up * (speeds[piece.from] - speeds[piece.to])
-  }
-
-  Answer { pieces, speeds, ideal, real: try tensions(pieces, @heights.size) }
-}
-
-// Says why a rig has no answer. All of it is worked out from the balance of forces, where the
-// program starts from the ropes' lengths.
-fn ModelRig.refusal(self) -> Refusal {
-  pieces = @pieces()
-  rows = pulls(pieces, load, @heights.size)
-  spans = rows[0].size
-
-  // A part is loose if no tensions could resist a force on it alone.
-  loose = places_where(load, @heights.size, part => {
-    rank(rows[..part - load] + rows[part - load + 1..]) == rank(rows)
-  })
-
-  if not loose.is_empty() { return :collapses(loose) }
-
-  held = pieces[hauler_piece(pieces)].span
-  with_effort = rows + [only(held, spans)]
-  rivals = places_where(0, pieces.size, at => {
-    rank(with_effort + [only(pieces[at].span, spans)]) > rank(with_effort)
-  })
-
-  if not rivals.is_empty() { return :rivals(rivals) }
-
-  // With a span to spare, the ropes resist the hauler even with no load.
-  is_locked = spans > rows.size
-  solved = if is_locked {
-    cramer(with_effort, only(rows.size, spans))
-  } else {
-    cramer(rows, only(0, spans))
-  }
-
-  found = solved else panic("the rows are independent")
-  if near(found[held], 0.0) { return :load_stays }
-  pushing = places_where(0, pieces.size, at => sign(found[pieces[at].span]) < 0.0)
-  if not pushing.is_empty() { return :pushes(pushing) }
-  if is_locked { return :locked }
-  slack = places_where(0, pieces.size, at => near(found[pieces[at].span], 0.0))
-  if slack.is_empty() { :jams } else { :slack(slack) }
-}
-
-// The pulls on an anchor in one direction, which is 1 for up.
-fn Answer.pull_on(self, anchor: Size, direction: F64, found: [F64]) -> F64 {
-  var total = 0.0
-  for at, piece in @pieces {
-    if piece.from == anchor and piece.up == direction { total += found[at] }
-    if piece.to == anchor and piece.up == -direction { total += found[at] }
-  }
-
-  total
-}
-
-// Hauling brings them nearer, and some piece between them has a pulley at each end.
-fn Answer.is_closing(self, lower: Size, upper: Size) -> Bool {
-  @pieces.any(piece => {
-    [(lower, upper), (upper, lower)].has((piece.from, piece.to))
-      and piece.start.starts_with("p")
-      and piece.end.starts_with("p")
-  }) and @speeds[lower] - @speeds[upper] > 1e-9
-}
-
-// How near two neighbors may come.
-fn ModelRig.least(self, answer: Answer, lower: Size, upper: Size) -> F64 {
-  if @gap is some(gap) and answer.is_closing(lower, upper) { gap } else { 0.0 }
-}
-
-// The neighbors that are as near as they may come, or nearer.
-fn ModelRig.stopped(self, answer: Answer, heights: [F64]) -> List<(Size, Size)> {
-  var pairs = List<(Size, Size)>()
-  for (lower, upper) in @neighbors() {
-    if heights[upper] - heights[lower] < @least(answer, lower, upper) + 1e-9 {
-      pairs.push_unique((lower, upper))
-    }
-  }
-
-  pairs
-}
-
-// The rope that's been pulled when the first parts meet or stop, and where every part is then.
-fn ModelRig.ending(self, answer: Answer) -> (F64, List<F64>) {
-  heights = @all_heights()
-  drifts = List.filled_by(heights.size, part => {
-    if load <= part < @heights.size { answer.speeds[part] } else { 0.0 }
-  })
-
-  var pulled = F64.infinity()
-  for (lower, upper) in @neighbors() {
-    gain = drifts[lower] - drifts[upper]
-    if gain > 1e-9 {
-      pulled = min(pulled, (heights[upper] - heights[lower] - @least(answer, lower, upper)) / gain)
-    }
-  }
-
-  (pulled, List.filled_by(heights.size, part => heights[part] + drifts[part] * pulled))
-}
-
 fn expect_ratios(found: [Integer], unit: Integer, expected: [F64]) {
   expect found.size == expected.size
   for at, number in found { expect near(to_float(number, unit), expected[at]) }
@@ -236,12 +94,6 @@ fn ModelRig.force(self, share: F64) -> Text {
   "{share * @weight} {if @unit == "kg" { "kgf" } else { "kN" }}"
 }
 
-// The ideal and the real effort, under a load of 1.
-fn Answer.efforts(self) -> (F64, F64) {
-  held = hauler_piece(@pieces)
-  (@ideal[held], @real[held])
-}
-
 fn ModelRig.advantage(self, answer: Answer) -> Text {
   (ideal, real) = answer.efforts()
   """
@@ -254,9 +106,9 @@ fn ModelRig.advantage(self, answer: Answer) -> Text {
 }
 
 fn ModelRig.first_reset(self, answer: Answer) -> Text {
-  (pulled, heights) = @ending(answer)
+  (pulled, heights) = hauling.ending(self, answer)
   var text = "", warning = ""
-  for (lower, upper) in @stopped(answer, heights) {
+  for (lower, upper) in hauling.stopped(self, answer, heights) {
     (below, above) = (facing(answer.pieces, lower, upper), facing(answer.pieces, upper, lower))
     if @gap is some(gap) and answer.is_closing(lower, upper) {
       verb = if below.contains(" and ") { "stop" } else { "stops" }
@@ -268,21 +120,15 @@ fn ModelRig.first_reset(self, answer: Answer) -> Text {
     }
   }
 
-  if @is_crowded(heights) { warning = "Pulleys and knots take up room, so expect less." }
+  if hauling.is_crowded(self, heights) {
+    warning = "Pulleys and knots take up room, so expect less."
+  }
+
   text + """
     That's after {pulled * answer.speeds[load]} m of lift and {pulled} m of rope pulled.
     {warning}
     Parts with no strand between them are taken to pass each other.
     """
-}
-
-// At those heights, some neighbors are nearer than they started, and less than the gap apart.
-fn ModelRig.is_crowded(self, heights: [F64]) -> Bool {
-  gap = @gap else return false
-  start = @all_heights()
-  @neighbors().any(((lower, upper)) => {
-    heights[upper] - heights[lower] < min(gap, start[upper] - start[lower]) - 1e-9
-  })
 }
 
 // Names a part, with the pulleys on it from which rope runs to the other.
@@ -349,7 +195,7 @@ fn ModelRig.pulley_table(self, answer: Answer) -> Text {
 }
 
 fn ModelRig.movement_table(self, answer: Answer) -> Text {
-  (_, heights) = @ending(answer)
+  (_, heights) = hauling.ending(self, answer)
   var text = "Part Moves Per 1 m of lift Starts at At the reset\n"
   for part in hauler..@heights.size {
     speed = answer.speeds[part] / answer.speeds[load]
@@ -405,12 +251,12 @@ fn compare(model: ModelRig) -> Text {
 
   rig = rig_file.parse(model.describe())
   solution = solver.solve(rig) catch reason {
-    expect model.answer() is none
-    expect reason == model.refusal()
+    expect hauling.solve(model) is none
+    expect reason == hauling.refusal(model)
     return "{reason}".cut('(').0
   }
 
-  answer = model.answer() else panic("the model refuses\n{model.describe()}")
+  answer = hauling.solve(model) else panic("the model refuses\n{model.describe()}")
   pulled = solution.motion.rope_pulled(rig)
   expect_ratios(solution.motion.speeds, pulled, answer.speeds + model.posts.map(_ => 0.0))
   expect_ratios(solution.ideal.tensions, solution.ideal.weight, answer.ideal)
@@ -446,7 +292,7 @@ test "random rigs are solved or refused as the model says" {
   for _ in 0..20_000 {
     model = random_rig(edit rng)
     verdicts.increment(compare(model))
-    if model.answer() is some(answer) { pages.push(model.handout(answer)) }
+    if hauling.solve(model) is some(answer) { pages.push(model.handout(answer)) }
   }
 
   // The rigs reach every verdict.
@@ -474,8 +320,8 @@ test "slack ropes end a haul at their first meeting, and change nothing else" {
     verdicts.increment(verdict)
     if verdict != "solved" { continue }
 
-    answer = bare.answer() else panic("the model solved it with its slack ropes")
-    if not near(model.ending(answer).0, bare.ending(answer).0) {
+    answer = hauling.solve(bare) else panic("the model solved it with its slack ropes")
+    if not near(hauling.ending(model, answer).0, hauling.ending(bare, answer).0) {
       shortened += 1
     } else if model.first_reset(answer) != bare.first_reset(answer) {
       tied += 1
@@ -619,7 +465,8 @@ fn ModelRig.hauls(self, answer: Answer, hold: HeldRopes?, wanted: F64) -> Tally 
     if load <= part < @heights.size { whole(pace * answer.speeds[part]) } else { 0 }
   })
 
-  limits = @neighbors().map(((lower, upper)) => (lower, upper, ticks(@least(answer, lower, upper))))
+  limits = @neighbors()
+    .map(((lower, upper)) => (lower, upper, ticks(hauling.least(self, answer, lower, upper))))
   var heights = copy start, tally = Tally { lift: Integer.from_int(0), last: Integer.from_int(0) }
   loop {
     var time = divided(goal.sub(tally.lift), rates[load])
@@ -728,7 +575,7 @@ fn compare_raise(model: ModelRig, answer: Answer, capture: CaptureSite?, wanted:
     hold = held
   }
 
-  too_near = model.stopped(answer, model.all_heights())
+  too_near = hauling.stopped(model, answer, model.all_heights())
   if not too_near.is_empty() {
     expect handout.write(rig_file.parse(description), :decimals) fails Refusal.starts_within_gap(
       named, _,
@@ -761,7 +608,7 @@ fn random_rig_to_raise(edit rng: random.Rng) -> (ModelRig, Answer)? {
 
   heights = model.all_heights()
   if model.neighbors().any(((lower, upper)) => heights[lower] == heights[upper]) { return none }
-  answer = try model.answer()
+  answer = try hauling.solve(model)
   (model, answer)
 }
 
