@@ -6,9 +6,11 @@ import big { Integer }
 import random
 import ./anchors
 import ./handout
-import ./model/floats { cramer, determinant, near, only, places_where, to_float }
-import ./model/hauling { Answer, pulls }
-import ./model/rigs { CaptureSite, ModelRig, Piece, Stop, hauler, hauler_piece, load }
+import ./model/floats { near, places_where, to_float }
+import ./model/hauling { Answer }
+import ./model/holding { HeldRopes }
+import ./model/raising { Tally, ticks }
+import ./model/rigs { CaptureSite, ModelRig, Piece, Stop, hauler, load }
 import ./ratio { Notation }
 import ./refusal { Refusal }
 import ./reset
@@ -334,62 +336,9 @@ test "slack ropes end a haul at their first meeting, and change nothing else" {
   expect shortened >= 100 and tied >= 20
 }
 
-// Says why the rope may or may not be tied at the piece's far end, if its slack line leaves a
-// doubt.
-fn ModelRig.doubt(self, site: CaptureSite) -> Text? {
-  (source, heights) = (site.source(), @all_heights())
-  beyond = try (if site.is_at_start { site.after } else { site.before })
-  turns = (heights[beyond] > heights[source]) == (heights[site.seat()] > heights[source])
-  if not @is_anchor(source) {
-    return if turns { "turns_at_part" } else { none }
-  }
-
-  if turns { "turns_at_anchor" } else { "passes_anchor" }
-}
-
-// The rope that passes the capture, for one unit of rope pulled.
-fn Answer.drawn_through(self, site: CaptureSite) -> F64 {
-  at = site.loaded
-    else return site.piece.up
-      * ((@speeds.get(site.piece.from) else 0.0) - (@speeds.get(site.piece.to) else 0.0))
-
-  if site.is_at_start { -@pieces[at].feed } else { @pieces.get(at + 1)?.feed else 0.0 }
-}
-
-// The ropes once the hauler lets go: the pieces that may hold a load of 1, with each one's rope and
-// tension.
-data HeldRopes { site: CaptureSite, pieces: List<Piece>, ropes: List<Text>, tensions: List<F64> }
-
-fn ModelRig.hold(self, site: CaptureSite) -> HeldRopes {
-  var pieces = @pieces(), ropes = @pieces().map(piece => "r{piece.rope}")
-  if site.loaded is some(at) {
-    pieces[if site.is_at_start { at } else { at + 1 }].percent = 0
-  } else {
-    pieces.push(site.piece)
-    ropes.push(site.rope)
-  }
-
-  var spans = 0
-  for edit piece in pieces {
-    if piece.percent == 0 { spans += 1 }
-    piece.span = spans - 1
-  }
-
-  rows = pulls(pieces, load, @all_heights().size)[..@heights.size - load]
-    + [only(pieces[hauler_piece(pieces)].span, spans)]
-  found = cramer(rows, only(0, spans)) else panic("the capture draws rope in")
-  HeldRopes { site, tensions: pieces.map(piece => found[piece.span]), pieces, ropes }
-}
-
-fn HeldRopes.pulling_on(self, part: Size) -> List<Size> {
-  places_where(0, @pieces.size, at => {
-    @tensions[at] > 1e-9 and (@pieces[at].from == part or @pieces[at].to == part)
-  })
-}
-
 fn ModelRig.holding(self, answer: Answer, held: HeldRopes) -> Text {
   // The work of lifting the load could as well be done by pulling at the capture.
-  holds = @force(answer.speeds[load] / answer.drawn_through(held.site))
+  holds = @force(answer.speeds[load] / holding.drawn_through(answer, held.site))
   var text = "Holding When the hauler lets go, the capture on n{held.site.seat()} holds {holds}.\n"
   text.add("Rope Strand Force\n")
   for at, piece in held.pieces {
@@ -412,116 +361,12 @@ fn ModelRig.holding(self, answer: Answer, held: HeldRopes) -> Text {
   text + "Other strands and anchors carry nothing. Friction is left out.\n"
 }
 
-fn ModelRig.goes_back(self, held: HeldRopes, part: Size) -> Bool {
-  if not load < part < @heights.size { return false }
-  ropes = held.pulling_on(part).map(at => held.ropes[at])
-  ropes.is_empty()
-    or (@grips.has(part) and ropes is [one, other] and (one == other or other.starts_with("s")))
-}
-
-// The lengths of loaded rope between the fastenings that count at a reset.
-fn ModelRig.fastened_lengths(self, held: HeldRopes, heights: [Integer]) -> List<Integer> {
-  capture = if held.site.is_at_start { held.site.piece.start } else { held.site.piece.end }
-  var lengths = List<Integer>()
-  for rope, stops in @ropes {
-    var along = Integer.from_int(0), marks = List<Integer>()
-    for at, stop in stops {
-      if at > 0 {
-        along = along.add(heights[stop.part].sub(heights[stops[at - 1].part]).abs())
-      }
-
-      slides = stop.part == hauler or (@grips.has(stop.part) and @goes_back(held, stop.part))
-      if @name(rope, at) == capture or (stop.percent == 0 and not slides) { marks.push(along) }
-    }
-
-    for at in 1..marks.size { lengths.push(marks[at].sub(marks[at - 1])) }
-  }
-
-  lengths
-}
-
-// A raise can turn on a tie after many hauls, which floats couldn't follow. So it's measured in
-// whole ticks, which are so short that 1000 hauls leave no remainder. Each haul divides a length
-// by a whole rate, and 27,720 is the least number that 1 to 12 all divide. That covers these small
-// rigs' rates, and `divided` fails the test if it ever doesn't.
-const ticks_in_25_cm = Integer.from_int(27_720).pow(1001)
-
-fn ticks(meters: F64) -> Integer { ticks_in_25_cm.mul_int(whole(meters * 4.0)) }
-
-fn whole(x: F64) -> Int {
-  expect near(x, x.round())
-  x.round().to_int() else panic("a rig's numbers are small")
-}
-
-// A raise's lift and its last haul's, in ticks, and why it ended.
-data Tally { lift: Integer, last: Integer, hauls: Int = 0, why: Text = "" }
-
-fn ModelRig.hauls(self, answer: Answer, hold: HeldRopes?, wanted: F64) -> Tally {
-  (start, goal) = (@all_heights().map(height => ticks(height)), ticks(wanted))
-
-  // By Cramer's rule, this makes every speed whole.
-  pace = determinant(pulls(@pieces(), load, @heights.size)).abs()
-  rates = List.filled_by(start.size, part => {
-    if load <= part < @heights.size { whole(pace * answer.speeds[part]) } else { 0 }
-  })
-
-  limits = @neighbors()
-    .map(((lower, upper)) => (lower, upper, ticks(hauling.least(self, answer, lower, upper))))
-  var heights = copy start, tally = Tally { lift: Integer.from_int(0), last: Integer.from_int(0) }
-  loop {
-    var time = divided(goal.sub(tally.lift), rates[load])
-    for (lower, upper, least) in limits {
-      gain = rates[lower] - rates[upper]
-      room = heights[upper].sub(heights[lower]).sub(least)
-      if time.mul_int(gain).compare(room) > 0 { time = divided(room, gain) }
-    }
-
-    for part, edit height in heights { height = height.add(time.mul_int(rates[part])) }
-    last = time.mul_int(rates[load])
-    is_tiny = last.mul_int(25).compare(ticks_in_25_cm) < 0
-    if tally.hauls > 0 and is_tiny and tally.lift.add(last) != goal {
-      return Tally { ..tally, why: "dwindled" }
-    }
-
-    tally = Tally { lift: tally.lift.add(last), last, hauls: tally.hauls + 1 }
-    if tally.lift == goal { return Tally { ..tally, why: "reached" } }
-    if tally.hauls == 1000 { return Tally { ..tally, why: "endless" } }
-
-    held = hold else return Tally { ..tally, why: "uncaptured" }
-    after = List.filled_by(start.size, part => if @goes_back(held, part) {
-      start[part]
-    } else {
-      heights[part]
-    })
-
-    if @neighbors().any(((lower, upper)) => after[upper].compare(after[lower]) <= 0) {
-      return Tally { ..tally, why: "blocked" }
-    }
-
-    if @fastened_lengths(held, after) != @fastened_lengths(held, heights) {
-      return Tally { ..tally, why: "stretched" }
-    }
-
-    if limits.any(((lower, upper, least)) => after[upper].sub(after[lower]).compare(least) <= 0) {
-      return Tally { ..tally, why: "cramped" }
-    }
-
-    heights = after
-  }
-}
-
-fn divided(length: Integer, rate: Int) -> Integer {
-  division = length.div_rem_floor(Integer.from_int(rate)) else panic("the rate is above 0")
-  expect division.remainder.is_zero()
-  division.quotient
-}
-
 fn ModelRig.whole_raise(self, answer: Answer, hold: HeldRopes?, wanted: F64, tally: Tally) -> Text {
   (lift, last) = (to_float(tally.lift, ticks(1.0)), to_float(tally.last, ticks(1.0)))
   var text = "Whole raise Lift Hauls Resets Last lift Rope pulled\n"
   text.add("{lift} m {tally.hauls} {tally.hauls - 1} {last} m {lift / answer.speeds[load]} m\n")
   if tally.hauls > 1 and hold is some(held) {
-    parts = places_where(0, @heights.size, part => @goes_back(held, part))
+    parts = places_where(0, @heights.size, part => raising.goes_back(self, held, part))
     text.add("Each reset takes back: {parts.map(part => "n{part}").join(", ")}.\n")
   }
 
@@ -545,7 +390,7 @@ fn compare_raise(model: ModelRig, answer: Answer, capture: CaptureSite?, wanted:
       return "mistake"
     }
 
-    if model.doubt(site) is some(doubt) {
+    if holding.doubt(model, site) is some(doubt) {
       rig = rig_file.parse(description)
       expect handout.write(rig, :decimals) fails Refusal(reason)
         and reason.explain(rig)
@@ -554,7 +399,7 @@ fn compare_raise(model: ModelRig, answer: Answer, capture: CaptureSite?, wanted:
       return doubt
     }
 
-    if answer.drawn_through(site) < 1e-9 {
+    if holding.drawn_through(answer, site) < 1e-9 {
       expect handout.write(
         rig_file.parse(description),
         :decimals,
@@ -562,7 +407,7 @@ fn compare_raise(model: ModelRig, answer: Answer, capture: CaptureSite?, wanted:
       return "idle"
     }
 
-    held = model.hold(site)
+    held = holding.let_go(model, site)
     pushing = places_where(0, held.pieces.size, at => held.tensions[at] < -1e-9)
     if not pushing.is_empty() {
       expect handout.write(rig_file.parse(description), :decimals) fails Refusal.holding_pushes(
@@ -583,7 +428,7 @@ fn compare_raise(model: ModelRig, answer: Answer, capture: CaptureSite?, wanted:
     return "too_near"
   }
 
-  tally = model.hauls(answer, hold, wanted)
+  tally = raising.hauls(model, answer, hold, wanted)
   expected.add(model.whole_raise(answer, hold, wanted, tally))
   for notation in Notation.all {
     expect_handout(handout.write(rig_file.parse(description), notation), expected, notation)
