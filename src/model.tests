@@ -9,8 +9,9 @@ import ./handout
 import ./model/floats { near, places_where, to_float }
 import ./model/hauling { Answer }
 import ./model/holding { HeldRopes }
-import ./model/raising { Tally, ticks }
-import ./model/rigs { CaptureSite, ModelRig, Piece, Stop, hauler, load }
+import ./model/raising
+import ./model/rigs { CaptureSite, ModelRig, Stop, hauler, load }
+import ./model/wording
 import ./ratio { Notation }
 import ./refusal { Refusal }
 import ./reset
@@ -68,147 +69,6 @@ fn ModelRig.add_slack(edit self, edit rng: random.Rng) {
 fn expect_ratios(found: [Integer], unit: Integer, expected: [F64]) {
   expect found.size == expected.size
   for at, number in found { expect near(to_float(number, unit), expected[at]) }
-}
-
-// The model's handout, without the sketch and the notice. Its spaces and line breaks mean nothing.
-fn ModelRig.handout(self, answer: Answer) -> Text {
-  [
-    @not_drawn(),
-    "Advantage {@advantage(answer)}",
-    "First reset {@first_reset(answer)}",
-    "Tensions {@tension_table(answer)}",
-    "Anchor loads {@anchor_table(answer)}",
-    "Pulleys {@pulley_table(answer)}",
-    "Movement {@movement_table(answer)}",
-  ].join("\n")
-}
-
-fn ModelRig.not_drawn(self) -> Text {
-  var text = ""
-  for rope, parts in @slack {
-    text.add("Not drawn: slack rope s{rope} ({parts.map(part => "n{part}").join(", ")}).\n")
-  }
-
-  text
-}
-
-fn ModelRig.force(self, share: F64) -> Text {
-  "{share * @weight} {if @unit == "kg" { "kgf" } else { "kN" }}"
-}
-
-fn ModelRig.advantage(self, answer: Answer) -> Text {
-  (ideal, real) = answer.efforts()
-  """
-    Advantage Effort for {@weight} {@unit}
-    Ideal {1.0 / ideal}:1 {@force(ideal)}
-    Real {1.0 / real}:1 {@force(real)}
-    Each 1 m of lift takes {1.0 / answer.speeds[load]} m of rope,
-    and {100.0 * ideal / real}% of the hauler's work reaches the load.
-    """
-}
-
-fn ModelRig.first_reset(self, answer: Answer) -> Text {
-  (pulled, heights) = hauling.ending(self, answer)
-  var text = "", warning = ""
-  for (lower, upper) in hauling.stopped(self, answer, heights) {
-    (below, above) = (facing(answer.pieces, lower, upper), facing(answer.pieces, upper, lower))
-    if @gap is some(gap) and answer.is_closing(lower, upper) {
-      verb = if below.contains(" and ") { "stop" } else { "stops" }
-      text.add("{below} {verb} at {heights[lower]} m, {gap} m below {above}.\n")
-    } else {
-      verb = if below.contains(" and ") { "meet" } else { "meets" }
-      text.add("{below} {verb} {above} at {heights[upper]} m.\n")
-      warning = "Pulleys and knots take up room, so expect less."
-    }
-  }
-
-  if hauling.is_crowded(self, heights) {
-    warning = "Pulleys and knots take up room, so expect less."
-  }
-
-  text + """
-    That's after {pulled * answer.speeds[load]} m of lift and {pulled} m of rope pulled.
-    {warning}
-    Parts with no strand between them are taken to pass each other.
-    """
-}
-
-// Names a part, with the pulleys on it from which rope runs to the other.
-fn facing(pieces: [Piece], part: Size, other: Size) -> Text {
-  var pulleys = List<Text>()
-  for piece in pieces {
-    if (piece.from, piece.to) == (part, other) { pulleys.push_unique(piece.start) }
-    if (piece.to, piece.from) == (part, other) { pulleys.push_unique(piece.end) }
-  }
-
-  pulleys.retain(name => name.starts_with("p"))
-  if pulleys.is_empty() { "n{part}" } else { "{pulleys.join(" and ")} (on n{part})" }
-}
-
-fn ModelRig.tension_table(self, answer: Answer) -> Text {
-  (ideal_effort, real_effort) = answer.efforts()
-  var text = "Rope Strand Ideal Real Ideal force Real force\n"
-  for at, piece in answer.pieces {
-    (ideal, real) = (answer.ideal[at], answer.real[at])
-    text.add("r{piece.rope} {piece.start} to {piece.end} ")
-    text.add("{ideal / ideal_effort} T {real / real_effort} T {@force(ideal)} {@force(real)}\n")
-  }
-
-  text + "T is the hauler's effort."
-}
-
-fn ModelRig.anchor_table(self, answer: Answer) -> Text {
-  var text = "Anchor Pulled Ideal force Real force\n"
-  for anchor in places_where(0, @all_heights().size, part => @is_anchor(part)) {
-    if not answer.pieces.any(piece => piece.from == anchor or piece.to == anchor) {
-      word = if @slack.any(parts => parts.has(anchor)) { "slack" } else { "unused" }
-      text.add("n{anchor} {word}\n")
-    }
-
-    for (word, direction) in [("down", -1.0), ("up", 1.0)] {
-      ideal = answer.pull_on(anchor, direction, answer.ideal)
-      real = answer.pull_on(anchor, direction, answer.real)
-      if ideal > 0.0 {
-        text.add("n{anchor} {word} {@force(ideal)} {@force(real)}\n")
-      }
-    }
-  }
-
-  text
-}
-
-fn ModelRig.pulley_table(self, answer: Answer) -> Text {
-  if answer.pieces.all(piece => piece.percent == 0) { return "This rig has no pulleys." }
-  var text = "Pulley On Efficiency Real force Rope through it\n"
-  for at, piece in answer.pieces {
-    if piece.percent == 0 { continue }
-    force = @force(answer.real[at - 1] + answer.real[at])
-    through = piece.feed.abs() / answer.speeds[load]
-    text.add("{piece.start} n{piece.from} {piece.percent}% {force} {through} m\n")
-  }
-
-  text.add("The rope through a pulley is for each 1 m of lift.\n")
-  idle = answer.pieces.filter(piece => piece.percent > 0 and near(piece.feed, 0.0))
-  if idle.is_empty() { return text }
-  text + """
-    No rope runs through {idle.map(piece => piece.start).join(", ")}. A pulley that doesn't turn
-    is taken to have one tension on both sides, though friction can hold a difference.
-    """
-}
-
-fn ModelRig.movement_table(self, answer: Answer) -> Text {
-  (_, heights) = hauling.ending(self, answer)
-  var text = "Part Moves Per 1 m of lift Starts at At the reset\n"
-  for part in hauler..@heights.size {
-    speed = answer.speeds[part] / answer.speeds[load]
-    way = if near(speed, 0.0) { "no" } else if speed > 0.0 { "up" } else { "down" }
-    row = "{way} {speed.abs()} m {@heights[part]} m"
-    text.add(
-      if part == hauler { "n{part}'s rope {row}\n" } else { "n{part} {row} {heights[part]} m\n" }
-    )
-  }
-
-  text
 }
 
 // A text's words, with each number as a word of its own, and without the lines under headings.
@@ -282,7 +142,7 @@ fn compare(model: ModelRig) -> Text {
   for notation in Notation.all {
     page = handout.write(rig, notation)
     expect page.lower_ascii().count("safe") == 1
-    expect_handout(page, model.handout(answer), notation)
+    expect_handout(page, wording.handout(model, answer), notation)
   }
 
   "solved"
@@ -294,7 +154,7 @@ test "random rigs are solved or refused as the model says" {
   for _ in 0..20_000 {
     model = random_rig(edit rng)
     verdicts.increment(compare(model))
-    if hauling.solve(model) is some(answer) { pages.push(model.handout(answer)) }
+    if hauling.solve(model) is some(answer) { pages.push(wording.handout(model, answer)) }
   }
 
   // The rigs reach every verdict.
@@ -325,7 +185,7 @@ test "slack ropes end a haul at their first meeting, and change nothing else" {
     answer = hauling.solve(bare) else panic("the model solved it with its slack ropes")
     if not near(hauling.ending(model, answer).0, hauling.ending(bare, answer).0) {
       shortened += 1
-    } else if model.first_reset(answer) != bare.first_reset(answer) {
+    } else if wording.first_reset(model, answer) != wording.first_reset(bare, answer) {
       tied += 1
     }
   }
@@ -336,53 +196,10 @@ test "slack ropes end a haul at their first meeting, and change nothing else" {
   expect shortened >= 100 and tied >= 20
 }
 
-fn ModelRig.holding(self, answer: Answer, held: HeldRopes) -> Text {
-  // The work of lifting the load could as well be done by pulling at the capture.
-  holds = @force(answer.speeds[load] / holding.drawn_through(answer, held.site))
-  var text = "Holding When the hauler lets go, the capture on n{held.site.seat()} holds {holds}.\n"
-  text.add("Rope Strand Force\n")
-  for at, piece in held.pieces {
-    if held.tensions[at] > 1e-9 {
-      text.add("{held.ropes[at]} {piece.start} to {piece.end} {@force(held.tensions[at])}\n")
-    }
-  }
-
-  text.add("Anchor Pulled Force\n")
-  var downward = 0.0
-  for anchor in places_where(0, @all_heights().size, part => @is_anchor(part)) {
-    for (word, direction) in [("down", -1.0), ("up", 1.0)] {
-      pull = Answer { ..answer, pieces: held.pieces }.pull_on(anchor, direction, held.tensions)
-      if pull > 1e-9 { text.add("n{anchor} {word} {@force(pull)}\n") }
-      downward -= direction * pull
-    }
-  }
-
-  expect near(downward, 1.0)
-  text + "Other strands and anchors carry nothing. Friction is left out.\n"
-}
-
-fn ModelRig.whole_raise(self, answer: Answer, hold: HeldRopes?, wanted: F64, tally: Tally) -> Text {
-  (lift, last) = (to_float(tally.lift, ticks(1.0)), to_float(tally.last, ticks(1.0)))
-  var text = "Whole raise Lift Hauls Resets Last lift Rope pulled\n"
-  text.add("{lift} m {tally.hauls} {tally.hauls - 1} {last} m {lift / answer.speeds[load]} m\n")
-  if tally.hauls > 1 and hold is some(held) {
-    parts = places_where(0, @heights.size, part => raising.goes_back(self, held, part))
-    text.add("Each reset takes back: {parts.map(part => "n{part}").join(", ")}.\n")
-  }
-
-  match tally.why {
-    "reached" => text
-    "endless" => "{text}That's short of the {wanted} m wanted, since counting stops at 1000 hauls."
-    "dwindled" => "{text}That's short of the {wanted} m wanted, "
-      + "since the next haul would lift less than a centimeter."
-    else => "{text}That's short of the {wanted} m wanted, since the rig can't be fully reset there."
-  }
-}
-
 // Returns how a working rig's raise ends, once the program has been compared with the model.
 fn compare_raise(model: ModelRig, answer: Answer, capture: CaptureSite?, wanted: F64) -> Text {
   description = "raise {wanted} m\n{model.describe()}{capture?.describe() else ""}"
-  var hold: HeldRopes? = none, expected = model.handout(answer)
+  var hold: HeldRopes? = none, expected = wording.handout(model, answer)
   if capture is some(site) {
     is_ambiguous = model.capture_sites().count(other => other.describe() == site.describe()) > 1
     if is_ambiguous or not model.is_anchor(site.seat()) {
@@ -416,7 +233,7 @@ fn compare_raise(model: ModelRig, answer: Answer, capture: CaptureSite?, wanted:
       return "pushes"
     }
 
-    expected.add(model.holding(answer, held))
+    expected.add(wording.holding_section(model, answer, held))
     hold = held
   }
 
@@ -429,7 +246,7 @@ fn compare_raise(model: ModelRig, answer: Answer, capture: CaptureSite?, wanted:
   }
 
   tally = raising.hauls(model, answer, hold, wanted)
-  expected.add(model.whole_raise(answer, hold, wanted, tally))
+  expected.add(wording.raise_section(model, answer, hold, wanted, tally))
   for notation in Notation.all {
     expect_handout(handout.write(rig_file.parse(description), notation), expected, notation)
   }
@@ -517,7 +334,7 @@ test "with a gap, random rigs are stopped, raised or refused as the model says" 
     }
 
     if not has_pair or verdict == "too_near" { continue }
-    said = model.first_reset(answer)
+    said = wording.first_reset(model, answer)
     endings.increment(["meet", "stop", "less"].filter(word => said.contains(word)).join("_"))
   }
 
