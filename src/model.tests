@@ -20,7 +20,7 @@ test "random rigs are solved or refused as the model says" {
 
   // The rigs reach every verdict.
   expect verdicts.keys().sorted().join(" ")
-    == "collapses jams load_stays locked mistake pushes rivals slack solved"
+    == "collapses jams load_stays locked mistake not_taut pushes rivals solved"
   expect verdicts["solved"] >= 1000
 
   // They reach the handout's rarer lines too, and meetings at the same moment.
@@ -53,7 +53,7 @@ test "slack ropes end a haul at their first meeting, and change nothing else" {
 
   // The rigs reach every verdict, and slack ropes that meet before loaded ones or with them.
   expect verdicts.keys().sorted().join(" ")
-    == "collapses jams load_stays locked mistake pushes rivals slack solved"
+    == "collapses jams load_stays locked mistake not_taut pushes rivals solved"
   expect shortened >= 100 and tied >= 20
 }
 

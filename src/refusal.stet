@@ -4,7 +4,7 @@ import ./rig { Gap, Rig }
 pub type Refusal =
   | collapses(parts: List<Size>)
   | pushes(strands: List<Size>)
-  | slack(strands: List<Size>)
+  | not_taut(strands: List<Size>)
   | rivals(strands: List<Size>)
   | locked
   | load_stays
@@ -24,7 +24,7 @@ pub fn Refusal.explain(self, rig: Rig) -> Text {
       "it would collapse. With the hauler holding still, nothing keeps these in place: {names}."
     }
     :pushes(strands) => "a rope would have to push: {names_of(rig, strands)}. {advice}"
-    :slack(strands) => "nothing keeps a rope taut: {names_of(rig, strands)}. {advice}"
+    :not_taut(strands) => "nothing keeps a rope taut: {names_of(rig, strands)}. {advice}"
     :rivals(strands) => "the tension here depends on stretch and on how tightly the rope was tied, "
       + "so it can't be worked out: {names_of(rig, strands)}. Describe only the ropes that are needed."
     :locked => "it's locked. The hauler can't pull in any rope."

@@ -7,7 +7,8 @@ pub type Number = Decimal(2)
 pub const perfect = 10_000
 pub type Efficiency = Int where 1 <= it <= perfect
 
-// A grip and a block obey the same laws. They differ only in what the handout calls them.
+// A grip and a block obey the same laws in a haul. But at a reset, only a grip can slide along its
+// rope.
 pub table Role | moves: Bool {
   anchor       | false
   load         | true

@@ -59,8 +59,8 @@ fn propose(rig: Rig) -> Solution {
   ideal = forces.when_hauled(rig, moving, :ideal)
     else panic("a rig that moves in one way and has no rival strands balances in one way")
   refuse_pushing(rig, ideal)
-  slack = rig.strands_where(index => ideal.tensions[index].is_zero())
-  if not slack.is_empty() { fail Refusal.slack(slack) }
+  limp = rig.strands_where(index => ideal.tensions[index].is_zero())
+  if not limp.is_empty() { fail Refusal.not_taut(limp) }
 
   real = forces.when_hauled(rig, moving, :real) else fail Refusal.jams
   if real.tensions.any(tension => tension.sign() <= 0) { fail Refusal.jams }

@@ -59,7 +59,7 @@ test "that main line is solved once its tail is on a slack line" {
   expect verdict(rig) == "accepted"
 }
 
-test "a block that hangs with nothing on it is slack" {
+test "a block that hangs with nothing on it leaves its rope with no tension" {
   rig = rig_with(["block spare at 5 m", "rope cord: tree, spare", "rope r: litter, crew"])
   expect verdict(rig)
     == "nothing keeps a rope taut: cord from tree to spare. "

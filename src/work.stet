@@ -27,7 +27,6 @@ pub proof fn is_never_free(rig: Rig, motion: Motion, forces: Forces, pulleys: Pu
 
 pub proof fn real_is_no_better(rig: Rig, motion: Motion, ideal: Forces, real: Forces) {
   require laws.all_hold(rig, motion, ideal, :ideal), laws.all_hold(rig, motion, real, :real)
-  require at(motion.speeds, rig.load) > 0
 
   spec ideal_effort = at(ideal.tensions, rig.haul_strand)
   spec real_effort = at(real.tensions, rig.haul_strand)

@@ -88,8 +88,8 @@ pub fn refusal(model: ModelRig) -> Refusal {
   pushing = places_where(0, pieces.size, at => sign(found[pieces[at].span]) < 0.0)
   if not pushing.is_empty() { return :pushes(pushing) }
   if is_locked { return :locked }
-  slack = places_where(0, pieces.size, at => near(found[pieces[at].span], 0.0))
-  if slack.is_empty() { :jams } else { :slack(slack) }
+  limp = places_where(0, pieces.size, at => near(found[pieces[at].span], 0.0))
+  if limp.is_empty() { :jams } else { :not_taut(limp) }
 }
 
 // The ideal and the real effort, under a load of 1.
