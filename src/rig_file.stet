@@ -92,8 +92,8 @@ fn Draft.read_line(edit self, line: Str) {
     "rope" => @read_rope(words[1..].join(" "))
     "slack" => @read_slack(words[1..].join(" "))
     "capture" => @read_capture(words[1..].join(" "))
-    "raise" => @read_raise(words[1..])
-    "gap" => @read_gap(words[1..])
+    "raise" => @lift = @read_length(:raise, @lift, words[1..])
+    "gap" => @gap = @read_length(:gap, @gap, words[1..])
     else => {
       role = Role.from_name(keyword) else fail @mistake(
         "a line begins with title, anchor, load, grip, block, hauler, pulley, rope, slack, "
@@ -122,26 +122,23 @@ fn Draft.read_load(edit self, words: [Str]) {
   @weight = Weight { amount, unit }
 }
 
-fn Draft.read_raise(edit self, words: [Str]) {
-  [digits, "m"] = words else fail @mistake("write: raise 30 m")
-  if @lift is not none { fail @mistake("the rig already has a raise") }
-  lift = @number(digits)
-  if lift <= 0 {
-    fail @mistake("a raise has to lift more than 0 m, not {digits} m")
-  }
-
-  @lift = lift
+// A line that gives the rig one length, with the words that its mistakes use.
+table LengthLine | example: Str | verb: Str {
+  raise          | "30"         | "lift"
+  gap            | "0.6"        | "be"
 }
 
-fn Draft.read_gap(edit self, words: [Str]) {
-  [digits, "m"] = words else fail @mistake("write: gap 0.6 m")
-  if @gap is not none { fail @mistake("the rig already has a gap") }
-  gap = @number(digits)
-  if gap <= 0 {
-    fail @mistake("a gap has to be more than 0 m, not {digits} m")
+fn Draft.read_length(self, line: LengthLine, earlier: Number?, words: [Str]) -> Number {
+  claim if succeeds { result > 0 }
+
+  [digits, "m"] = words else fail @mistake("write: {line.name} {line.example} m")
+  if earlier is not none { fail @mistake("the rig already has a {line.name}") }
+  length = @number(digits)
+  if length <= 0 {
+    fail @mistake("a {line.name} has to {line.verb} more than 0 m, not {digits} m")
   }
 
-  @gap = gap
+  length
 }
 
 fn Draft.add_part(edit self, name: Str, role: Role, height: Str) {
