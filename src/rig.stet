@@ -54,6 +54,17 @@ pub data Capture {
   source: Text,
 }
 
+// What a rig may have besides its loaded ropes. None of it changes a haul's forces or speeds.
+pub data Extras {
+  slack: List<Strand> = [],
+  capture: Capture? = none,
+  lift: Lift? = none,
+  gap: Gap? = none,
+}
+
+// Where the load and the hauler are among a rig's parts, and the hauler's strand among its strands.
+pub data Places { load: Size, hauler: Size, haul_strand: Size }
+
 // Every Rig could be built, which the laws rely on. Whether it would work is the solver's question.
 pub type Rig {
   pub readonly title: Text?,
@@ -65,23 +76,20 @@ pub type Rig {
   pub readonly hauler: Size,
   // The strand that the hauler holds.
   pub readonly haul_strand: Size,
-  // These are private so that package.stet can keep them from the solver.
-  slack: List<Strand>,
-  capture: Capture?,
-  lift: Lift?,
-  gap: Gap?,
+  // This is private so that package.stet can keep it from the solver.
+  extras: Extras,
 }
   where load < parts.size
     and hauler < parts.size
     and haul_strand < strands.size
     and strands[0].entry is none
     and strands.all(strand => strand.from < parts.size and strand.to < parts.size)
-    and slack.all(strand => strand.from < parts.size and strand.to < parts.size)
+    and extras.slack.all(strand => strand.from < parts.size and strand.to < parts.size)
   claim is_the_only(@parts, :load, @load), is_the_only(@parts, :hauler, @hauler)
   claim is_threaded(@parts, @strands), pulleys_differ(@strands)
   claim hauler_holds(@parts, @strands, @haul_strand)
-  claim can_hang_slack(@parts, @slack)
-  claim can_capture(@parts, @strands, @slack, @capture)
+  claim can_hang_slack(@parts, @extras.slack)
+  claim can_capture(@parts, @strands, @extras.slack, @extras.capture)
 
 pub spec fn is_the_only(parts: [Part], role: Role, place: Int) -> Bool {
   every index, part in parts { (part.role == role) == (index == place) }
@@ -157,61 +165,58 @@ pub fn Rig.new(
   take title: Text?,
   take parts: List<Part>,
   take strands: List<Strand>,
-  load: Size,
+  places: Places,
   weight: Weight,
-  hauler: Size,
-  haul_strand: Size,
-  take slack: List<Strand>,
-  take capture: Capture?,
-  lift: Lift?,
-  gap: Gap?,
+  take extras: Extras,
 ) -> Rig {
-  proved require load < parts.size, hauler < parts.size, haul_strand < strands.size
-  proved require is_the_only(parts, :load, load), is_the_only(parts, :hauler, hauler)
+  proved require places.load < parts.size, is_the_only(parts, :load, places.load)
+  proved require places.hauler < parts.size, is_the_only(parts, :hauler, places.hauler)
+  proved require places.haul_strand < strands.size, hauler_holds(parts, strands, places.haul_strand)
   proved require is_threaded(parts, strands), pulleys_differ(strands)
-  proved require hauler_holds(parts, strands, haul_strand), can_hang_slack(parts, slack)
-  proved require can_capture(parts, strands, slack, capture)
+  proved require can_hang_slack(parts, extras.slack)
+  proved require can_capture(parts, strands, extras.slack, extras.capture)
 
-  Rig { title, parts, strands, load, weight, hauler, haul_strand, slack, capture, lift, gap }
+  Places { load, hauler, haul_strand } = places
+  Rig { title, parts, strands, load, weight, hauler, haul_strand, extras }
 }
 
 // The strands of the ropes that are rigged but take no load in a haul, in the order described.
-pub fn Rig.slack_strands(self) -> [Strand] { @slack }
+pub fn Rig.slack_strands(self) -> [Strand] { @extras.slack }
 
-pub fn Rig.lift_wanted(self) -> Lift? { @lift }
+pub fn Rig.lift_wanted(self) -> Lift? { @extras.lift }
 
-pub fn Rig.pulley_gap(self) -> Gap? { @gap }
+pub fn Rig.pulley_gap(self) -> Gap? { @extras.gap }
 
-pub fn Rig.progress_capture(self) -> Capture? { @capture }
+pub fn Rig.progress_capture(self) -> Capture? { @extras.capture }
 
 // The captured strand is slack, and its rope turns back at the end that's away from the capture. If
 // it runs through there, then the strand on the other side takes as much load.
 pub spec fn Rig.turns_before_capture(self) -> Bool {
-  capture = @capture else return false
-  capture.is_slack and any index in 1..@slack.size {
+  capture = @extras.capture else return false
+  capture.is_slack and any index in 1..@extras.slack.size {
     (capture.strand == index - 1 or capture.strand == index)
-      and @slack[index].from != capture.anchor
-      and turns_back(@parts, @slack[index - 1], @slack[index])
+      and @extras.slack[index].from != capture.anchor
+      and turns_back(@parts, @extras.slack[index - 1], @extras.slack[index])
   }
 }
 
 pub fn Rig.captured_strand(self, capture: Capture) -> Strand {
-  if capture.is_slack { @slack[capture.strand] } else { @strands[capture.strand] }
+  if capture.is_slack { @extras.slack[capture.strand] } else { @strands[capture.strand] }
 }
 
 // Returns the strand on the other side of a captured slack strand's far end, if its rope goes on.
 pub fn Rig.slack_before(self, capture: Capture) -> Strand? {
   if not capture.is_slack { return none }
-  strand = @slack[capture.strand]
+  strand = @extras.slack[capture.strand]
   step = if strand.to == capture.anchor { -1 } else { 1 }
-  before = try @slack.get(capture.strand + step)
+  before = try @extras.slack.get(capture.strand + step)
   if before.rope == strand.rope { before } else { none }
 }
 
 // Returns the ropes that can take load once the hauler lets go, as a rig of their own. A loaded
 // rope is fastened at its capture, and a captured slack strand follows the loaded ones.
 pub fn Rig.held_by(self, capture: Capture) -> Rig {
-  proved require @capture == capture, not @turns_before_capture()
+  proved require @extras.capture == capture, not @turns_before_capture()
   claim result.parts == @parts, result.load == @load, result.haul_strand == @haul_strand
   claim if capture.is_slack {
     result.strands == @strands + [@captured_strand(capture)]
@@ -234,7 +239,7 @@ pub fn Rig.held_by(self, capture: Capture) -> Rig {
     strands[capture.strand + 1].entry = none
   }
 
-  Rig(@title, @parts, strands, @load, @weight, @hauler, @haul_strand, [], none, none, none)
+  Rig { ..self, strands, extras: Extras {} }
 }
 
 // Returns 1 if the strand goes up from its start, and -1 if it goes down.

@@ -1,7 +1,7 @@
 // Reads a rig from its description. README.md gives the format.
 import unicode
 import ./rig {
-  Capture, Efficiency, Gap, Lift, Number, Part, Pulley, Rig, Role, Strand, Unit, Weight,
+  Capture, Efficiency, Extras, Number, Part, Places, Pulley, Rig, Role, Strand, Unit, Weight,
 }
 
 // A mistake that isn't on any one line, such as a missing load, has no line number.
@@ -22,15 +22,12 @@ type Draft {
   ropes: Set<Text> = Set(),
   strands: List<Strand> = [],
   haul_strand: Size? = none,
-  slack: List<Strand> = [],
-  capture: Capture? = none,
-  lift: Lift? = none,
-  gap: Gap? = none,
+  extras: Extras = Extras {},
 }
   claim at_most_one(@parts, :load), at_most_one(@parts, :hauler)
   claim rig.is_threaded(@parts, @strands), rig.pulleys_differ(@strands)
-  claim rig.hauler_holds(@parts, @strands, @haul_strand), rig.can_hang_slack(@parts, @slack)
-  claim rig.can_capture(@parts, @strands, @slack, @capture)
+  claim rig.hauler_holds(@parts, @strands, @haul_strand), rig.can_hang_slack(@parts, @extras.slack)
+  claim rig.can_capture(@parts, @strands, @extras.slack, @extras.capture)
   claim if @haul_strand is some(held) { held < @strands.size }
   claim every name, stop in @stops { stop.name == name and is_named(stop) }
   claim every strand in @strands {
@@ -92,8 +89,8 @@ fn Draft.read_line(edit self, line: Str) {
     "rope" => @read_rope(words[1..].join(" "))
     "slack" => @read_slack(words[1..].join(" "))
     "capture" => @read_capture(words[1..].join(" "))
-    "raise" => @lift = @read_length(:raise, @lift, words[1..])
-    "gap" => @gap = @read_length(:gap, @gap, words[1..])
+    "raise" => @extras.lift = @read_length(:raise, @extras.lift, words[1..])
+    "gap" => @extras.gap = @read_length(:gap, @extras.gap, words[1..])
     else => {
       role = Role.from_name(keyword) else fail @mistake(
         "a line begins with title, anchor, load, grip, block, hauler, pulley, rope, slack, "
@@ -217,23 +214,23 @@ fn Draft.read_slack(edit self, text: Str) {
   for at in 1..stops.size {
     (from, to) = (stops[at - 1], stops[at])
     @check_apart(from, to)
-    @slack.push(Strand { rope, from: from.part, to: to.part, entry: none })
+    @extras.slack.push(Strand { rope, from: from.part, to: to.part, entry: none })
   }
 }
 
 fn Draft.read_capture(edit self, text: Str) {
   some((rope, [source, seat])) = split_way(text) else fail @mistake("write: capture ROPE: A, B")
-  if @capture is not none { fail @mistake("the rig already has a capture") }
+  if @extras.capture is not none { fail @mistake("the rig already has a capture") }
   if not @ropes.has(rope) { fail @mistake("no earlier line names a rope {rope}") }
   (from, to) = (@stop(source), @stop(seat))
-  is_slack = @slack.any(strand => strand.rope == rope)
-  [strand] = strands_between(if is_slack { @slack } else { @strands }, rope, from, to)
+  is_slack = @extras.slack.any(strand => strand.rope == rope)
+  [strand] = strands_between(if is_slack { @extras.slack } else { @strands }, rope, from, to)
     else fail @mistake("{source} and {seat} have to be the ends of exactly one strand of {rope}")
   if @parts[to.part].role is not :anchor {
     fail @mistake("a capture sits at an anchor or a pulley on one, not at {seat}")
   }
 
-  @capture = Capture { is_slack, strand, anchor: to.part, source }
+  @extras.capture = Capture { is_slack, strand, anchor: to.part, source }
 }
 
 // Returns the places of a rope's strands that run between two stops, either way.
@@ -372,5 +369,5 @@ fn Draft.finish(self) -> Rig {
     fail Mistake { line: first.value, message: "no rope goes through pulley {first.key}" }
   }
 
-  Rig(@title, @parts, @strands, load, weight, hauler, haul_strand, @slack, @capture, @lift, @gap)
+  Rig(@title, @parts, @strands, Places { load, hauler, haul_strand }, weight, @extras)
 }
