@@ -9,7 +9,7 @@ limits src/main.stet
   only src/raise, src/handout may use src/stage.stet
   only src/handout may use src/raise.stet
   // Nor can it see the capture or the lift wanted, which change nothing in a haul.
-  only src/holding may use src/rig.Rig.progress_capture, src/rig.Rig.captured_strand, src/rig.Rig.slack_before, src/rig.Rig.held_by
+  only src/holding may use src/rig.Rig.progress_capture, src/rig.Rig.held_by, src/rig.Rig.held_place
   only src/handout may use src/rig.Rig.lift_wanted, src/holding.solve
   // A gap changes no force or speed, so only the code that ends a haul can see it.
   only src/gap may use src/rig.Rig.pulley_gap

@@ -3,7 +3,7 @@ import big { Integer }
 import ./laws
 import ./motion { Motion }
 import ./refusal { Refusal }
-import ./rig { Rig, Strand, is_above }
+import ./rig { Rig, Strand, is_above, joins }
 
 // Hauling brings the two parts nearer, and some strand between them has a pulley at each end.
 pub spec fn is_closing_pair(rig: Rig, motion: Motion, lower: Size, upper: Size) -> Bool {
@@ -17,10 +17,6 @@ spec fn closes_along(rig: Rig, motion: Motion, index: Int, lower: Size, upper: S
     and joins(rig.strands[index], lower, upper)
     and is_above(rig.parts, upper, lower)
     and laws.at(motion.speeds, lower) > laws.at(motion.speeds, upper)
-}
-
-spec fn joins(strand: Strand, one: Size, other: Size) -> Bool {
-  (strand.from == one and strand.to == other) or (strand.from == other and strand.to == one)
 }
 
 // The gap in centimeters, or 0 if the rig has none.

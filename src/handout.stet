@@ -346,16 +346,9 @@ fn Page.holding(self, hold: Hold) -> Text {
 fn Page.held_strands(self, hold: Hold) -> Text {
   var rows: List<List<Text>> = [["Rope", "Strand", "Force"]]
   for index in hold.strands() {
-    // The held rig has a knot in place of the capture's pulley, so it only names a slack strand.
-    name = if index < @rig.strands.size {
-      @rig.strand_name(index)
-    } else {
-      hold.rig.strand_name(index)
-    }
-
     rows.push([
       hold.rig.strands[index].rope,
-      name,
+      hold.strand_name(@rig, index),
       @force(hold.forces, hold.forces.tensions[index]),
     ])
   }

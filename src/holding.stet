@@ -5,7 +5,7 @@ import ./forces { Forces }
 import ./laws
 import ./motion { Motion }
 import ./refusal { Refusal }
-import ./rig { Capture, Rig }
+import ./rig { Capture, Rig, Strand }
 
 pub type Hold {
   // The rig as it's held, which `Rig.held_by` describes.
@@ -32,11 +32,11 @@ pub fn solve(rig: Rig, motion: Motion) -> Hold? {
 
   capture = try rig.progress_capture()
   if may_run_past_source(rig, capture) {
-    fail Refusal.slack_passes(rig.captured_strand(capture).rope, capture.source)
+    fail Refusal.slack_passes(capture.rope, capture.source_name)
   }
 
   if drawn_in(rig, motion, capture).sign() <= 0 {
-    fail Refusal.capture_draws_nothing(capture.source)
+    fail Refusal.capture_draws_nothing(capture.source_name)
   }
 
   held = rig.held_by(capture)
@@ -54,45 +54,41 @@ pub fn solve(rig: Rig, motion: Motion) -> Hold? {
 // A slack line can't say whether its rope is tied to a part or runs through it. A captured strand
 // is solved as tied at its far end, which could mislead if that is an anchor or a turn.
 fn may_run_past_source(rig: Rig, capture: Capture) -> Bool {
-  before = rig.slack_before(capture) else return false
-  strand = rig.captured_strand(capture)
-  source = if strand.to == capture.anchor { strand.from } else { strand.to }
-  rig.parts[source].role is :anchor or rig.direction(before) != rig.direction(strand)
+  :slack(_, some(before)) = capture.seat else return false
+  rig.parts[capture.source].role is :anchor
+    or rig.way(before, capture.source) != rig.way(capture.source, capture.anchor)
 }
 
 // How fast hauling draws rope out of the captured strand and through the capture.
 fn drawn_in(rig: Rig, motion: Motion, capture: Capture) -> Integer {
-  if capture.is_slack {
-    strand = rig.captured_strand(capture)
-    return motion.speeds[strand.from].sub(motion.speeds[strand.to]).mul_int(rig.direction(strand))
-  }
-
-  // No rope runs through a knot.
-  beyond = other_side(rig, capture) else return Integer.from_int(0)
-  if beyond > capture.strand { motion.feeds[beyond] } else { motion.feeds[capture.strand].neg() }
-}
-
-// Returns the strand on the other side of the capture's pulley, or none if it has no pulley.
-fn other_side(rig: Rig, capture: Capture) -> Size? {
-  if capture.is_slack { return none }
-  strand = rig.captured_strand(capture)
-  if strand.to == capture.anchor {
-    if rig.exit(capture.strand) is none { none } else { capture.strand + 1 }
-  } else {
-    if strand.entry is none { none } else { capture.strand - 1 }
+  match capture.seat {
+    :knot(_) => Integer.from_int(0)
+    :pulley(strand, beyond) => motion.feed_between(strand, beyond)
+    :slack(_, _) => motion.speeds[capture.source].mul_int(rig.way(capture.source, capture.anchor))
   }
 }
 
 fn load_on_capture(rig: Rig, found: Forces, capture: Capture) -> Integer {
-  tension = found.tensions[if capture.is_slack { rig.strands.size } else { capture.strand }]
-  if other_side(rig, capture) is some(beyond) {
-    tension.sub(found.tensions[beyond])
-  } else {
-    tension
-  }
+  tension = found.tensions[rig.held_place(capture)]
+  if capture.seat is :pulley(_, beyond) { tension.sub(found.tensions[beyond]) } else { tension }
 }
 
 // Returns the strands that have tension, by their places in the held rig.
 pub fn Hold.strands(self) -> List<Size> {
   @rig.strands_where(index => not @forces.tensions[index].is_zero())
+}
+
+// Whether a strand of the held rig is one that hangs slack in a haul.
+pub fn Hold.was_slack(self, strand: Strand) -> Bool {
+  @capture.seat is :slack(_, _) and strand.rope == @capture.rope
+}
+
+// Names a strand of the held rig as the rig's description does.
+pub fn Hold.strand_name(self, described: Rig, index: Size) -> Text {
+  // The held rig has a knot in place of the capture's pulley, so it only names a slack strand.
+  if @was_slack(@rig.strands[index]) {
+    @rig.strand_name(index)
+  } else {
+    described.strand_name(index)
+  }
 }

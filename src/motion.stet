@@ -20,6 +20,11 @@ pub fn Motion.rope_pulled(self, rig: Rig) -> Integer {
   @speeds[rig.hauler].mul_int(rig.haul_direction())
 }
 
+// How fast rope runs from one strand into its neighbor, through the pulley between them.
+pub fn Motion.feed_between(self, from: Size, into: Size) -> Integer {
+  if into > from { @feeds[into] } else { @feeds[from].neg() }
+}
+
 // Returns the parts that are free to move while the hauler holds the rope still.
 pub fn loose_parts(rig: Rig) -> List<Size> {
   claim every part in result { part < rig.parts.size }

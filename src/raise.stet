@@ -87,8 +87,7 @@ pub fn parts_taken_back(rig: Rig, hold: Hold) -> List<Size> {
 fn can_slide(hold: Hold, pulling: [Size]) -> Bool {
   [one, other] = pulling else return false
   strands = hold.rig.strands
-  strands[one].rope == strands[other].rope
-    or (hold.capture.is_slack and pulling.has(strands.size - 1))
+  strands[one].rope == strands[other].rope or pulling.any(index => hold.was_slack(strands[index]))
 }
 
 // Returns each length of loaded rope from one fastening to the next, which a reset mustn't change.
@@ -98,7 +97,9 @@ fn fixed_spans(rig: Rig, hold: Hold) -> List<List<Strand>> {
   sliding.add(rig.hauler)
 
   var spans = List<List<Strand>>()
-  for rope in hold.rig.strands[..rig.strands.size].chunks_by(strand => strand.rope) {
+  for rope in hold.rig.strands.chunks_by(strand => strand.rope) {
+    if hold.was_slack(rope[0]) { continue }
+
     // Each fastening is given by how many of the rope's strands come before it.
     var fastenings = List<Size>()
     for at, strand in rope {

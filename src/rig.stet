@@ -44,15 +44,26 @@ pub type Lift = Number where it > 0
 // How far apart the crew stops two pulleys that are running together.
 pub type Gap = Number where it > 0
 
-// A progress capture, at the end of a strand that's on an anchor.
+// A progress capture, which lets one strand's rope run only from `source` toward `anchor`. Nothing
+// here depends on which way the rope was listed.
 pub data Capture {
-  is_slack: Bool,
-  // The strand's place among the slack strands, or else among the loaded ones.
-  strand: Size,
+  rope: Text,
+  source: Size,
+  // The source as the `capture` line names it, which may be a pulley on that part.
+  source_name: Text,
   anchor: Size,
-  // The name of the strand's other end, which rope may run in from.
-  source: Text,
+  seat: Seat,
 }
+
+// The captured strand, by its place among the loaded strands or the slack ones, and what's next to
+// it.
+pub type Seat =
+  // It's loaded, and tied to the anchor.
+  | knot(strand: Size)
+  // It's loaded, and goes through a pulley on the anchor, with `beyond` on the other side.
+  | pulley(strand: Size, beyond: Size)
+  // It's slack. If its rope goes on past the source, the next part that way is `before`.
+  | slack(strand: Size, before: Size?)
 
 // What a rig may have besides its loaded ropes. None of it changes a haul's forces or speeds.
 pub data Extras {
@@ -146,15 +157,42 @@ pub spec fn can_hang_slack(parts: [Part], slack: [Strand]) -> Bool {
   }
 }
 
+// A capture is on an anchor, at the end of a strand, and its seat says what's really next to that.
 pub spec fn can_capture(parts: [Part], loaded: [Strand], slack: [Strand], given: Capture?) -> Bool {
   capture = given else return true
-  capture.anchor < parts.size
-    and parts[capture.anchor].role is :anchor
-    and ends_at(if capture.is_slack { slack } else { loaded }, capture.strand, capture.anchor)
+  capture.anchor < parts.size and parts[capture.anchor].role is :anchor and match capture.seat {
+    :knot(index) =>
+      is_captured(loaded, index, capture) and not has_pulley_at(loaded, index, capture.anchor)
+    :pulley(index, beyond) => is_captured(loaded, index, capture)
+      and has_pulley_at(loaded, index, capture.anchor)
+      and beyond == (if loaded[index].to == capture.anchor { index + 1 } else { index - 1 })
+    :slack(index, before) =>
+      is_captured(slack, index, capture) and before == part_past(slack, index, capture.source)
+  }
 }
 
-pub spec fn ends_at(strands: [Strand], index: Size, part: Size) -> Bool {
-  index < strands.size and (strands[index].from == part or strands[index].to == part)
+spec fn is_captured(strands: [Strand], index: Size, capture: Capture) -> Bool {
+  index < strands.size
+    and strands[index].rope == capture.rope
+    and joins(strands[index], capture.source, capture.anchor)
+}
+
+pub spec fn joins(strand: Strand, one: Size, other: Size) -> Bool {
+  (strand.from == one and strand.to == other) or (strand.from == other and strand.to == one)
+}
+
+spec fn has_pulley_at(strands: [Strand], index: Size, end: Size) -> Bool {
+  strand = strands.get(index) else return false
+  if strand.from == end { return strand.entry is not none }
+  strands.get(index + 1) is some(next) and next.entry is not none
+}
+
+// Where a strand's rope goes next, past that end of it.
+spec fn part_past(strands: [Strand], index: Size, end: Size) -> Size? {
+  strand = try strands.get(index)
+  next = try strands.get(if strand.from == end { index - 1 } else { index + 1 })
+  if next.rope != strand.rope { return none }
+  if strand.from == end { next.from } else { next.to }
 }
 
 spec fn is_hauler(parts: [Part], place: Size) -> Bool {
@@ -193,60 +231,59 @@ pub fn Rig.progress_capture(self) -> Capture? { @extras.capture }
 // it runs through there, then the strand on the other side takes as much load.
 pub spec fn Rig.turns_before_capture(self) -> Bool {
   capture = @extras.capture else return false
-  capture.is_slack and any index in 1..@extras.slack.size {
-    (capture.strand == index - 1 or capture.strand == index)
+  capture.seat is :slack(captured, _) and any index in 1..@extras.slack.size {
+    (captured == index - 1 or captured == index)
       and @extras.slack[index].from != capture.anchor
       and turns_back(@parts, @extras.slack[index - 1], @extras.slack[index])
   }
 }
 
-pub fn Rig.captured_strand(self, capture: Capture) -> Strand {
-  if capture.is_slack { @extras.slack[capture.strand] } else { @strands[capture.strand] }
-}
-
-// Returns the strand on the other side of a captured slack strand's far end, if its rope goes on.
-pub fn Rig.slack_before(self, capture: Capture) -> Strand? {
-  if not capture.is_slack { return none }
-  strand = @extras.slack[capture.strand]
-  step = if strand.to == capture.anchor { -1 } else { 1 }
-  before = try @extras.slack.get(capture.strand + step)
-  if before.rope == strand.rope { before } else { none }
-}
-
-// Returns the ropes that can take load once the hauler lets go, as a rig of their own. A loaded
-// rope is fastened at its capture, and a captured slack strand follows the loaded ones.
+// Returns the ropes that can take load once the hauler lets go, as a rig of their own. The loaded
+// strands keep their places, and are fastened at the capture. A captured slack strand follows them.
 pub fn Rig.held_by(self, capture: Capture) -> Rig {
   proved require @extras.capture == capture, not @turns_before_capture()
   claim result.parts == @parts, result.load == @load, result.haul_strand == @haul_strand
-  claim if capture.is_slack {
-    result.strands == @strands + [@captured_strand(capture)]
-  } else {
-    result.strands.size == @strands.size and every index, strand in @strands {
-      starts_at_capture =
-        strand.from == capture.anchor and capture.strand <= index <= capture.strand + 1
-      result.strands[index]
-        == if starts_at_capture { Strand { ..strand, entry: none } } else { strand }
-    }
+  claim match capture.seat {
+    :slack(captured, _) => result.strands == @strands + [@extras.slack[captured]]
+    :knot(captured) | :pulley(captured, _) => result.strands.size == @strands.size
+      and every index, strand in @strands {
+        starts_at_capture = strand.from == capture.anchor and captured <= index <= captured + 1
+        result.strands[index]
+          == if starts_at_capture { Strand { ..strand, entry: none } } else { strand }
+      }
   }
 
   var strands = @strands
-  strand = @captured_strand(capture)
-  if capture.is_slack {
-    strands.push(strand)
-  } else if strand.from == capture.anchor {
-    strands[capture.strand].entry = none
-  } else if @exit(capture.strand) is not none {
-    strands[capture.strand + 1].entry = none
+  match capture.seat {
+    :knot(_) => {}
+    // Of a pulley's two strands, the later one has it as its entry.
+    :pulley(captured, beyond) => strands[max(captured, beyond)].entry = none
+    :slack(captured, _) => strands.push(@extras.slack[captured])
   }
 
   Rig { ..self, strands, extras: Extras {} }
+}
+
+// Returns the captured strand's place in the rig that `held_by` returns.
+pub fn Rig.held_place(self, capture: Capture) -> Size {
+  match capture.seat {
+    :knot(captured) | :pulley(captured, _) => captured
+    :slack(_, _) => @strands.size
+  }
+}
+
+// Returns 1 if the way from one part to the other is up, and -1 if it's down.
+pub fn Rig.way(self, from: Size, to: Size) -> Int {
+  require from < @parts.size, to < @parts.size
+
+  if @parts[to].height > @parts[from].height { 1 } else { -1 }
 }
 
 // Returns 1 if the strand goes up from its start, and -1 if it goes down.
 pub fn Rig.direction(self, strand: Strand) -> Int {
   require strand.from < @parts.size, strand.to < @parts.size
 
-  if @parts[strand.to].height > @parts[strand.from].height { 1 } else { -1 }
+  @way(strand.from, strand.to)
 }
 
 // Returns 1 if the hauler pulls upward, and -1 if downward.

@@ -1,7 +1,7 @@
 // Reads a rig from its description. README.md gives the format.
 import unicode
 import ./rig {
-  Capture, Efficiency, Extras, Number, Part, Places, Pulley, Rig, Role, Strand, Unit, Weight,
+  Capture, Efficiency, Extras, Number, Part, Places, Pulley, Rig, Role, Seat, Strand, Unit, Weight,
 }
 
 // A mistake that isn't on any one line, such as a missing load, has no line number.
@@ -28,6 +28,7 @@ type Draft {
   claim rig.is_threaded(@parts, @strands), rig.pulleys_differ(@strands)
   claim rig.hauler_holds(@parts, @strands, @haul_strand), rig.can_hang_slack(@parts, @extras.slack)
   claim rig.can_capture(@parts, @strands, @extras.slack, @extras.capture)
+  claim if @extras.capture is some(capture) { @ropes.has(capture.rope) }
   claim if @haul_strand is some(held) { held < @strands.size }
   claim every name, stop in @stops { stop.name == name and is_named(stop) }
   claim every strand in @strands {
@@ -173,6 +174,8 @@ fn split_way(text: Str) -> (Str, List<Str>)? {
 
 // Reads a rope's name, which no other may then have, and the stops on its way.
 fn Draft.read_way(edit self, keyword: Str, text: Str) -> (Text, List<Stop>) {
+  claim if succeeds { not @has_capture_on(result.0) }
+
   (rope, names) = split_way(text) else fail @mistake("write: {keyword} NAME: FIRST, NEXT, LAST")
   if @ropes.has(rope) { fail @mistake("there's already a rope named {rope}") }
   @ropes.add(rope)
@@ -219,23 +222,50 @@ fn Draft.read_slack(edit self, text: Str) {
 }
 
 fn Draft.read_capture(edit self, text: Str) {
-  some((rope, [source, seat])) = split_way(text) else fail @mistake("write: capture ROPE: A, B")
+  some((rope, [source, end])) = split_way(text) else fail @mistake("write: capture ROPE: A, B")
   if @extras.capture is not none { fail @mistake("the rig already has a capture") }
   if not @ropes.has(rope) { fail @mistake("no earlier line names a rope {rope}") }
-  (from, to) = (@stop(source), @stop(seat))
+  (from, to) = (@stop(source), @stop(end))
   is_slack = @extras.slack.any(strand => strand.rope == rope)
   [strand] = strands_between(if is_slack { @extras.slack } else { @strands }, rope, from, to)
-    else fail @mistake("{source} and {seat} have to be the ends of exactly one strand of {rope}")
+    else fail @mistake("{source} and {end} have to be the ends of exactly one strand of {rope}")
   if @parts[to.part].role is not :anchor {
-    fail @mistake("a capture sits at an anchor or a pulley on one, not at {seat}")
+    fail @mistake("a capture sits at an anchor or a pulley on one, not at {end}")
   }
 
-  @extras.capture = Capture { is_slack, strand, anchor: to.part, source }
+  seat = if is_slack {
+    slack_seat(@extras.slack, strand, to)
+  } else {
+    loaded_seat(@strands, strand, to)
+  }
+
+  @extras.capture = Capture { rope, source: from.part, source_name: source, anchor: to.part, seat }
+}
+
+// The capture is at that end of the strand.
+fn loaded_seat(strands: [Strand], index: Size, end: Stop) -> Seat {
+  if end.pulley is none { return :knot(index) }
+  :pulley(index, if strands[index].to == end.part { index + 1 } else { index - 1 })
+}
+
+fn slack_seat(strands: [Strand], index: Size, end: Stop) -> Seat {
+  strand = strands[index]
+  is_listed_toward = strand.to == end.part
+  if strands.get(if is_listed_toward { index - 1 } else { index + 1 }) is some(next)
+      and next.rope == strand.rope {
+    return :slack(index, if is_listed_toward { next.from } else { next.to })
+  }
+
+  :slack(index, none)
 }
 
 // Returns the places of a rope's strands that run between two stops, either way.
 fn strands_between(strands: [Strand], rope: Str, one: Stop, other: Stop) -> List<Size> {
-  claim every index in result { rig.ends_at(strands, index, other.part) }
+  claim every index in result {
+    index < strands.size
+      and strands[index].rope == rope
+      and (runs(strands, index, one, other) or runs(strands, index, other, one))
+  }
 
   var found = List<Size>()
   for index, strand in strands {
@@ -259,6 +289,11 @@ fn Draft.check_apart(self, from: Stop, to: Stop) {
   if @height(from) == @height(to) {
     fail @mistake("{from.name} and {to.name} are at one height, so no rope can run between them")
   }
+}
+
+// A capture's rope has been read to its end, so no later strand can change what's next to it.
+spec fn Draft.has_capture_on(self, rope: Str) -> Bool {
+  @extras.capture is some(capture) and capture.rope == rope
 }
 
 spec fn Draft.has_reached(self, rope: Str, from: Stop, to: Stop) -> Bool {
@@ -287,7 +322,7 @@ spec fn is_between(parts: [Part], one: Size, middle: Size, other: Size) -> Bool 
 }
 
 fn Draft.add_strand(edit self, rope: Str, from: Stop, to: Stop) {
-  proved require @can_run(rope, from, to)
+  proved require @can_run(rope, from, to), not @has_capture_on(rope)
   claim identical(@parts, old @parts), identical(@stops, old @stops)
   claim if succeeds { @has_reached(rope, from, to) }
 

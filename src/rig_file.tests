@@ -187,21 +187,42 @@ test "a slack rope needs a name and two parts" {
 }
 
 test "a capture names a strand by its ends, whichever way its rope is listed" {
-  (lines, is_slack, strand, source) = each<(Text, Bool, Size, Text)>(
-    ("rope r: tree, A, crew\ncapture r: A, tree", false, 0, "A"),
-    ("rope r: crew, A, tree\ncapture r : A,tree # a prusik", false, 1, "A"),
-    ("pulley B 90% on tree\nrope r: litter, B, A, crew\ncapture r: litter, B", false, 0, "litter"),
-    ("pulley B 90% on tree\nrope r: crew, A, B, litter\ncapture r: litter, B", false, 2, "litter"),
-    ("slack s: tree, litter\ncapture s: litter, tree\nrope r: tree, A, crew", true, 0, "litter"),
+  (lines, rope, source_name, seat) = each<(Text, Text, Text, Seat)>(
+    ("rope r: tree, A, crew\ncapture r: A, tree", "r", "A", :knot(0)),
+    ("rope r: crew, A, tree\ncapture r : A,tree # a prusik", "r", "A", :knot(1)),
+    (
+      "pulley B 90% on tree\nrope r: litter, B, A, crew\ncapture r: litter, B",
+      "r",
+      "litter",
+      :pulley(0, 1),
+    ),
+    (
+      "pulley B 90% on tree\nrope r: crew, A, B, litter\ncapture r: litter, B",
+      "r",
+      "litter",
+      :pulley(2, 1),
+    ),
+    (
+      "slack s: tree, litter\ncapture s: litter, tree\nrope r: tree, A, crew",
+      "s",
+      "litter",
+      :slack(0, none),
+    ),
     (
       "slack s: tree, litter\nslack t: litter, tree\nrope r: tree, A, crew\ncapture t: litter, tree",
-      true,
-      1,
+      "t",
       "litter",
+      :slack(1, none),
     ),
   )
   expect parse("{parts}\n{lines}").progress_capture()
-    == Capture { is_slack, strand, anchor: 0, source }
+    == Capture { rope, source: 1, source_name, anchor: 0, seat }
+}
+
+test "a capture on slack rope knows the part before its source, whichever way that's listed" {
+  (way, strand) = each<(Text, Size)>(("post, litter, tree", 1), ("tree, litter, post", 0))
+  lines = "anchor post at 5 m\nrope r: tree, A, crew\nslack s: {way}\ncapture s: litter, tree"
+  expect parse("{parts}\n{lines}").progress_capture()?.seat == :slack(strand, 3)
 }
 
 test "a mistake in a capture names what's at fault" {
