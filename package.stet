@@ -4,8 +4,9 @@ stet 55 sha384:26ddffcae810c9e652173bd82c143449b901fbec22662ef3d37be99e9c436ea6b
 limits src/main.stet
   may read args
   // A slack rope holds nothing in a haul, so the solver can't see it.
-  only src/reset, src/handout may use src/rig.Rig.slack_strands
-  only src/stage, src/handout may use src/reset.stet
+  only src/first_haul, src/handout may use src/rig.Rig.slack_strands
+  only src/stage, src/handout may use src/first_haul.stet
+  only src/first_haul, src/stage may use src/allowance.stet
   only src/raise, src/handout may use src/stage.stet
   only src/handout may use src/raise.stet
   // Nor can it see the capture or the lift wanted, which change nothing in a haul.
@@ -13,4 +14,4 @@ limits src/main.stet
   only src/handout may use src/rig.Rig.lift_wanted, src/holding.solve
   // A gap changes no force or speed, so only the code that ends a haul can see it.
   only src/gap may use src/rig.Rig.pulley_gap
-  only src/reset, src/stage, src/raise, src/handout may use src/gap.stet
+  only src/first_haul, src/stage, src/raise, src/handout may use src/gap.stet

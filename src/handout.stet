@@ -10,7 +10,7 @@ import ./holding { Hold }
 import ./laws
 import ./raise { Shortfall }
 import ./ratio { Notation, Ratio }
-import ./reset { Reset }
+import ./first_haul { FirstHaul }
 import ./rig { Lift, Number, Pulley, Rig, is_above }
 import ./solver { Solution }
 
@@ -25,10 +25,11 @@ pub const notice = """
 
   """
 
-type Page { rig: read Rig, solution: Solution, ending: Reset, hold: Hold?, notation: Notation }
+type Page { rig: read Rig, solution: Solution, ending: FirstHaul, hold: Hold?, notation: Notation }
   claim laws.all_hold(@rig, @solution.motion, @solution.ideal, :ideal)
   claim laws.all_hold(@rig, @solution.motion, @solution.real, :real)
-  claim gap.starts_clear(@rig, @solution.motion), reset.is_first(@rig, @solution.motion, @ending)
+  claim gap.starts_clear(@rig, @solution.motion),
+    first_haul.is_first(@rig, @solution.motion, @ending)
 
 // Fails with a Refusal if the rig doesn't work.
 pub fn write(rig: Rig, notation: Notation) -> Text {
@@ -57,7 +58,7 @@ fn Page.new(rig: Rig, notation: Notation) -> Page {
   solution = solver.solve(rig)
   hold = holding.solve(rig, solution.motion)
   gap.check_start(rig, solution.motion)
-  Page { rig, ending: reset.first(rig, solution.motion), solution, hold, notation }
+  Page { rig, ending: first_haul.find(rig, solution.motion), solution, hold, notation }
 }
 
 fn Page.body(self) -> Text {
@@ -127,7 +128,7 @@ data Meeting {
 
 const expect_less = "Pulleys and knots take up room, so expect less. "
 
-spec fn Page.is_crowded(self) -> Bool { reset.crowds(@rig, @solution.motion, @ending.time) }
+spec fn Page.is_crowded(self) -> Bool { first_haul.crowds(@rig, @solution.motion, @ending.time) }
 
 fn Page.first_reset(self) -> Text {
   claim every meeting in @meetings() { result.contains(@announce(meeting)) }
@@ -138,7 +139,7 @@ fn Page.first_reset(self) -> Text {
   for meeting in meetings { text.add(@announce(meeting)) }
 
   has_touched = meetings.any(meeting => @gap_left(meeting) is none)
-  is_tight = has_touched or reset.is_crowded(@rig, @solution.motion, @ending)
+  is_tight = has_touched or first_haul.is_crowded(@rig, @solution.motion, @ending)
   text + @travel_note(if is_tight { expect_less } else { "" })
 }
 
@@ -170,7 +171,7 @@ fn Page.gap_left(self, meeting: Meeting) -> Ratio? {
 
 // The meeting is between that strand's two ends, and names any pulley at either.
 spec fn Meeting.includes(self, rig: Rig, index: Size) -> Bool {
-  strand = reset.rigged(rig).get(index) else return false
+  strand = first_haul.rigged(rig).get(index) else return false
   exit = if index + 1 < rig.strands.size { rig.strands[index + 1].entry } else { none }
   (below, above) = if is_above(rig.parts, strand.to, strand.from) {
     (strand.entry, exit)
@@ -184,7 +185,7 @@ spec fn Meeting.includes(self, rig: Rig, index: Size) -> Bool {
 }
 
 spec fn lower_and_upper(rig: Rig, index: Size) -> (Size, Size) {
-  strand = reset.rigged(rig).get(index) else return (0, 0)
+  strand = first_haul.rigged(rig).get(index) else return (0, 0)
   if is_above(rig.parts, strand.to, strand.from) {
     (strand.from, strand.to)
   } else {
@@ -207,7 +208,7 @@ fn Page.meetings(self) -> List<Meeting> {
     any index in @ending.strands { meeting.includes(@rig, index) }
   }
 
-  strands = reset.all_strands(@rig)
+  strands = first_haul.all_strands(@rig)
   var meetings = Map<(Size, Size), Meeting>()
   for at, index in @ending.strands {
     invariant every pair, meeting in meetings { pair == (meeting.lower, meeting.upper) }
@@ -407,20 +408,20 @@ fn Page.short_of(self, wanted: Lift, shortfall: Shortfall) -> Text {
 
 // How far something at this speed goes before the reset, in meters.
 fn Page.travel(self, speed: Integer) -> Ratio {
-  claim result.equals(speed.value() * @ending.time.length.value(), 100 * @ending.time.speed.value())
+  claim result.equals(speed.value() * @ending.time.top.value(), 100 * @ending.time.bottom.value())
 
-  Ratio(speed.mul(@ending.time.length), @ending.time.speed.mul_int(100))
+  Ratio(speed.mul(@ending.time.top), @ending.time.bottom.mul_int(100))
 }
 
 fn Page.final_height(self, part: Size) -> Ratio {
   require part < @rig.parts.size
   claim result.equals(
-    reset.height_at(@rig, @solution.motion, part, @ending.time),
-    100 * @ending.time.speed.value(),
+    first_haul.height_at(@rig, @solution.motion, part, @ending.time),
+    100 * @ending.time.bottom.value(),
   )
 
   Ratio.of_number(@rig.parts[part].height)
-    .plus(@travel(reset.place_speed(@rig, @solution.motion, part)))
+    .plus(@travel(first_haul.place_speed(@rig, @solution.motion, part)))
 }
 
 fn Page.per_lift(self, speed: Integer) -> Ratio { Ratio(speed, @solution.motion.lift(@rig)) }

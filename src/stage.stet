@@ -1,11 +1,11 @@
 // Follows a rig's parts through hauls and resets.
 import big { Integer }
+import ./allowance { Allowance, margin, soonest }
 import ./gap { clearance }
 import ./laws { at }
-import ./linear
 import ./motion { Motion }
 import ./ratio { Ratio }
-import ./reset { Closing, drift, margin }
+import ./first_haul { drift }
 import ./rig { Lift, Rig, Strand, is_above }
 
 // A moment between hauls and resets. Its lengths are in centimeters, multiplied by `scale` to keep
@@ -23,14 +23,16 @@ pub type Stage {
 }
   claim @scale.value() > 0, @risen.size == @rig.parts.size
   claim total(@hauls) == at(@risen, @rig.load)
-  claim @clearances.size == reset.rigged(@rig).size
-  claim every index, strand in reset.rigged(@rig) {
+  claim @clearances.size == first_haul.rigged(@rig).size
+  claim every index, strand in first_haul.rigged(@rig) {
     @clearances[index] == clearance(@rig, @motion, strand)
   }
   // No part has passed another, and no closing pair is within the gap. Parts move steadily from one
   // stage to the next, so that's true in between, too.
-  claim every strand in reset.rigged(@rig) { room(@rig, @scale, @risen, strand) >= 0 }
-  claim every strand in reset.rigged(@rig) { spare(@rig, @motion, @scale, @risen, strand) >= 0 }
+  claim every strand in first_haul.rigged(@rig) { room(@rig, @scale, @risen, strand) >= 0 }
+  claim every strand in first_haul.rigged(@rig) {
+    spare(@rig, @motion, @scale, @risen, strand) >= 0
+  }
 
 spec fn total(lengths: [Integer]) -> Int { lengths.sum(length => length.value()) }
 
@@ -59,7 +61,7 @@ pub spec fn Stage.lifts_a_centimeter(self, haul: Int) -> Bool { at(@hauls, haul)
 
 // Two parts have met, or a closing pair is just the gap apart.
 pub spec fn Stage.has_meeting(self) -> Bool {
-  any strand in reset.rigged(@rig) { spare(@rig, @motion, @scale, @risen, strand) == 0 }
+  any strand in first_haul.rigged(@rig) { spare(@rig, @motion, @scale, @risen, strand) == 0 }
 }
 
 // Said of the parts themselves: no haul or reset leaves a closing pair nearer than the gap.
@@ -74,7 +76,7 @@ pub fn Stage.new(rig: Rig, motion: Motion) -> Stage {
   proved require gap.starts_clear(rig, motion)
 
   risen = List.filled(rig.parts.size, Integer.from_int(0))
-  clearances = gap.clearances(rig, motion, reset.all_strands(rig))
+  clearances = gap.clearances(rig, motion, first_haul.all_strands(rig))
   Stage { rig, motion, scale: Integer.from_int(1), risen, hauls: Frozen.of([]), clearances }
 }
 
@@ -96,17 +98,17 @@ pub fn Stage.haul(edit self, wanted: Lift) {
     if (old self).lifts_a_centimeter(index) { @lifts_a_centimeter(index) }
   }
 
-  goal = Closing { length: @lift_left(wanted), speed: @motion.lift(@rig) }
-  closings = @closings() + [goal]
-  time = soonest(closings)
-  prove every index, strand in reset.rigged(@rig) {
-    @spare_after(time, strand) == margin(closings[index], time)
+  goal = Allowance { length: @lift_left(wanted), speed: @motion.lift(@rig) }
+  allowances = @allowances() + [goal]
+  time = soonest(allowances) else panic("the load rises")
+  prove every index, strand in first_haul.rigged(@rig) {
+    @spare_after(time, strand) == margin(allowances[index], time)
   }
 
   proof load_drifts(@rig, @motion)
   spec left =
-    @short_by(wanted) * time.speed.value() - time.length.value() * drift(@rig, @motion, @rig.load)
-  prove left == margin(closings[closings.size - 1], time)
+    @short_by(wanted) * time.bottom.value() - time.top.value() * drift(@rig, @motion, @rig.load)
+  prove left == margin(allowances[allowances.size - 1], time)
   @advance(time)
 }
 
@@ -123,79 +125,63 @@ spec fn gain(rig: Rig, motion: Motion, strand: Strand) -> Int {
   if is_above(rig.parts, strand.to, strand.from) { faster } else { -faster }
 }
 
-// What a strand would have to spare after hauling for that time, multiplied by `time.speed`.
-spec fn Stage.spare_after(self, time: Closing, strand: Strand) -> Int {
-  spare(@rig, @motion, @scale, @risen, strand) * time.speed.value()
-    - time.length.value() * gain(@rig, @motion, strand)
+// What a strand would have to spare after hauling for that time, multiplied by `time.bottom`.
+spec fn Stage.spare_after(self, time: Ratio, strand: Strand) -> Int {
+  spare(@rig, @motion, @scale, @risen, strand) * time.bottom.value()
+    - time.top.value() * gain(@rig, @motion, strand)
 }
 
-fn Stage.closings(self) -> List<Closing> {
-  claim result.size == reset.rigged(@rig).size
-  claim every index, strand in reset.rigged(@rig) {
+fn Stage.allowances(self) -> List<Allowance> {
+  claim result.size == first_haul.rigged(@rig).size
+  claim every index, strand in first_haul.rigged(@rig) {
     result[index].length.value() == spare(@rig, @motion, @scale, @risen, strand)
       and result[index].speed.value() == gain(@rig, @motion, strand)
   }
 
-  strands = reset.all_strands(@rig)
-  List.filled_by(strands.size, index => Closing {
+  strands = first_haul.all_strands(@rig)
+  List.filled_by(strands.size, index => Allowance {
     length: @spare_length(@risen, strands[index], @clearances[index]),
-    speed: reset.closing_speed(@rig, @motion, strands[index]),
+    speed: first_haul.closing_speed(@rig, @motion, strands[index]),
   })
 }
 
-// Returns the time in its lowest terms, or the scale would grow even if the hauls were all alike.
-fn soonest(closings: [Closing]) -> Closing {
-  proved require every closing in closings { closing.length.value() >= 0 }
-  claim result.speed.value() > 0
-  claim every closing in closings { margin(closing, result) >= 0 }
-  claim any closing in closings { margin(closing, result) == 0 }
-
-  first = closings[reset.find_soonest(closings) else panic("the load rises")]
-  common = linear.gcd(first.length, first.speed)
-  Closing {
-    length: linear.quotient(first.length, common),
-    speed: linear.quotient(first.speed, common),
-  }
-}
-
-fn Stage.advance(edit self, time: Closing) {
-  proved require time.speed.value() > 0
-  proved require every strand in reset.rigged(@rig) { @spare_after(time, strand) >= 0 }
+fn Stage.advance(edit self, time: Ratio) {
+  proved require time.bottom.value() > 0
+  proved require every strand in first_haul.rigged(@rig) { @spare_after(time, strand) >= 0 }
   claim @rig == old @rig, @hauls.size == old @hauls.size + 1
-  claim @scale.value() == (old @scale).value() * time.speed.value()
+  claim @scale.value() == (old @scale).value() * time.bottom.value()
   claim every index in 0..old @hauls.size {
-    at(@hauls, index) == at(old @hauls, index) * time.speed.value()
+    at(@hauls, index) == at(old @hauls, index) * time.bottom.value()
   }
 
   // Every part moves at its own speed, for the same time.
   claim every part in 0..@risen.size {
     at(@risen, part)
-      == at(old @risen, part) * time.speed.value()
-        + drift(@rig, @motion, part) * time.length.value()
+      == at(old @risen, part) * time.bottom.value() + drift(@rig, @motion, part) * time.top.value()
   }
 
-  claim every strand in reset.rigged(@rig) {
+  claim every strand in first_haul.rigged(@rig) {
     spare(@rig, @motion, @scale, @risen, strand) == (old self).spare_after(time, strand)
   }
 
-  scale = @scale.mul(time.speed)
+  scale = @scale.mul(time.bottom)
   risen = List.filled_by(@risen.size, part => {
-    @risen[part].mul(time.speed).add(reset.place_speed(@rig, @motion, part).mul(time.length))
+    @risen[part].mul(time.bottom).add(first_haul.place_speed(@rig, @motion, part).mul(time.top))
   })
 
-  prove every strand in reset.rigged(@rig) {
+  prove every strand in first_haul.rigged(@rig) {
     spare(@rig, @motion, scale, risen, strand) == @spare_after(time, strand)
   } by {
     prove room(@rig, scale, risen, strand)
-      == room(@rig, @scale, @risen, strand) * time.speed.value()
-        - time.length.value() * gain(@rig, @motion, strand)
+      == room(@rig, @scale, @risen, strand) * time.bottom.value()
+        - time.top.value() * gain(@rig, @motion, strand)
   }
 
-  var hauls = scaled(@hauls, time.speed)
-  hauls.push(@motion.lift(@rig).mul(time.length))
+  var hauls = scaled(@hauls, time.bottom)
+  hauls.push(@motion.lift(@rig).mul(time.top))
   proof load_drifts(@rig, @motion)
   prove total(hauls)
-    == total(@hauls) * time.speed.value() + at(@motion.speeds, @rig.load) * time.length.value()
+    == total(@hauls) * time.bottom.value() + at(@motion.speeds, @rig.load) * time.top.value()
   prove total(hauls) == at(risen, @rig.load)
   @scale = scale
   @risen = risen
@@ -232,8 +218,8 @@ pub fn Stage.take_back(edit self, parts: [Size], spans: [List<Strand>]) -> Bool 
   var risen = @risen
   for part in parts { risen[part] = Integer.from_int(0) }
 
-  for index, strand in reset.all_strands(@rig) {
-    invariant every done in reset.rigged(@rig)[..index] {
+  for index, strand in first_haul.all_strands(@rig) {
+    invariant every done in first_haul.rigged(@rig)[..index] {
       spare(@rig, @motion, @scale, risen, done) > 0
     }
 

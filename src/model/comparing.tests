@@ -5,7 +5,7 @@ import ../anchors
 import ../handout
 import ../ratio { Notation }
 import ../refusal { Refusal }
-import ../reset
+import ../first_haul
 import ../rig_file
 import ../samples { handout_of }
 import ../solver
@@ -44,8 +44,8 @@ pub fn compare(model: ModelRig) -> Text {
     expect_ratios([found.up, found.down], solution.real.weight, [up, down])
   }
 
-  ending = reset.first(rig, solution.motion)
-  meters = to_float(ending.time.length.mul(pulled), ending.time.speed) / 100.0
+  ending = first_haul.find(rig, solution.motion)
+  meters = to_float(ending.time.top.mul(pulled), ending.time.bottom) / 100.0
   for part in load..model.heights.size { heights[part] += answer.speeds[part] * meters }
   for at, (lower, upper) in model.neighbors() {
     room = heights[upper] - heights[lower]

@@ -4,11 +4,11 @@ import ./solver
 // The strands that close first, and the centimeters of lift by then.
 fn ending(rig: Rig) -> (List<Text>, Int) {
   motion = solver.solve(rig).motion
-  reset = first(rig, motion)
+  found = find(rig, motion)
   [length, speed, lift] =
-    ints([reset.time.length, reset.time.speed, motion.lift(rig)]) else panic("three went in")
+    ints([found.time.top, found.time.bottom, motion.lift(rig)]) else panic("three went in")
   expect length * lift % speed == 0
-  (reset.strands.map(index => rig.strand_name(index)), length * lift / speed)
+  (found.strands.map(index => rig.strand_name(index)), length * lift / speed)
 }
 
 test "a Z-rig ends when its two pulleys meet" {
