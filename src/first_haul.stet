@@ -1,19 +1,19 @@
 // Finds where the first haul ends: at the first moment that some strand has no length left, or just
 // the gap if it's between a closing pair.
-import big { Integer }
-import ./allowance { Allowance, margin, soonest, used_up_at }
+import ./allowance { margin, soonest, used_up_at }
 import ./gap { clearance }
-import ./laws
 import ./motion { Motion }
 import ./ratio { Ratio }
-import ./rig { Rig, Strand, is_above }
+import ./rig { Rig, is_above }
+import ./stage { Stage, all_strands, drift, gain, rigged, room }
 
-// The strands that close first, by their places in `all_strands`, and when they do.
-pub data FirstHaul { strands: List<Size>, time: Ratio }
-
-// How fast a part's place rises. The hauler stays put while rope passes from hand to hand.
-pub spec fn drift(rig: Rig, motion: Motion, part: Int) -> Int {
-  if part == rig.hauler { 0 } else { laws.at(motion.speeds, part) }
+pub data FirstHaul {
+  // The strands that end it, by their places in `all_strands`.
+  strands: List<Size>,
+  // How long it lasts.
+  time: Ratio,
+  // Whether it brings the ends of any strand nearer than the gap, with pulleys or without.
+  is_crowded: Bool,
 }
 
 // A part's height after that time, multiplied by `time.bottom` to keep it whole.
@@ -22,9 +22,6 @@ pub spec fn height_at(rig: Rig, motion: Motion, part: Int, time: Ratio) -> Int {
 
   rig.parts[part].height.units * time.bottom.value() + drift(rig, motion, part) * time.top.value()
 }
-
-// Parts can meet along any of these, whether it's loaded or slack.
-pub spec fn rigged(rig: Rig) -> [Strand] { rig.strands + rig.slack_strands() }
 
 // How far a strand's upper end is then above its lower end, on the same scale.
 pub spec fn room_at(rig: Rig, motion: Motion, index: Int, time: Ratio) -> Int {
@@ -76,90 +73,51 @@ spec fn crowds_along(rig: Rig, motion: Motion, index: Int, time: Ratio) -> Bool 
 
   strand = rigged(rig)[index]
   apart = (rig.parts[strand.to].height.units - rig.parts[strand.from].height.units).abs()
-  room = room_at(rig, motion, index, time)
-  room < apart * time.bottom.value() and room < gap.width(rig) * time.bottom.value()
-}
-
-// The loaded strands keep their places, and the slack ones follow.
-pub fn all_strands(rig: Rig) -> List<Strand> {
-  claim result == rigged(rig)
-
-  rig.strands + rig.slack_strands()
+  left = room_at(rig, motion, index, time)
+  left < apart * time.bottom.value() and left < gap.width(rig) * time.bottom.value()
 }
 
 pub fn find(rig: Rig, motion: Motion) -> FirstHaul {
   require motion.speeds.size == rig.parts.size
   proved require gap.starts_clear(rig, motion)
-  claim is_first(rig, motion, result)
+  claim is_first(rig, motion, result), result.is_crowded == crowds(rig, motion, result.time)
 
-  all = all_strands(rig)
-  clearances = gap.clearances(rig, motion, all)
-  var allowances = List<Allowance>()
-  for index, strand in all {
-    invariant allowances.size == index
-    invariant every done in 0..index {
-      is_closing(rig, motion, all[done], clearances[done], allowances[done])
-    }
-
-    allowances.push(closing(rig, motion, strand, clearances[index]))
-  }
-
+  start = Stage(rig, motion)
+  allowances = start.allowances()
   time = soonest(allowances) else panic("what rises fastest gains on whatever holds it up")
-  proof {
-    prove every index in 0..rigged(rig).size {
-      spare_at(rig, motion, index, time) == margin(allowances[index], time)
-    }
+  prove every index in 0..rigged(rig).size {
+    spare_at(rig, motion, index, time) == margin(allowances[index], time)
+  } by {
+    from_start(start, index, time)
   }
 
-  strands = used_up_at(allowances, time)
-  FirstHaul { strands, time }
+  FirstHaul { strands: used_up_at(allowances, time), is_crowded: is_crowded(start, time), time }
 }
 
-// Whether the haul brings the ends of any strand nearer than the gap, with pulleys or without.
-pub fn is_crowded(rig: Rig, motion: Motion, ending: FirstHaul) -> Bool {
-  require motion.speeds.size == rig.parts.size
-  proved require is_first(rig, motion, ending)
-  claim result == crowds(rig, motion, ending.time)
+fn is_crowded(start: Stage, time: Ratio) -> Bool {
+  proved require start.is_start(), time.top.value() > 0, time.bottom.value() > 0
+  claim result == crowds(start.rig, start.motion, time)
 
-  time = ending.time
-  for index, strand in all_strands(rig) {
-    whole = closing(rig, motion, strand, 0)
-    room = whole.length.mul(time.bottom).sub(time.top.mul(whole.speed))
-    prove room.value() == room_at(rig, motion, index, time)
-    is_near = whole.speed.sign() > 0 and gap.is_wider_than(rig, room, time.bottom)
-    prove is_near == crowds_along(rig, motion, index, time)
+  width = gap.centimeters(start.rig)
+  for index, strand in all_strands(start.rig) {
+    beyond_gap = start.allowance(strand, width)
+    is_near = beyond_gap.speed.sign() > 0 and beyond_gap.compare(time) < 0
+    proof from_start(start, index, time)
+    prove is_near == crowds_along(start.rig, start.motion, index, time)
     if is_near { return true }
   }
 
   false
 }
 
-spec fn is_closing(rig: Rig, motion: Motion, strand: Strand, kept: Int, found: Allowance) -> Bool {
-  require strand.from < rig.parts.size, strand.to < rig.parts.size
+// A strand's room at any time is what it had at the start, less what it has lost since.
+proof fn from_start(start: Stage, index: Int, time: Ratio) {
+  require start.is_start(), 0 <= index < rigged(start.rig).size
 
-  rise = rig.parts[strand.to].height.units - rig.parts[strand.from].height.units
-  gain = drift(rig, motion, strand.from) - drift(rig, motion, strand.to)
-  found.length.value() == (if rise > 0 { rise } else { -rise }) - kept
-    and found.speed.value() == (if rise > 0 { gain } else { -gain })
-}
-
-// `kept` is the length that the strand may not lose.
-fn closing(rig: Rig, motion: Motion, strand: Strand, kept: Int) -> Allowance {
-  require strand.from < rig.parts.size, strand.to < rig.parts.size
-  require motion.speeds.size == rig.parts.size
-  claim is_closing(rig, motion, strand, kept, result)
-
-  rise =
-    Integer.from_int(rig.parts[strand.to].height.units).sub_int(rig.parts[strand.from].height.units)
-  length = rise.mul_int(rig.direction(strand)).sub_int(kept)
-  Allowance { length, speed: closing_speed(rig, motion, strand) }
-}
-
-pub fn closing_speed(rig: Rig, motion: Motion, strand: Strand) -> Integer {
-  gain = place_speed(rig, motion, strand.from).sub(place_speed(rig, motion, strand.to))
-  gain.mul_int(rig.direction(strand))
-}
-
-pub fn place_speed(rig: Rig, motion: Motion, part: Size) -> Integer {
-  if part == rig.hauler { Integer.from_int(0) } else { motion.speeds[part] }
+  spec strand = rigged(start.rig)[index]
+  spec apart = room(start.rig, start.scale, start.risen, strand)
+  claim apart
+    == (start.rig.parts[strand.to].height.units - start.rig.parts[strand.from].height.units).abs()
+  claim room_at(start.rig, start.motion, index, time)
+    == apart * time.bottom.value() - time.top.value() * gain(start.rig, start.motion, strand)
 }

@@ -1,5 +1,4 @@
 // Finds the parts that the gap keeps apart, and refuses a rig that starts with them too near.
-import big { Integer }
 import ./laws
 import ./motion { Motion }
 import ./refusal { Refusal }
@@ -69,9 +68,10 @@ pub fn check_start(rig: Rig, motion: Motion) {
   if not too_near.is_empty() { fail Refusal.starts_within_gap(too_near, gap) }
 }
 
-// The length is in centimeters, multiplied by `scale`.
-pub fn is_wider_than(rig: Rig, length: Integer, scale: Integer) -> Bool {
-  rig.pulley_gap() is some(gap) and scale.mul_int(gap.units).compare(length) > 0
+pub fn centimeters(rig: Rig) -> Int {
+  claim result == width(rig)
+
+  rig.pulley_gap()?.units else 0
 }
 
 pub fn clearances(rig: Rig, motion: Motion, strands: [Strand]) -> List<Int> {

@@ -13,6 +13,7 @@ import ./ratio { Notation, Ratio }
 import ./first_haul { FirstHaul }
 import ./rig { Lift, Number, Pulley, Rig, is_above }
 import ./solver { Solution }
+import ./stage
 
 const width = 76.0
 
@@ -30,6 +31,7 @@ type Page { rig: read Rig, solution: Solution, ending: FirstHaul, hold: Hold?, n
   claim laws.all_hold(@rig, @solution.motion, @solution.real, :real)
   claim gap.starts_clear(@rig, @solution.motion),
     first_haul.is_first(@rig, @solution.motion, @ending)
+  claim @ending.is_crowded == first_haul.crowds(@rig, @solution.motion, @ending.time)
 
 // Fails with a Refusal if the rig doesn't work.
 pub fn write(rig: Rig, notation: Notation) -> Text {
@@ -139,7 +141,7 @@ fn Page.first_reset(self) -> Text {
   for meeting in meetings { text.add(@announce(meeting)) }
 
   has_touched = meetings.any(meeting => @gap_left(meeting) is none)
-  is_tight = has_touched or first_haul.is_crowded(@rig, @solution.motion, @ending)
+  is_tight = has_touched or @ending.is_crowded
   text + @travel_note(if is_tight { expect_less } else { "" })
 }
 
@@ -171,7 +173,7 @@ fn Page.gap_left(self, meeting: Meeting) -> Ratio? {
 
 // The meeting is between that strand's two ends, and names any pulley at either.
 spec fn Meeting.includes(self, rig: Rig, index: Size) -> Bool {
-  strand = first_haul.rigged(rig).get(index) else return false
+  strand = stage.rigged(rig).get(index) else return false
   exit = if index + 1 < rig.strands.size { rig.strands[index + 1].entry } else { none }
   (below, above) = if is_above(rig.parts, strand.to, strand.from) {
     (strand.entry, exit)
@@ -185,7 +187,7 @@ spec fn Meeting.includes(self, rig: Rig, index: Size) -> Bool {
 }
 
 spec fn lower_and_upper(rig: Rig, index: Size) -> (Size, Size) {
-  strand = first_haul.rigged(rig).get(index) else return (0, 0)
+  strand = stage.rigged(rig).get(index) else return (0, 0)
   if is_above(rig.parts, strand.to, strand.from) {
     (strand.from, strand.to)
   } else {
@@ -208,7 +210,7 @@ fn Page.meetings(self) -> List<Meeting> {
     any index in @ending.strands { meeting.includes(@rig, index) }
   }
 
-  strands = first_haul.all_strands(@rig)
+  strands = stage.all_strands(@rig)
   var meetings = Map<(Size, Size), Meeting>()
   for at, index in @ending.strands {
     invariant every pair, meeting in meetings { pair == (meeting.lower, meeting.upper) }
@@ -421,7 +423,7 @@ fn Page.final_height(self, part: Size) -> Ratio {
   )
 
   Ratio.of_number(@rig.parts[part].height)
-    .plus(@travel(first_haul.place_speed(@rig, @solution.motion, part)))
+    .plus(@travel(stage.place_speed(@rig, @solution.motion, part)))
 }
 
 fn Page.per_lift(self, speed: Integer) -> Ratio { Ratio(speed, @solution.motion.lift(@rig)) }

@@ -5,7 +5,6 @@ import ./gap { clearance }
 import ./laws { at }
 import ./motion { Motion }
 import ./ratio { Ratio }
-import ./first_haul { drift }
 import ./rig { Lift, Rig, Strand, is_above }
 
 // A moment between hauls and resets. Its lengths are in centimeters, multiplied by `scale` to keep
@@ -23,21 +22,27 @@ pub type Stage {
 }
   claim @scale.value() > 0, @risen.size == @rig.parts.size
   claim total(@hauls) == at(@risen, @rig.load)
-  claim @clearances.size == first_haul.rigged(@rig).size
-  claim every index, strand in first_haul.rigged(@rig) {
+  claim @clearances.size == rigged(@rig).size
+  claim every index, strand in rigged(@rig) {
     @clearances[index] == clearance(@rig, @motion, strand)
   }
   // No part has passed another, and no closing pair is within the gap. Parts move steadily from one
   // stage to the next, so that's true in between, too.
-  claim every strand in first_haul.rigged(@rig) { room(@rig, @scale, @risen, strand) >= 0 }
-  claim every strand in first_haul.rigged(@rig) {
-    spare(@rig, @motion, @scale, @risen, strand) >= 0
-  }
+  claim every strand in rigged(@rig) { room(@rig, @scale, @risen, strand) >= 0 }
+  claim every strand in rigged(@rig) { spare(@rig, @motion, @scale, @risen, strand) >= 0 }
+
+// How fast a part's place rises. The hauler stays put while rope passes from hand to hand.
+pub spec fn drift(rig: Rig, motion: Motion, part: Int) -> Int {
+  if part == rig.hauler { 0 } else { laws.at(motion.speeds, part) }
+}
+
+// Parts can meet along any of these, whether it's loaded or slack.
+pub spec fn rigged(rig: Rig) -> [Strand] { rig.strands + rig.slack_strands() }
 
 spec fn total(lengths: [Integer]) -> Int { lengths.sum(length => length.value()) }
 
 // How far a strand's upper end is above its lower end.
-spec fn room(rig: Rig, scale: Integer, risen: [Integer], strand: Strand) -> Int {
+pub spec fn room(rig: Rig, scale: Integer, risen: [Integer], strand: Strand) -> Int {
   rise = height(rig, scale, risen, strand.to) - height(rig, scale, risen, strand.from)
   if is_above(rig.parts, strand.to, strand.from) { rise } else { -rise }
 }
@@ -52,6 +57,11 @@ spec fn height(rig: Rig, scale: Integer, risen: [Integer], part: Size) -> Int {
   rig.parts[part].height.units * scale.value() + at(risen, part)
 }
 
+// Nothing has moved yet.
+pub spec fn Stage.is_start(self) -> Bool {
+  @scale.value() == 1 and every part in 0..@risen.size { at(@risen, part) == 0 }
+}
+
 // How far the load is below the lift wanted.
 pub spec fn Stage.short_by(self, wanted: Lift) -> Int {
   wanted.units * @scale.value() - at(@risen, @rig.load)
@@ -61,7 +71,7 @@ pub spec fn Stage.lifts_a_centimeter(self, haul: Int) -> Bool { at(@hauls, haul)
 
 // Two parts have met, or a closing pair is just the gap apart.
 pub spec fn Stage.has_meeting(self) -> Bool {
-  any strand in first_haul.rigged(@rig) { spare(@rig, @motion, @scale, @risen, strand) == 0 }
+  any strand in rigged(@rig) { spare(@rig, @motion, @scale, @risen, strand) == 0 }
 }
 
 // Said of the parts themselves: no haul or reset leaves a closing pair nearer than the gap.
@@ -72,11 +82,23 @@ pub proof fn keeps_the_gap(stage: Stage, lower: Size, upper: Size) {
     >= gap.width(stage.rig) * stage.scale.value()
 }
 
+// The loaded strands keep their places, and the slack ones follow.
+pub fn all_strands(rig: Rig) -> List<Strand> {
+  claim result == rigged(rig)
+
+  rig.strands + rig.slack_strands()
+}
+
+pub fn place_speed(rig: Rig, motion: Motion, part: Size) -> Integer {
+  if part == rig.hauler { Integer.from_int(0) } else { motion.speeds[part] }
+}
+
 pub fn Stage.new(rig: Rig, motion: Motion) -> Stage {
   proved require gap.starts_clear(rig, motion)
+  claim result.is_start()
 
   risen = List.filled(rig.parts.size, Integer.from_int(0))
-  clearances = gap.clearances(rig, motion, first_haul.all_strands(rig))
+  clearances = gap.clearances(rig, motion, all_strands(rig))
   Stage { rig, motion, scale: Integer.from_int(1), risen, hauls: Frozen.of([]), clearances }
 }
 
@@ -101,7 +123,7 @@ pub fn Stage.haul(edit self, wanted: Lift) {
   goal = Allowance { length: @lift_left(wanted), speed: @motion.lift(@rig) }
   allowances = @allowances() + [goal]
   time = soonest(allowances) else panic("the load rises")
-  prove every index, strand in first_haul.rigged(@rig) {
+  prove every index, strand in rigged(@rig) {
     @spare_after(time, strand) == margin(allowances[index], time)
   }
 
@@ -120,7 +142,7 @@ proof fn load_drifts(rig: Rig, motion: Motion) {
 }
 
 // How fast a strand gets shorter.
-spec fn gain(rig: Rig, motion: Motion, strand: Strand) -> Int {
+pub spec fn gain(rig: Rig, motion: Motion, strand: Strand) -> Int {
   faster = drift(rig, motion, strand.from) - drift(rig, motion, strand.to)
   if is_above(rig.parts, strand.to, strand.from) { faster } else { -faster }
 }
@@ -131,23 +153,33 @@ spec fn Stage.spare_after(self, time: Ratio, strand: Strand) -> Int {
     - time.top.value() * gain(@rig, @motion, strand)
 }
 
-fn Stage.allowances(self) -> List<Allowance> {
-  claim result.size == first_haul.rigged(@rig).size
-  claim every index, strand in first_haul.rigged(@rig) {
+// What each strand has to spare before its ends meet, or come to the gap.
+pub fn Stage.allowances(self) -> List<Allowance> {
+  claim result.size == rigged(@rig).size
+  claim every index, strand in rigged(@rig) {
     result[index].length.value() == spare(@rig, @motion, @scale, @risen, strand)
       and result[index].speed.value() == gain(@rig, @motion, strand)
   }
 
-  strands = first_haul.all_strands(@rig)
-  List.filled_by(strands.size, index => Allowance {
-    length: @spare_length(@risen, strands[index], @clearances[index]),
-    speed: first_haul.closing_speed(@rig, @motion, strands[index]),
-  })
+  strands = all_strands(@rig)
+  List.filled_by(strands.size, index => @allowance(strands[index], @clearances[index]))
+}
+
+// What a strand has to spare, if it has to keep that many centimeters.
+pub fn Stage.allowance(self, strand: Strand, kept: Int) -> Allowance {
+  claim result.length.value() == room(@rig, @scale, @risen, strand) - kept * @scale.value()
+  claim result.speed.value() == gain(@rig, @motion, strand)
+
+  faster = place_speed(@rig, @motion, strand.from).sub(place_speed(@rig, @motion, strand.to))
+  Allowance {
+    length: @spare_length(@risen, strand, kept),
+    speed: faster.mul_int(@rig.direction(strand)),
+  }
 }
 
 fn Stage.advance(edit self, time: Ratio) {
   proved require time.bottom.value() > 0
-  proved require every strand in first_haul.rigged(@rig) { @spare_after(time, strand) >= 0 }
+  proved require every strand in rigged(@rig) { @spare_after(time, strand) >= 0 }
   claim @rig == old @rig, @hauls.size == old @hauls.size + 1
   claim @scale.value() == (old @scale).value() * time.bottom.value()
   claim every index in 0..old @hauls.size {
@@ -160,16 +192,16 @@ fn Stage.advance(edit self, time: Ratio) {
       == at(old @risen, part) * time.bottom.value() + drift(@rig, @motion, part) * time.top.value()
   }
 
-  claim every strand in first_haul.rigged(@rig) {
+  claim every strand in rigged(@rig) {
     spare(@rig, @motion, @scale, @risen, strand) == (old self).spare_after(time, strand)
   }
 
   scale = @scale.mul(time.bottom)
   risen = List.filled_by(@risen.size, part => {
-    @risen[part].mul(time.bottom).add(first_haul.place_speed(@rig, @motion, part).mul(time.top))
+    @risen[part].mul(time.bottom).add(place_speed(@rig, @motion, part).mul(time.top))
   })
 
-  prove every strand in first_haul.rigged(@rig) {
+  prove every strand in rigged(@rig) {
     spare(@rig, @motion, scale, risen, strand) == @spare_after(time, strand)
   } by {
     prove room(@rig, scale, risen, strand)
@@ -218,10 +250,8 @@ pub fn Stage.take_back(edit self, parts: [Size], spans: [List<Strand>]) -> Bool 
   var risen = @risen
   for part in parts { risen[part] = Integer.from_int(0) }
 
-  for index, strand in first_haul.all_strands(@rig) {
-    invariant every done in first_haul.rigged(@rig)[..index] {
-      spare(@rig, @motion, @scale, risen, done) > 0
-    }
+  for index, strand in all_strands(@rig) {
+    invariant every done in rigged(@rig)[..index] { spare(@rig, @motion, @scale, risen, done) > 0 }
 
     if @spare_length(risen, strand, @clearances[index]).sign() <= 0 { return false }
   }
@@ -233,21 +263,18 @@ pub fn Stage.take_back(edit self, parts: [Size], spans: [List<Strand>]) -> Bool 
 
 fn Stage.span_length(self, risen: [Integer], span: [Strand]) -> Integer {
   var length = Integer.from_int(0)
-  for strand in span { length = length.add(length_of(@rig, @scale, risen, strand)) }
+  for strand in span { length = length.add(@spare_length(risen, strand, 0)) }
 
   length
 }
 
+// Measures a strand, less the centimeters that it has to keep. This is below 0 if its ends are too
+// near, or have swapped.
 fn Stage.spare_length(self, risen: [Integer], strand: Strand, kept: Int) -> Integer {
   claim result.value() == room(@rig, @scale, risen, strand) - kept * @scale.value()
 
-  length = length_of(@rig, @scale, risen, strand)
+  start = @scale.mul_int(@rig.parts[strand.from].height.units).add(risen[strand.from])
+  end = @scale.mul_int(@rig.parts[strand.to].height.units).add(risen[strand.to])
+  length = end.sub(start).mul_int(@rig.direction(strand))
   if kept == 0 { length } else { length.sub(@scale.mul_int(kept)) }
-}
-
-// This is below 0 if the strand's ends have swapped.
-fn length_of(rig: Rig, scale: Integer, risen: [Integer], strand: Strand) -> Integer {
-  start = scale.mul_int(rig.parts[strand.from].height.units).add(risen[strand.from])
-  end = scale.mul_int(rig.parts[strand.to].height.units).add(risen[strand.to])
-  end.sub(start).mul_int(rig.direction(strand))
 }
