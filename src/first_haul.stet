@@ -12,7 +12,8 @@ pub data FirstHaul {
   strands: List<Size>,
   // How long it lasts.
   time: Ratio,
-  // Whether it brings the ends of any strand nearer than the gap, with pulleys or without.
+  // Whether it brings the ends of any strand together, or nearer than the gap. Real gear would stop
+  // it sooner.
   is_crowded: Bool,
 }
 
@@ -63,7 +64,8 @@ pub proof fn keeps_the_gap(rig: Rig, motion: Motion, ending: FirstHaul, lower: S
     >= gap.width(rig) * ending.time.bottom.value()
 }
 
-// By that time, two parts that a strand joins are nearer than they started, and than the gap.
+// By that time, two parts that a strand joins are nearer than they started, and either touch or are
+// less than the gap apart.
 pub spec fn crowds(rig: Rig, motion: Motion, time: Ratio) -> Bool {
   any index in 0..rigged(rig).size { crowds_along(rig, motion, index, time) }
 }
@@ -74,7 +76,7 @@ spec fn crowds_along(rig: Rig, motion: Motion, index: Int, time: Ratio) -> Bool 
   strand = rigged(rig)[index]
   apart = (rig.parts[strand.to].height.units - rig.parts[strand.from].height.units).abs()
   left = room_at(rig, motion, index, time)
-  left < apart * time.bottom.value() and left < gap.width(rig) * time.bottom.value()
+  left < apart * time.bottom.value() and (left == 0 or left < gap.width(rig) * time.bottom.value())
 }
 
 pub fn find(rig: Rig, motion: Motion) -> FirstHaul {
@@ -100,8 +102,8 @@ fn is_crowded(start: Stage, time: Ratio) -> Bool {
 
   width = gap.centimeters(start.rig)
   for index, strand in all_strands(start.rig) {
-    beyond_gap = start.allowance(strand, width)
-    is_near = beyond_gap.speed.sign() > 0 and beyond_gap.compare(time) < 0
+    (whole, beyond_gap) = (start.allowance(strand, 0), start.allowance(strand, width))
+    is_near = whole.speed.sign() > 0 and (whole.compare(time) == 0 or beyond_gap.compare(time) < 0)
     proof from_start(start, index, time)
     prove is_near == crowds_along(start.rig, start.motion, index, time)
     if is_near { return true }

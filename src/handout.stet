@@ -45,10 +45,11 @@ pub fn write(rig: Rig, notation: Notation) -> Text {
       and every meeting in page.meetings() { result.contains(page.announce(meeting)) }
   }
 
-  // The first haul never brings two joined parts nearer than the gap without a warning.
+  // The first haul never brings two joined parts together, or nearer than the gap, without a
+  // warning.
   claim if succeeds {
     Page(rig, notation) returns page
-      and if page.is_crowded() { result.contains(page.travel_note(expect_less)) }
+      and if page.is_crowded() { result.contains(page.travel_note(true)) }
   }
 
   Page(rig, notation).body() + notice
@@ -65,7 +66,7 @@ fn Page.new(rig: Rig, notation: Notation) -> Page {
 
 fn Page.body(self) -> Text {
   claim every meeting in @meetings() { result.contains(@announce(meeting)) }
-  claim if @is_crowded() { result.contains(@travel_note(expect_less)) }
+  claim if @is_crowded() { result.contains(@travel_note(true)) }
 
   title = @rig.title else "What the pulleys really give"
   section(title, "\n{drawing.sketch(@rig)}{@not_drawn()}", '=')
@@ -128,30 +129,28 @@ data Meeting {
   upper_pulleys: List<Text> = [],
 }
 
-const expect_less = "Pulleys and knots take up room, so expect less. "
-
 spec fn Page.is_crowded(self) -> Bool { first_haul.crowds(@rig, @solution.motion, @ending.time) }
 
 fn Page.first_reset(self) -> Text {
   claim every meeting in @meetings() { result.contains(@announce(meeting)) }
-  claim if @is_crowded() { result.contains(@travel_note(expect_less)) }
+  claim if @is_crowded() { result.contains(@travel_note(true)) }
 
-  meetings = @meetings()
   var text = ""
-  for meeting in meetings { text.add(@announce(meeting)) }
+  for meeting in @meetings() { text.add(@announce(meeting)) }
 
-  has_touched = meetings.any(meeting => @gap_left(meeting) is none)
-  is_tight = has_touched or @ending.is_crowded
-  text + @travel_note(if is_tight { expect_less } else { "" })
+  text + @travel_note(@ending.is_crowded)
 }
 
-fn Page.travel_note(self, warning: Str) -> Text {
+fn Page.travel_note(self, has_warning: Bool) -> Text {
   lift = @meters(@travel(@solution.motion.lift(@rig)))
   pulled = @meters(@travel(@solution.motion.rope_pulled(@rig)))
-  paragraph(
-    "That's after {lift} of lift and {pulled} of rope pulled. {warning}"
-      + "Parts with no strand between them are taken to pass each other."
-  )
+  var sentences: List<Text> = ["That's after {lift} of lift and {pulled} of rope pulled."]
+  if has_warning {
+    sentences.push("Pulleys and knots take up room, so expect less.")
+  }
+
+  sentences.push("Parts with no strand between them are taken to pass each other.")
+  paragraph(sentences.join(" "))
 }
 
 fn Page.announce(self, meeting: Meeting) -> Text {
