@@ -259,27 +259,34 @@ fn Page.tensions(self) -> Text {
 }
 
 fn Page.anchor_loads(self) -> Text {
+  cases = [@solution.ideal, @solution.real]
   var rows: List<List<Text>> = [["Anchor", "Pulled", "Ideal force", "Real force"]]
-  for index, part in @rig.parts {
-    if part.role is not :anchor { continue }
-    ideal = anchors.load_on(@rig, @solution.ideal, index)
-    real = anchors.load_on(@rig, @solution.real, index)
-    if not real.down.is_zero() {
-      rows.push(@anchor_row(part.name, "down", ideal.down, real.down))
+  for anchor in @rig.anchors() {
+    pulls = @pulls_on(@rig, anchor, cases)
+    if pulls.is_empty() {
+      has_slack = @rig.slack_strands().any(strand => strand.from == anchor or strand.to == anchor)
+      rows.push([@rig.parts[anchor].name, if has_slack { "slack" } else { "unused" }])
     }
 
-    if not real.up.is_zero() { rows.push(@anchor_row(part.name, "up", ideal.up, real.up)) }
-    if real.up.is_zero() and real.down.is_zero() {
-      has_slack = @rig.slack_strands().any(strand => strand.from == index or strand.to == index)
-      rows.push([part.name, if has_slack { "slack" } else { "unused" }])
-    }
+    rows.append(pulls)
   }
 
   if rows.size == 1 { "This rig has no anchors.\n" } else { columns(rows, left: 2) }
 }
 
-fn Page.anchor_row(self, name: Str, direction: Str, ideal: Integer, real: Integer) -> List<Text> {
-  [name, direction, @force(@solution.ideal, ideal), @force(@solution.real, real)]
+// Returns a row for each way that an anchor is pulled, with its force in each of those cases.
+fn Page.pulls_on(self, rig: Rig, anchor: Size, cases: [Forces]) -> List<List<Text>> {
+  loads = cases.map(forces => anchors.load_on(rig, forces, anchor))
+  var rows = List<List<Text>>()
+  for (way, pulls) in [("down", loads.map(load => load.down)), ("up", loads.map(load => load.up))] {
+    if pulls.all(pull => pull.is_zero()) { continue }
+    var row: List<Text> = [rig.parts[anchor].name, way]
+    for at, pull in pulls { row.push(@force(cases[at], pull)) }
+
+    rows.push(row)
+  }
+
+  rows
 }
 
 fn Page.pulleys(self) -> Text {
@@ -359,16 +366,9 @@ fn Page.held_strands(self, hold: Hold) -> Text {
 }
 
 fn Page.held_anchors(self, hold: Hold) -> Text {
+  cases = [hold.forces]
   var rows: List<List<Text>> = [["Anchor", "Pulled", "Force"]]
-  for index, part in @rig.parts {
-    if part.role is not :anchor { continue }
-    load = anchors.load_on(hold.rig, hold.forces, index)
-    if not load.down.is_zero() {
-      rows.push([part.name, "down", @force(hold.forces, load.down)])
-    }
-
-    if not load.up.is_zero() { rows.push([part.name, "up", @force(hold.forces, load.up)]) }
-  }
+  for anchor in @rig.anchors() { rows.append(@pulls_on(hold.rig, anchor, cases)) }
 
   columns(rows, left: 2)
 }

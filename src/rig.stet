@@ -312,6 +312,10 @@ pub fn Pulley.efficiency_if(self, pulleys: Pulleys) -> Efficiency {
   }
 }
 
+pub fn Rig.anchors(self) -> List<Size> {
+  List.filled_by(@parts.size, part => Size(part)).filter(part => @parts[part].role is :anchor)
+}
+
 pub fn Rig.strands_where(self, test: fn(Size) -> Bool) -> List<Size> {
   List.filled_by(@strands.size, index => Size(index)).filter(index => test(index))
 }
