@@ -11,7 +11,8 @@ limits src/main.stet
   only src/handout may use src/raise.stet
   // Nor can it see the capture or the lift wanted, which change nothing in a haul.
   only src/holding may use src/rig.Rig.progress_capture, src/rig.Rig.held_by, src/rig.Rig.held_place
-  only src/handout may use src/rig.Rig.lift_wanted, src/holding.solve
+  only src/raise may use src/rig.Rig.lift_wanted
+  only src/handout may use src/holding.solve
   // A gap changes no force or speed, so only the code that ends a haul can see it.
   only src/gap may use src/rig.Rig.pulley_gap
   only src/first_haul, src/stage, src/raise, src/handout may use src/gap.stet

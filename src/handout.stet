@@ -8,7 +8,7 @@ import ./forces { Forces }
 import ./gap
 import ./holding { Hold }
 import ./laws
-import ./raise { Shortfall }
+import ./raise { Shortfall, Summary }
 import ./ratio { Notation, Ratio }
 import ./first_haul { FirstHaul }
 import ./rig { Lift, Number, Pulley, Rig, is_above }
@@ -26,7 +26,14 @@ pub const notice = """
 
   """
 
-type Page { rig: read Rig, solution: Solution, ending: FirstHaul, hold: Hold?, notation: Notation }
+type Page {
+  rig: read Rig,
+  solution: Solution,
+  ending: FirstHaul,
+  hold: Hold?,
+  raise: Summary?,
+  notation: Notation,
+}
   claim laws.all_hold(@rig, @solution.motion, @solution.ideal, :ideal)
   claim laws.all_hold(@rig, @solution.motion, @solution.real, :real)
   claim gap.starts_clear(@rig, @solution.motion),
@@ -61,7 +68,9 @@ fn Page.new(rig: Rig, notation: Notation) -> Page {
   solution = solver.solve(rig)
   hold = holding.solve(rig, solution.motion)
   gap.check_start(rig, solution.motion)
-  Page { rig, ending: first_haul.find(rig, solution.motion), solution, hold, notation }
+  ending = first_haul.find(rig, solution.motion)
+  summary = raise.summarize(rig, solution.motion, hold)
+  Page { rig, solution, ending, hold, raise: summary, notation }
 }
 
 fn Page.body(self) -> Text {
@@ -82,7 +91,7 @@ fn Page.body(self) -> Text {
 fn Page.sections_asked_for(self) -> Text {
   var text = ""
   if @hold is some(hold) { text.add(section("Holding", @holding(hold))) }
-  if @rig.lift_wanted() is some(wanted) { text.add(section("Whole raise", @whole_raise(wanted))) }
+  if @raise is some(summary) { text.add(section("Whole raise", @whole_raise(summary))) }
   text
 }
 
@@ -373,27 +382,29 @@ fn Page.held_anchors(self, hold: Hold) -> Text {
   columns(rows, left: 2)
 }
 
-fn Page.whole_raise(self, wanted: Lift) -> Text {
-  plan = raise.plan(@rig, @solution.motion, @hold, wanted)
-  resets = plan.end.hauls.size - 1
-  lift = plan.end.in_meters(plan.end.lift())
-  last_lift = plan.end.in_meters(plan.end.hauls[resets])
-  pulled = lift.times(@per_lift(@solution.motion.rope_pulled(@rig)))
+fn Page.whole_raise(self, summary: Summary) -> Text {
+  resets = summary.hauls - 1
   figures = columns(
     [
       ["Lift", "Hauls", "Resets", "Last lift", "Rope pulled"],
-      [@meters(lift), "{plan.end.hauls.size}", "{resets}", @meters(last_lift), @meters(pulled)],
+      [
+        @meters(summary.lift),
+        "{summary.hauls}",
+        "{resets}",
+        @meters(summary.last_lift),
+        @meters(summary.rope_pulled),
+      ],
     ],
     left: 0,
   )
 
   var remarks = ""
-  if resets > 0 and @hold is some(hold) {
-    parts = raise.parts_taken_back(@rig, hold).map(part => @rig.parts[part].name).join(", ")
+  if resets > 0 {
+    parts = summary.taken_back.map(part => @rig.parts[part].name).join(", ")
     remarks.add(paragraph("Each reset takes back: {parts}."))
   }
 
-  if plan.shortfall is some(shortfall) { remarks.add(@short_of(wanted, shortfall)) }
+  if summary.shortfall is some(shortfall) { remarks.add(@short_of(summary.wanted, shortfall)) }
   if remarks.is_empty() { figures } else { figures + "\n" + remarks }
 }
 

@@ -2,6 +2,7 @@
 import ./gap
 import ./holding { Hold }
 import ./motion { Motion }
+import ./ratio { Ratio }
 import ./rig { Lift, Rig, Strand }
 import ./stage { Stage }
 
@@ -9,7 +10,37 @@ pub const max_hauls = 1000
 
 pub type Shortfall = cannot_reset | too_many_hauls | next_haul_too_short
 
-pub data Plan { end: Stage, shortfall: Shortfall? }
+// What a raise comes to. Its lengths are in meters.
+pub data Summary {
+  wanted: Lift,
+  lift: Ratio,
+  hauls: Size,
+  last_lift: Ratio,
+  rope_pulled: Ratio,
+  // The parts that go back at each reset, if there is one.
+  taken_back: List<Size>,
+  shortfall: Shortfall?,
+}
+
+data Plan { end: Stage, shortfall: Shortfall? }
+
+// Returns none unless the rig asks for a raise.
+pub fn summarize(rig: Rig, motion: Motion, hold: Hold?) -> Summary? {
+  proved require gap.starts_clear(rig, motion)
+
+  wanted = try rig.lift_wanted()
+  Plan { end, shortfall } = plan(rig, motion, hold, wanted)
+  lift = end.in_meters(end.lift())
+  Summary {
+    wanted,
+    lift,
+    hauls: end.hauls.size,
+    last_lift: end.in_meters(end.hauls[end.hauls.size - 1]),
+    rope_pulled: lift.times(Ratio(motion.rope_pulled(rig), motion.lift(rig))),
+    taken_back: if hold is some(held) { parts_taken_back(rig, held) } else { [] },
+    shortfall,
+  }
+}
 
 // Every haul after the first lifts at least a centimeter, or finishes the raise.
 spec fn hauls_are_worthwhile(stage: Stage, wanted: Lift) -> Bool {
@@ -19,7 +50,7 @@ spec fn hauls_are_worthwhile(stage: Stage, wanted: Lift) -> Bool {
   }
 }
 
-pub fn plan(rig: Rig, motion: Motion, hold: Hold?, wanted: Lift) -> Plan {
+fn plan(rig: Rig, motion: Motion, hold: Hold?, wanted: Lift) -> Plan {
   proved require gap.starts_clear(rig, motion)
   claim result.end.rig == rig, result.end.motion == motion, 1 <= result.end.hauls.size <= 1000
 
@@ -60,7 +91,7 @@ pub fn plan(rig: Rig, motion: Motion, hold: Hold?, wanted: Lift) -> Plan {
 }
 
 // Returns the parts that go back to their starting heights at a reset, in the order described.
-pub fn parts_taken_back(rig: Rig, hold: Hold) -> List<Size> {
+fn parts_taken_back(rig: Rig, hold: Hold) -> List<Size> {
   claim not result.has(rig.load)
 
   var pulling = List.filled(rig.parts.size, List<Size>())
