@@ -5,9 +5,9 @@ limits src/main.stet
   may read args
   // A slack rope holds nothing in a haul, so the solver can't see it.
   only src/stage, src/handout may use src/rig.Rig.slack_strands
-  only src/handout may use src/first_haul.stet
+  only src/handout may use src/first_haul.stet, src/meetings.stet
   only src/first_haul, src/stage may use src/allowance.stet
-  only src/first_haul, src/raise, src/handout may use src/stage.stet
+  only src/first_haul, src/meetings, src/raise, src/handout may use src/stage.stet
   only src/handout may use src/raise.stet
   // Nor can it see the capture or the lift wanted, which change nothing in a haul.
   only src/holding may use src/rig.Rig.progress_capture, src/rig.Rig.held_by, src/rig.Rig.held_place

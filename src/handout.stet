@@ -8,10 +8,11 @@ import ./forces { Forces }
 import ./gap
 import ./holding { Hold }
 import ./laws
+import ./meetings { Meeting }
 import ./raise { Shortfall, Summary }
 import ./ratio { Notation, Ratio }
 import ./first_haul { FirstHaul }
-import ./rig { Lift, Number, Pulley, Rig, is_above }
+import ./rig { Lift, Number, Rig }
 import ./solver { Solution }
 import ./stage
 
@@ -30,6 +31,7 @@ type Page {
   rig: read Rig,
   solution: Solution,
   ending: FirstHaul,
+  meetings: List<Meeting>,
   hold: Hold?,
   raise: Summary?,
   notation: Notation,
@@ -39,6 +41,7 @@ type Page {
   claim gap.starts_clear(@rig, @solution.motion),
     first_haul.is_first(@rig, @solution.motion, @ending)
   claim @ending.is_crowded == first_haul.crowds(@rig, @solution.motion, @ending.time)
+  claim meetings.account_for(@meetings, @rig, @ending.strands)
 
 // Fails with a Refusal if the rig doesn't work.
 pub fn write(rig: Rig, notation: Notation) -> Text {
@@ -49,7 +52,7 @@ pub fn write(rig: Rig, notation: Notation) -> Text {
   // Every meeting at the reset has its sentence.
   claim if succeeds {
     Page(rig, notation) returns page
-      and every meeting in page.meetings() { result.contains(page.announce(meeting)) }
+      and every meeting in page.meetings { result.contains(page.announce(meeting)) }
   }
 
   // The first haul never brings two joined parts together, or nearer than the gap, without a
@@ -70,11 +73,19 @@ fn Page.new(rig: Rig, notation: Notation) -> Page {
   gap.check_start(rig, solution.motion)
   ending = first_haul.find(rig, solution.motion)
   summary = raise.summarize(rig, solution.motion, hold)
-  Page { rig, solution, ending, hold, raise: summary, notation }
+  Page {
+    rig,
+    solution,
+    meetings: meetings.along(rig, ending.strands),
+    ending,
+    hold,
+    raise: summary,
+    notation,
+  }
 }
 
 fn Page.body(self) -> Text {
-  claim every meeting in @meetings() { result.contains(@announce(meeting)) }
+  claim every meeting in @meetings { result.contains(@announce(meeting)) }
   claim if @is_crowded() { result.contains(@travel_note(true)) }
 
   title = @rig.title else "What the pulleys really give"
@@ -129,23 +140,14 @@ fn Page.advantage(self) -> Text {
 
 fn Page.advantage_of(self, forces: Forces) -> Ratio { Ratio(forces.weight, forces.effort(@rig)) }
 
-// Two parts that run into each other, or stop the gap apart, with the pulleys on each that face the
-// other.
-data Meeting {
-  lower: Size,
-  upper: Size,
-  lower_pulleys: List<Text> = [],
-  upper_pulleys: List<Text> = [],
-}
-
 spec fn Page.is_crowded(self) -> Bool { first_haul.crowds(@rig, @solution.motion, @ending.time) }
 
 fn Page.first_reset(self) -> Text {
-  claim every meeting in @meetings() { result.contains(@announce(meeting)) }
+  claim every meeting in @meetings { result.contains(@announce(meeting)) }
   claim if @is_crowded() { result.contains(@travel_note(true)) }
 
   var text = ""
-  for meeting in @meetings() { text.add(@announce(meeting)) }
+  for meeting in @meetings { text.add(@announce(meeting)) }
 
   text + @travel_note(@ending.is_crowded)
 }
@@ -177,72 +179,6 @@ fn Page.announce(self, meeting: Meeting) -> Text {
 fn Page.gap_left(self, meeting: Meeting) -> Ratio? {
   apart = @final_height(meeting.upper).minus(@final_height(meeting.lower))
   if apart.top.is_zero() { none } else { apart }
-}
-
-// The meeting is between that strand's two ends, and names any pulley at either.
-spec fn Meeting.includes(self, rig: Rig, index: Size) -> Bool {
-  strand = stage.rigged(rig).get(index) else return false
-  exit = if index + 1 < rig.strands.size { rig.strands[index + 1].entry } else { none }
-  (below, above) = if is_above(rig.parts, strand.to, strand.from) {
-    (strand.entry, exit)
-  } else {
-    (exit, strand.entry)
-  }
-
-  (@lower, @upper) == lower_and_upper(rig, index)
-    and names(@lower_pulleys, below)
-    and names(@upper_pulleys, above)
-}
-
-spec fn lower_and_upper(rig: Rig, index: Size) -> (Size, Size) {
-  strand = stage.rigged(rig).get(index) else return (0, 0)
-  if is_above(rig.parts, strand.to, strand.from) {
-    (strand.from, strand.to)
-  } else {
-    (strand.to, strand.from)
-  }
-}
-
-spec fn names(listed: [Text], end: Pulley?) -> Bool {
-  if end is some(pulley) { listed.has(pulley.name) }
-}
-
-// Several strands may join the same two parts, and those make one meeting.
-fn Page.meetings(self) -> List<Meeting> {
-  // Every strand that has closed is in a meeting, and every meeting has one.
-  claim every index in @ending.strands {
-    any meeting in result { meeting.includes(@rig, index) }
-  }
-
-  claim every meeting in result {
-    any index in @ending.strands { meeting.includes(@rig, index) }
-  }
-
-  strands = stage.all_strands(@rig)
-  var meetings = Map<(Size, Size), Meeting>()
-  for at, index in @ending.strands {
-    invariant every pair, meeting in meetings { pair == (meeting.lower, meeting.upper) }
-    invariant every done in @ending.strands[..at] {
-      meetings.get(lower_and_upper(@rig, done)) is some(meeting) and meeting.includes(@rig, done)
-    }
-
-    invariant every _, meeting in meetings {
-      any done in @ending.strands[..at] { meeting.includes(@rig, done) }
-    }
-
-    strand = strands[index]
-    (lower, below, upper, above) = if @rig.direction(strand) > 0 {
-      (strand.from, strand.entry, strand.to, @rig.exit(index))
-    } else {
-      (strand.to, @rig.exit(index), strand.from, strand.entry)
-    }
-
-    edit meeting = meetings.get_or_insert((lower, upper), Meeting { lower, upper })
-    if below is some(pulley) { meeting.lower_pulleys.push_unique(pulley.name) }
-    if above is some(pulley) { meeting.upper_pulleys.push_unique(pulley.name) }
-  }
-
-  meetings.values()
 }
 
 fn Page.side(self, part: Size, pulleys: [Text]) -> Text {
