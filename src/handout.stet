@@ -1,20 +1,17 @@
-// Writes the classroom handout for a rig.
+// Writes the classroom handout for a rig that's been accepted.
 import big { Integer }
 import unicode
 import unicode/wrapping
+import ./analysis { Analysis }
 import ./anchors
 import ./drawing
 import ./forces { Forces }
-import ./gap
 import ./holding { Hold }
-import ./laws
 import ./meetings { Meeting }
 import ./raise { Shortfall, Summary }
 import ./ratio { Notation, Ratio }
-import ./first_haul { FirstHaul }
 import ./rig { Lift, Number, Rig }
 import ./solver { Solution }
-import ./stage
 
 const width = 76.0
 
@@ -27,69 +24,35 @@ pub const notice = """
 
   """
 
-type Page {
-  rig: read Rig,
-  solution: Solution,
-  ending: FirstHaul,
-  meetings: List<Meeting>,
-  hold: Hold?,
-  raise: Summary?,
-  notation: Notation,
-}
-  claim laws.all_hold(@rig, @solution.motion, @solution.ideal, :ideal)
-  claim laws.all_hold(@rig, @solution.motion, @solution.real, :real)
-  claim gap.starts_clear(@rig, @solution.motion),
-    first_haul.is_first(@rig, @solution.motion, @ending)
-  claim @ending.is_crowded == first_haul.crowds(@rig, @solution.motion, @ending.time)
-  claim meetings.account_for(@meetings, @rig, @ending.strands)
+type Page { analysis: read Analysis, notation: Notation }
 
-// Fails with a Refusal if the rig doesn't work.
-pub fn write(rig: Rig, notation: Notation) -> Text {
-  claim if succeeds { result.ends_with(notice) }
-  claim if succeeds { not laws.would_collapse(rig) }
-  claim if succeeds { not rig.turns_before_capture() }
+pub fn write(analysis: Analysis, notation: Notation) -> Text {
+  claim result.ends_with(notice)
 
   // Every meeting at the reset has its sentence.
-  claim if succeeds {
-    Page(rig, notation) returns page
-      and every meeting in page.meetings { result.contains(page.announce(meeting)) }
+  claim every meeting in analysis.meetings {
+    result.contains(Page { analysis, notation }.announce(meeting))
   }
 
   // The first haul never brings two joined parts together, or nearer than the gap, without a
   // warning.
-  claim if succeeds {
-    Page(rig, notation) returns page
-      and if page.is_crowded() { result.contains(page.travel_note(true)) }
+  claim if analysis.first_haul.is_crowded {
+    result.contains(Page { analysis, notation }.travel_note(true))
   }
 
-  Page(rig, notation).body() + notice
+  Page { analysis, notation }.body() + notice
 }
 
-fn Page.new(rig: Rig, notation: Notation) -> Page {
-  claim if succeeds { result.rig == rig }
+fn Page.rig(self) -> read Rig { @analysis.rig }
 
-  solution = solver.solve(rig)
-  hold = holding.solve(rig, solution.motion)
-  gap.check_start(rig, solution.motion)
-  ending = first_haul.find(rig, solution.motion)
-  summary = raise.summarize(rig, solution.motion, hold)
-  Page {
-    rig,
-    solution,
-    meetings: meetings.along(rig, ending.strands),
-    ending,
-    hold,
-    raise: summary,
-    notation,
-  }
-}
+fn Page.solution(self) -> read Solution { @analysis.solution }
 
 fn Page.body(self) -> Text {
-  claim every meeting in @meetings { result.contains(@announce(meeting)) }
-  claim if @is_crowded() { result.contains(@travel_note(true)) }
+  claim every meeting in @analysis.meetings { result.contains(@announce(meeting)) }
+  claim if @analysis.first_haul.is_crowded { result.contains(@travel_note(true)) }
 
-  title = @rig.title else "What the pulleys really give"
-  section(title, "\n{drawing.sketch(@rig)}{@not_drawn()}", '=')
+  title = @rig().title else "What the pulleys really give"
+  section(title, "\n{drawing.sketch(@rig())}{@not_drawn()}", '=')
     + section("Advantage", @advantage())
     + section("First reset", @first_reset())
     + section("Tensions", @tensions())
@@ -101,16 +64,16 @@ fn Page.body(self) -> Text {
 
 fn Page.sections_asked_for(self) -> Text {
   var text = ""
-  if @hold is some(hold) { text.add(section("Holding", @holding(hold))) }
-  if @raise is some(summary) { text.add(section("Whole raise", @whole_raise(summary))) }
+  if @analysis.hold is some(hold) { text.add(section("Holding", @holding(hold))) }
+  if @analysis.raise is some(summary) { text.add(section("Whole raise", @whole_raise(summary))) }
   text
 }
 
 fn Page.not_drawn(self) -> Text {
   var text = ""
-  for rope in @rig.slack_strands().chunks_by(strand => strand.rope) {
+  for rope in @rig().slack_strands().chunks_by(strand => strand.rope) {
     way = [rope[0].from] + rope.map(strand => strand.to)
-    listed = way.map(part => @rig.parts[part].name).join(", ")
+    listed = way.map(part => @rig().parts[part].name).join(", ")
     text.add(paragraph("Not drawn: slack rope {rope[0].rope} ({listed})."))
   }
 
@@ -118,16 +81,16 @@ fn Page.not_drawn(self) -> Text {
 }
 
 fn Page.advantage(self) -> Text {
-  (ideal, real) = (@solution.ideal, @solution.real)
-  pulled = @per_lift(@solution.motion.rope_pulled(@rig))
+  (ideal, real) = (@solution().ideal, @solution().real)
+  pulled = @analysis.per_lift(@solution().motion.rope_pulled(@rig()))
   lift_per_pull = Ratio(pulled.bottom, pulled.top)
   percent = @advantage_of(real).times(lift_per_pull).times(Ratio.of_number(100))
-  load = "{@show(Ratio.of_number(@rig.weight.amount))} {@rig.weight.unit.label}"
+  load = "{@show(Ratio.of_number(@rig().weight.amount))} {@rig().weight.unit.label}"
   columns(
     [
       ["", "Advantage", "Effort for {load}"],
-      ["Ideal", "{@show(@advantage_of(ideal))}:1", @force(ideal, ideal.effort(@rig))],
-      ["Real", "{@show(@advantage_of(real))}:1", @force(real, real.effort(@rig))],
+      ["Ideal", "{@show(@advantage_of(ideal))}:1", @force(ideal, ideal.effort(@rig()))],
+      ["Real", "{@show(@advantage_of(real))}:1", @force(real, real.effort(@rig()))],
     ],
     left: 1,
   )
@@ -138,23 +101,21 @@ fn Page.advantage(self) -> Text {
     )
 }
 
-fn Page.advantage_of(self, forces: Forces) -> Ratio { Ratio(forces.weight, forces.effort(@rig)) }
-
-spec fn Page.is_crowded(self) -> Bool { first_haul.crowds(@rig, @solution.motion, @ending.time) }
+fn Page.advantage_of(self, forces: Forces) -> Ratio { Ratio(forces.weight, forces.effort(@rig())) }
 
 fn Page.first_reset(self) -> Text {
-  claim every meeting in @meetings { result.contains(@announce(meeting)) }
-  claim if @is_crowded() { result.contains(@travel_note(true)) }
+  claim every meeting in @analysis.meetings { result.contains(@announce(meeting)) }
+  claim if @analysis.first_haul.is_crowded { result.contains(@travel_note(true)) }
 
   var text = ""
-  for meeting in @meetings { text.add(@announce(meeting)) }
+  for meeting in @analysis.meetings { text.add(@announce(meeting)) }
 
-  text + @travel_note(@ending.is_crowded)
+  text + @travel_note(@analysis.first_haul.is_crowded)
 }
 
 fn Page.travel_note(self, has_warning: Bool) -> Text {
-  lift = @meters(@travel(@solution.motion.lift(@rig)))
-  pulled = @meters(@travel(@solution.motion.rope_pulled(@rig)))
+  lift = @meters(@analysis.travel(@solution().motion.lift(@rig())))
+  pulled = @meters(@analysis.travel(@solution().motion.rope_pulled(@rig())))
   var sentences: List<Text> = ["That's after {lift} of lift and {pulled} of rope pulled."]
   if has_warning {
     sentences.push("Pulleys and knots take up room, so expect less.")
@@ -168,31 +129,25 @@ fn Page.announce(self, meeting: Meeting) -> Text {
   lower = @side(meeting.lower, meeting.lower_pulleys)
   upper = @side(meeting.upper, meeting.upper_pulleys)
   suffix = if meeting.lower_pulleys.size > 1 { "" } else { "s" }
-  height = @meters(@final_height(meeting.lower))
-  paragraph(match @gap_left(meeting) {
+  height = @meters(@analysis.final_height(meeting.lower))
+  paragraph(match @analysis.gap_left(meeting) {
     some(apart) => "{lower} stop{suffix} at {height}, {@meters(apart)} below {upper}."
     none => "{lower} meet{suffix} {upper} at {height}."
   })
 }
 
-// How far apart the two parts end, in meters, or none if they touch.
-fn Page.gap_left(self, meeting: Meeting) -> Ratio? {
-  apart = @final_height(meeting.upper).minus(@final_height(meeting.lower))
-  if apart.top.is_zero() { none } else { apart }
-}
-
 fn Page.side(self, part: Size, pulleys: [Text]) -> Text {
-  name = @rig.parts[part].name
+  name = @rig().parts[part].name
   if pulleys.is_empty() { name } else { "{pulleys.join(" and ")} (on {name})" }
 }
 
 fn Page.tensions(self) -> Text {
-  (ideal, real) = (@solution.ideal, @solution.real)
+  (ideal, real) = (@solution().ideal, @solution().real)
   var rows: List<List<Text>> = [["Rope", "Strand", "Ideal", "Real", "Ideal force", "Real force"]]
-  for index, strand in @rig.strands {
+  for index, strand in @rig().strands {
     rows.push([
       strand.rope,
-      @rig.strand_name(index),
+      @rig().strand_name(index),
       @efforts(ideal, ideal.tensions[index]),
       @efforts(real, real.tensions[index]),
       @force(ideal, ideal.tensions[index]),
@@ -204,13 +159,13 @@ fn Page.tensions(self) -> Text {
 }
 
 fn Page.anchor_loads(self) -> Text {
-  cases = [@solution.ideal, @solution.real]
+  cases = [@solution().ideal, @solution().real]
   var rows: List<List<Text>> = [["Anchor", "Pulled", "Ideal force", "Real force"]]
-  for anchor in @rig.anchors() {
-    pulls = @pulls_on(@rig, anchor, cases)
+  for anchor in @rig().anchors() {
+    pulls = @pulls_on(@rig(), anchor, cases)
     if pulls.is_empty() {
-      has_slack = @rig.slack_strands().any(strand => strand.from == anchor or strand.to == anchor)
-      rows.push([@rig.parts[anchor].name, if has_slack { "slack" } else { "unused" }])
+      has_slack = @rig().slack_strands().any(strand => strand.from == anchor or strand.to == anchor)
+      rows.push([@rig().parts[anchor].name, if has_slack { "slack" } else { "unused" }])
     }
 
     rows.append(pulls)
@@ -235,19 +190,19 @@ fn Page.pulls_on(self, rig: Rig, anchor: Size, cases: [Forces]) -> List<List<Tex
 }
 
 fn Page.pulleys(self) -> Text {
-  real = @solution.real
+  real = @solution().real
   var rows: List<List<Text>> = [["Pulley", "On", "Efficiency", "Real force", "Rope through it"]]
   var idle = List<Text>()
-  for index, strand in @rig.strands {
+  for index, strand in @rig().strands {
     pulley = strand.entry else continue
-    feed = @solution.motion.feeds[index]
+    feed = @solution().motion.feeds[index]
     if feed.is_zero() { idle.push(pulley.name) }
     rows.push([
       pulley.name,
-      @rig.parts[strand.from].name,
+      @rig().parts[strand.from].name,
       "{@show(Ratio.of_number(Number.units(pulley.efficiency)))}%",
-      @force(real, anchors.load_on_pulley(@rig, real, index)),
-      @meters(@per_lift(feed.abs())),
+      @force(real, anchors.load_on_pulley(@rig(), real, index)),
+      @meters(@analysis.per_lift(feed.abs())),
     ])
   }
 
@@ -267,9 +222,9 @@ fn Page.pulleys(self) -> Text {
 
 fn Page.movement(self) -> Text {
   var rows: List<List<Text>> = [["Part", "Moves", "Per 1 m of lift", "Starts at", "At the reset"]]
-  for index, part in @rig.parts {
+  for index, part in @rig().parts {
     if not part.role.moves { continue }
-    speed = @solution.motion.speeds[index]
+    speed = @solution().motion.speeds[index]
     rows.push([
       if part.role is :hauler { "{part.name}'s rope" } else { part.name },
       match speed.sign() {
@@ -277,9 +232,9 @@ fn Page.movement(self) -> Text {
         -1 => "down"
         else => "no"
       },
-      @meters(@per_lift(speed.abs())),
+      @meters(@analysis.per_lift(speed.abs())),
       @meters(Ratio.of_number(part.height)),
-      if part.role is :hauler { "" } else { @meters(@final_height(index)) },
+      if part.role is :hauler { "" } else { @meters(@analysis.final_height(index)) },
     ])
   }
 
@@ -287,7 +242,7 @@ fn Page.movement(self) -> Text {
 }
 
 fn Page.holding(self, hold: Hold) -> Text {
-  anchor = @rig.parts[hold.capture.anchor].name
+  anchor = @rig().parts[hold.capture.anchor].name
   force = @force(hold.forces, hold.on_capture)
   [
     paragraph("When the hauler lets go, the capture on {anchor} holds {force}."),
@@ -302,7 +257,7 @@ fn Page.held_strands(self, hold: Hold) -> Text {
   for index in hold.strands() {
     rows.push([
       hold.rig.strands[index].rope,
-      hold.strand_name(@rig, index),
+      hold.strand_name(@rig(), index),
       @force(hold.forces, hold.forces.tensions[index]),
     ])
   }
@@ -313,7 +268,7 @@ fn Page.held_strands(self, hold: Hold) -> Text {
 fn Page.held_anchors(self, hold: Hold) -> Text {
   cases = [hold.forces]
   var rows: List<List<Text>> = [["Anchor", "Pulled", "Force"]]
-  for anchor in @rig.anchors() { rows.append(@pulls_on(hold.rig, anchor, cases)) }
+  for anchor in @rig().anchors() { rows.append(@pulls_on(hold.rig, anchor, cases)) }
 
   columns(rows, left: 2)
 }
@@ -336,7 +291,7 @@ fn Page.whole_raise(self, summary: Summary) -> Text {
 
   var remarks = ""
   if resets > 0 {
-    parts = summary.taken_back.map(part => @rig.parts[part].name).join(", ")
+    parts = summary.taken_back.map(part => @rig().parts[part].name).join(", ")
     remarks.add(paragraph("Each reset takes back: {parts}."))
   }
 
@@ -354,35 +309,15 @@ fn Page.short_of(self, wanted: Lift, shortfall: Shortfall) -> Text {
   paragraph("That's short of the {@meters(Ratio.of_number(wanted))} wanted, since {reason}.")
 }
 
-// How far something at this speed goes before the reset, in meters.
-fn Page.travel(self, speed: Integer) -> Ratio {
-  claim result.equals(speed.value() * @ending.time.top.value(), 100 * @ending.time.bottom.value())
-
-  Ratio(speed.mul(@ending.time.top), @ending.time.bottom.mul_int(100))
-}
-
-fn Page.final_height(self, part: Size) -> Ratio {
-  require part < @rig.parts.size
-  claim result.equals(
-    first_haul.height_at(@rig, @solution.motion, part, @ending.time),
-    100 * @ending.time.bottom.value(),
-  )
-
-  Ratio.of_number(@rig.parts[part].height)
-    .plus(@travel(stage.place_speed(@rig, @solution.motion, part)))
-}
-
-fn Page.per_lift(self, speed: Integer) -> Ratio { Ratio(speed, @solution.motion.lift(@rig)) }
-
 // Shows a force as the T-method does, as a multiple of the hauler's effort.
 fn Page.efforts(self, forces: Forces, amount: Integer) -> Text {
-  "{@show(Ratio(amount, forces.effort(@rig)))} T"
+  "{@show(Ratio(amount, forces.effort(@rig())))} T"
 }
 
 // Shows a force in the unit that the load was given in.
 fn Page.force(self, forces: Forces, amount: Integer) -> Text {
-  scaled = Ratio(amount, forces.weight).times(Ratio.of_number(@rig.weight.amount))
-  "{@show(scaled)} {@rig.weight.unit.force_label}"
+  scaled = Ratio(amount, forces.weight).times(Ratio.of_number(@rig().weight.amount))
+  "{@show(scaled)} {@rig().weight.unit.force_label}"
 }
 
 fn Page.meters(self, length: Ratio) -> Text { "{@show(length)} m" }

@@ -2,6 +2,7 @@
 import cli
 import io
 import system
+import ./analysis { Analysis }
 import ./handout
 import ./rig_file
 
@@ -30,7 +31,9 @@ fn run(options: Options) {
   claim before io.with_stdout(_) { handout.write returned _ }
   claim if succeeds {
     any rig_file.parse(_) returned parsed {
-      any handout.write(written, _) returned whole { written == parsed and io.printed() == whole }
+      any handout.write(written, _) returned whole {
+        written.rig == parsed and io.printed() == whole
+      }
     }
   }
 
@@ -45,10 +48,11 @@ fn run(options: Options) {
     fail Failure { outcome: :bad_input, message: "{place}{mistake.message}" }
   }
 
-  page = handout.write(rig, if options.exact { :fractions } else { :decimals }) catch reason {
+  accepted = Analysis(rig) catch reason {
     fail Failure { outcome: :refused, message: "the rig is refused: {reason.explain(rig)}" }
   }
 
+  page = handout.write(accepted, if options.exact { :fractions } else { :decimals })
   io.with_stdout(add => add(page)) catch e {
     fail Failure { outcome: :output_lost, message: "the handout is incomplete: {e.text()}" }
   }

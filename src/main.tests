@@ -1,7 +1,7 @@
 // These tests run the real main on a simulated machine.
 import tasks
 import server/scenarios { CommandResult, run_command, start_command, write_file }
-import ./samples { example, example_text, example_with, rig_with, verdict }
+import ./samples { example, example_text, handout_of }
 
 fn with_tool(scene: fn()) {
   scenarios.run(main, autostart: false, () => {
@@ -12,7 +12,7 @@ fn with_tool(scene: fn()) {
 
 test "a rig is read from a file or from standard input" with scenarios {
   with_tool(() => {
-    expected = CommandResult { stdout: handout.write(example("z-rig"), :decimals) }
+    expected = CommandResult { stdout: handout_of(example("z-rig")) }
     expect run_command("z.rig") == expected
     expect run_command("-", input: example_text("z-rig")) == expected
     expect run_command("--exact z.rig").stdout.contains("10000/271 kgf")
@@ -182,45 +182,6 @@ test "a gap that leaves no room exits with 1, and a mistake in one with 2" with 
   })
 }
 
-test "a rig that jams is refused for that, and not for its capture or its gap" {
-  rig = rig_with([
-    "anchor floor at -2 m",
-    "pulley A 75% on litter",
-    "pulley B 50% on tree",
-    "pulley C 50% on floor",
-    "rope main: crew, A, B, C, litter",
-    "capture main: C, B",
-    "gap 20 m",
-  ])
-  expect verdict(rig).starts_with("it works with perfect pulleys, but friction jams it.")
-}
-
-test "a capture that leaves a rope to push is refused before the gap is" {
-  rig = rig_with([
-    "block link at 4 m",
-    "pulley A 90% on litter",
-    "pulley B 90% on tree",
-    "pulley C 90% on link",
-    "rope sling: litter, link",
-    "rope fall: link, A, B, C, crew",
-    "capture fall: A, B",
-    "gap 20 m",
-  ])
-  expect verdict(rig)
-    == "to hold the load on the capture, a rope would have to push: sling from litter to link."
-}
-
-test "a capture whose slack rope passes an anchor is refused before the gap is" {
-  rig = example_with("z-rig", [
-    "anchor rail at 5 m",
-    "anchor truck at 11 m",
-    "slack belay: truck, rail, litter",
-    "capture belay: rail, truck",
-    "gap 8 m",
-  ])
-  expect verdict(rig).starts_with("slack rope belay passes rail on its way to the capture")
-}
-
 test "a reader that goes away ends the tool with 141" with scenarios {
   with_tool(() => {
     process = start_command("z.rig")
@@ -236,6 +197,6 @@ test "a damaged description never hangs or panics" (position: u16, new_byte: u8?
   if new_byte is some(byte) { input[index] = byte } else { input.truncate(index) }
   _ = tasks.isolated(
     limits: tasks.Limits { cpu: :total(1s), memory: 1 << 28 },
-    () => handout.write(rig_file.parse(input.utf8_lossy()), :decimals).size catch _ { 0 },
+    () => handout_of(rig_file.parse(input.utf8_lossy())).size catch _ { 0 },
   )
 }

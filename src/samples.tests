@@ -1,5 +1,6 @@
 // Rigs and helpers that several modules' tests use.
 import big { Integer }
+import ./analysis { Analysis }
 import ./handout
 import ./ratio { Notation }
 import ./rig { Rig }
@@ -41,11 +42,13 @@ pub fn rig_with(lines: [Str]) -> Rig {
   )
 }
 
-pub fn handout_of(rig: Rig, notation: Notation = :decimals) -> Text { handout.write(rig, notation) }
+pub fn handout_of(rig: Rig, notation: Notation = :decimals) -> Text {
+  handout.write(Analysis(rig), notation)
+}
 
 // Returns "accepted", or else why the rig is refused.
 pub fn verdict(rig: Rig) -> Text {
-  _ = handout_of(rig) catch reason { return reason.explain(rig) }
+  _ = Analysis(rig) catch reason { return reason.explain(rig) }
   "accepted"
 }
 
