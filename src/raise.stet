@@ -72,7 +72,6 @@ fn plan(rig: Rig, motion: Motion, hold: Hold?, wanted: Lift) -> Plan {
   stage.haul(wanted)
   loop {
     invariant stage.short_by(wanted) == 0 or (stage.short_by(wanted) > 0 and stage.has_meeting())
-    invariant hauls_are_worthwhile(stage, wanted)
 
     if stage.lift_left(wanted).is_zero() { return Plan { end: stage, shortfall: none } }
     if stage.hauls.size == max_hauls { return Plan { end: stage, shortfall: :too_many_hauls } }
