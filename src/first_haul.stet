@@ -5,7 +5,7 @@ import ./gap { clearance }
 import ./motion { Motion }
 import ./ratio { Ratio }
 import ./rig { Rig, is_above }
-import ./stage { Stage, all_strands, drift, gain, rigged, room }
+import ./stage { Stage, drift, gain, rigged, room }
 
 pub data FirstHaul {
   // The strands that end it, by their places in `all_strands`.
@@ -101,7 +101,7 @@ fn is_crowded(start: Stage, time: Ratio) -> Bool {
   claim result == crowds(start.rig, start.motion, time)
 
   width = gap.centimeters(start.rig)
-  for index, strand in all_strands(start.rig) {
+  for index, strand in start.strands {
     (whole, beyond_gap) = (start.allowance(strand, 0), start.allowance(strand, width))
     is_near = whole.speed.sign() > 0 and (whole.compare(time) == 0 or beyond_gap.compare(time) < 0)
     proof from_start(start, index, time)

@@ -17,12 +17,14 @@ pub type Stage {
   pub readonly risen: List<Integer>,
   // The lift of each haul so far. A raise copies its stage for every haul, so these are shared.
   pub readonly hauls: Frozen<List<Integer>>,
+  // The same as `all_strands`, and shared too.
+  pub readonly strands: Frozen<List<Strand>>,
   // How near each strand's ends may come. These aren't multiplied by `scale`.
   clearances: List<Int>,
 }
   claim @scale.value() > 0, @risen.size == @rig.parts.size
   claim total(@hauls) == at(@risen, @rig.load)
-  claim @clearances.size == rigged(@rig).size
+  claim @strands == rigged(@rig), @clearances.size == rigged(@rig).size
   claim every index, strand in rigged(@rig) {
     @clearances[index] == clearance(@rig, @motion, strand)
   }
@@ -98,8 +100,17 @@ pub fn Stage.new(rig: Rig, motion: Motion) -> Stage {
   claim result.is_start()
 
   risen = List.filled(rig.parts.size, Integer.from_int(0))
-  clearances = gap.clearances(rig, motion, all_strands(rig))
-  Stage { rig, motion, scale: Integer.from_int(1), risen, hauls: Frozen.of([]), clearances }
+  strands = Frozen.of(all_strands(rig))
+  clearances = gap.clearances(rig, motion, strands)
+  Stage {
+    rig,
+    motion,
+    scale: Integer.from_int(1),
+    risen,
+    hauls: Frozen.of([]),
+    strands,
+    clearances,
+  }
 }
 
 pub fn Stage.lift(self) -> Integer { @risen[@rig.load] }
@@ -161,8 +172,7 @@ pub fn Stage.allowances(self) -> List<Allowance> {
       and result[index].speed.value() == gain(@rig, @motion, strand)
   }
 
-  strands = all_strands(@rig)
-  List.filled_by(strands.size, index => @allowance(strands[index], @clearances[index]))
+  List.filled_by(@strands.size, index => @allowance(@strands[index], @clearances[index]))
 }
 
 // What a strand has to spare, if it has to keep that many centimeters.
@@ -250,7 +260,7 @@ pub fn Stage.take_back(edit self, parts: [Size], spans: [List<Strand>]) -> Bool 
   var risen = @risen
   for part in parts { risen[part] = Integer.from_int(0) }
 
-  for index, strand in all_strands(@rig) {
+  for index, strand in @strands {
     invariant every done in rigged(@rig)[..index] { spare(@rig, @motion, @scale, risen, done) > 0 }
 
     if @spare_length(risen, strand, @clearances[index]).sign() <= 0 { return false }
