@@ -9,6 +9,15 @@ import ./rig { Rig }
 // The two directions are kept apart, since letting them cancel would hide what the slings carry.
 pub data AnchorLoad { up: Integer, down: Integer }
 
+pub type Way = down | up
+
+pub fn AnchorLoad.pulling(self, way: Way) -> read Integer {
+  match way {
+    :down => @down
+    :up => @up
+  }
+}
+
 // The sum of the first `count` strands' pulls on a part, counting only those in one direction.
 spec fn pulls(rig: Rig, forces: Forces, count: Int, part: Int, is_up: Bool) -> Int {
   if count <= 0 { return 0 }

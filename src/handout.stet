@@ -178,10 +178,10 @@ fn Page.anchor_loads(self) -> Text {
 fn Page.pulls_on(self, rig: Rig, anchor: Size, cases: [Forces]) -> List<List<Text>> {
   loads = cases.map(forces => anchors.load_on(rig, forces, anchor))
   var rows = List<List<Text>>()
-  for (way, pulls) in [("down", loads.map(load => load.down)), ("up", loads.map(load => load.up))] {
-    if pulls.all(pull => pull.is_zero()) { continue }
-    var row: List<Text> = [rig.parts[anchor].name, way]
-    for at, pull in pulls { row.push(@force(cases[at], pull)) }
+  for way in anchors.Way.all {
+    if loads.all(load => load.pulling(way).is_zero()) { continue }
+    var row: List<Text> = [rig.parts[anchor].name, way.name]
+    for at, load in loads { row.push(@force(cases[at], load.pulling(way))) }
 
     rows.push(row)
   }
