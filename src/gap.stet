@@ -101,12 +101,7 @@ fn closing_pairs(rig: Rig, motion: Motion) -> Set<(Size, Size)> {
     }
 
     if strand.entry is none or rig.exit(index) is none { continue }
-    (lower, upper) = if rig.direction(strand) > 0 {
-      (strand.from, strand.to)
-    } else {
-      (strand.to, strand.from)
-    }
-
+    (lower, upper) = rig.ends(strand)
     if motion.speeds[lower].compare(motion.speeds[upper]) > 0 { pairs.add((lower, upper)) }
   }
 

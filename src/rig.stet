@@ -286,6 +286,11 @@ pub fn Rig.direction(self, strand: Strand) -> Int {
   @way(strand.from, strand.to)
 }
 
+// Returns a strand's lower end, and then its upper one.
+pub fn Rig.ends(self, strand: Strand) -> (Size, Size) {
+  if @direction(strand) > 0 { (strand.from, strand.to) } else { (strand.to, strand.from) }
+}
+
 // Returns 1 if the hauler pulls upward, and -1 if downward.
 pub fn Rig.haul_direction(self) -> Int {
   // The laws use this too, so it has its own claim: the hauler pulls away from the strand's far

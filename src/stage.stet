@@ -180,10 +180,10 @@ pub fn Stage.allowance(self, strand: Strand, kept: Int) -> Allowance {
   claim result.length.value() == room(@rig, @scale, @risen, strand) - kept * @scale.value()
   claim result.speed.value() == gain(@rig, @motion, strand)
 
-  faster = place_speed(@rig, @motion, strand.from).sub(place_speed(@rig, @motion, strand.to))
+  (lower, upper) = @rig.ends(strand)
   Allowance {
     length: @spare_length(@risen, strand, kept),
-    speed: faster.mul_int(@rig.direction(strand)),
+    speed: place_speed(@rig, @motion, lower).sub(place_speed(@rig, @motion, upper)),
   }
 }
 
@@ -283,8 +283,8 @@ fn Stage.span_length(self, risen: [Integer], span: [Strand]) -> Integer {
 fn Stage.spare_length(self, risen: [Integer], strand: Strand, kept: Int) -> Integer {
   claim result.value() == room(@rig, @scale, risen, strand) - kept * @scale.value()
 
-  start = @scale.mul_int(@rig.parts[strand.from].height.units).add(risen[strand.from])
-  end = @scale.mul_int(@rig.parts[strand.to].height.units).add(risen[strand.to])
-  length = end.sub(start).mul_int(@rig.direction(strand))
+  (lower, upper) = @rig.ends(strand)
+  bottom = @scale.mul_int(@rig.parts[lower].height.units).add(risen[lower])
+  length = @scale.mul_int(@rig.parts[upper].height.units).add(risen[upper]).sub(bottom)
   if kept == 0 { length } else { length.sub(@scale.mul_int(kept)) }
 }
