@@ -7,7 +7,7 @@
 4. A rig is refused if it would collapse, or if it needs a rope to push, whether to haul the load or to hold it. It would collapse if any part could move while the hauler holds still, even if the forces balance.
 5. An anchor's load counts every rope that pulls on it. While the load is held, the anchors' pulls down, less their pulls up, equal the load.
 6. In no haul or reset does a part pass one that a strand joins it to, loaded or slack, and no closing pair is ever nearer than the gap. The first haul ends at the first meeting or stop, and all that meet or stop then are named.
-7. The first haul never brings two joined parts nearer than the gap without a warning.
+7. The first haul never brings two joined parts together, or nearer than the gap, without a warning.
 8. The hauls add up to exactly the lift shown, which is the lift wanted unless the handout says it's short. Every haul after the first lifts at least 0.01 m, or finishes the raise.
 9. No `slack`, `capture`, `raise` or `gap` line changes a haul's tensions, advantage, forces on anchors or speeds, or whether and why the solver refuses the haul. A `capture` or a `raise` line only adds its section to a handout, and a gap changes no force while the load is held, either.
 10. Slack rope takes load only while the load is held, and only in the captured strand. No handout shows the load held on slack rope that turns back at that strand's far end.
