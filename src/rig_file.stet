@@ -262,6 +262,10 @@ fn slack_seat(strands: [Strand], index: Size, end: Stop) -> Seat {
 // Returns the places of a rope's strands that run between two stops, either way.
 fn strands_between(strands: [Strand], rope: Str, one: Stop, other: Stop) -> List<Size> {
   claim every index in result {
+    index < strands.size and rig.joins(strands[index], one.part, other.part)
+  }
+
+  claim every index in result {
     index < strands.size
       and strands[index].rope == rope
       and (runs(strands, index, one, other) or runs(strands, index, other, one))
