@@ -86,6 +86,9 @@ pub fn find(rig: Rig, motion: Motion) -> FirstHaul {
 
   start = Stage(rig, motion)
   allowances = start.allowances()
+
+  // Every strand starts with something to spare, so the haul goes some way.
+  prove every allowance in allowances { allowance.length.value() > 0 }
   time = soonest(allowances) else panic("what rises fastest gains on whatever holds it up")
   prove every index in 0..rigged(rig).size {
     spare_at(rig, motion, index, time) == margin(allowances[index], time)
@@ -105,6 +108,12 @@ fn is_crowded(start: Stage, time: Ratio) -> Bool {
     (whole, beyond_gap) = (start.allowance(strand, 0), start.allowance(strand, width))
     is_near = whole.speed.sign() > 0 and (whole.compare(time) == 0 or beyond_gap.compare(time) < 0)
     proof from_start(start, index, time)
+
+    // A strand ends shorter than it started just if it's shrinking.
+    prove (whole.speed.value() > 0)
+      == (margin(whole, time) < whole.length.value() * time.bottom.value())
+    prove margin(whole, time) == room_at(start.rig, start.motion, index, time)
+    prove margin(beyond_gap, time) == margin(whole, time) - width * time.bottom.value()
     prove is_near == crowds_along(start.rig, start.motion, index, time)
     if is_near { return true }
   }
